@@ -97,6 +97,8 @@ pub table Pair | first: Object  | second: Object {
   dolls        | :dollhouse     | :rag_dolls
 }
 
+pub type Pile = Set<Object>
+
 // An object's position in its room.
 pub type Slot = Int where 0 <= it < objects_per_room
 
@@ -107,6 +109,8 @@ pub fn Object.slot(self) -> Slot { Int(self) % objects_per_room }
 pub fn Object.pair(self) -> Pair? {
   Pair.all.first_where(pair => pair.first == self or pair.second == self)
 }
+
+pub fn Pair.is_in(self, pile: Pile) -> Bool { pile.has(@first) and pile.has(@second) }
 
 pub fn Pair.other_half(self, half: Object) -> Object {
   if half == @first { @second } else { @first }

@@ -1,0 +1,67 @@
+// What things are worth to one sibling, and how that's dealt.
+import random { Rng }
+import ./house { Kind, Object, Pair, Pile, object_count, pair_count }
+
+pub const keepsake_points = 6
+pub const pair_points = 8
+const keepsakes_each = 2
+const pairs_each = 4
+
+// `values` are shuffled among the eight objects of a kind.
+pub table Interest | values: [u8; 8] {
+  loves            | [6, 6, 7, 7, 8, 8, 9, 9]
+  likes            | [3, 3, 4, 4, 4, 4, 5, 5]
+  neutral          | [1, 1, 1, 1, 1, 2, 2, 2]
+}
+
+// Only `values` and `bonuses` decide what a pile is worth. The rest says how they came about.
+pub data Taste {
+  values: [u8; object_count],
+  bonuses: [u8; pair_count],
+  interests: [Interest; 6],
+  keepsakes: List<Object>,
+}
+
+pub fn Taste.value(self, object: Object) -> Int { @values[Int(object)] }
+
+// What having both halves adds to their own values.
+pub fn Taste.bonus(self, pair: Pair) -> Int { @bonuses[Int(pair)] }
+
+pub fn Taste.interest(self, kind: Kind) -> Interest { @interests[Int(kind)] }
+
+pub fn Taste.worth(self, pile: Pile) -> Int {
+  objects = Object.all.sum(object => if pile.has(object) { @value(object) } else { 0 })
+  pairs = Pair.all.sum(pair => if pair.is_in(pile) { @bonus(pair) } else { 0 })
+  objects + pairs
+}
+
+// What `more` would add to a pile, with any pairs that it completes.
+pub fn Taste.gain(self, pile: Pile, more: Pile) -> Int { @worth(pile.union(more)) - @worth(pile) }
+
+// Everyone is dealt the same numbers in different places, so the whole house is worth the same to
+// each, and one game's score can be compared with another's.
+pub fn deal(edit rng: Rng, loved: Kind) -> Taste {
+  var interests = [Interest.neutral; 6]
+  interests[Int(loved)] = :loves
+  for kind in rng.sample(Kind.all.filter(kind => kind != loved), 2) {
+    interests[Int(kind)] = :likes
+  }
+
+  var values = [u8(0); object_count]
+  for kind in Kind.all {
+    var numbers = interests[Int(kind)].values
+    rng.shuffle(edit numbers)
+    for i, object in Object.all.filter(each => each.kind == kind) {
+      values[Int(object)] = numbers[i]
+    }
+  }
+
+  // A keepsake is never of the loved kind, so it's always a surprise.
+  keepsakes = rng.sample(Object.all.filter(object => object.kind != loved), keepsakes_each)
+  for object in keepsakes { values[Int(object)] += keepsake_points }
+
+  var bonuses = [u8(0); pair_count]
+  for pair in rng.sample(Pair.all, pairs_each) { bonuses[Int(pair)] = pair_points }
+
+  Taste { values, bonuses, interests, keepsakes }
+}
