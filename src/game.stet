@@ -1,0 +1,173 @@
+// One game, from the deal to the last room. Only this module moves objects or holds the tastes.
+import random
+import ./family { Sibling, picking_order, sibling_count }
+import ./house { Kind, Object, Pile, Room }
+import ./lots { Division, Lot, Sticker }
+import ./taste { Taste }
+
+pub type Phase = dividing | divided | over
+
+// A room that has been shared out. The stickers are in the order that they went on.
+pub data Round { division: Division, stickers: [Sticker; 3], left_over: Lot }
+
+pub fn Round.lot_of(self, sibling: Sibling) -> Lot {
+  @stickers.first_where(sticker => sticker.sibling == sibling)?.lot else @left_over
+}
+
+type Piles = [Pile; sibling_count]
+
+pub type Game {
+  tastes: [Taste; sibling_count],
+  piles: Piles,
+  pub readonly room: Room = :hall,
+  pub readonly phase: Phase = :dividing,
+  pub readonly rounds: List<Round> = [],
+}
+  // An object has exactly one owner once its room is divided, and none before that.
+  claim every object: Object {
+    owner_count(@piles, object) == if is_divided(object.room(), @room, @phase) { 1 } else { 0 }
+  }
+  // Private values never change.
+  claim every method { @tastes == old @tastes }
+
+spec fn owner_count(piles: Piles, object: Object) -> Int { piles.count(pile => pile.has(object)) }
+
+spec fn is_divided(room: Room, current: Room, phase: Phase) -> Bool {
+  phase == :over or Int(room) < Int(current) or (room == current and phase == :divided)
+}
+
+pub fn Game.new(tastes: [Taste; sibling_count]) -> Game {
+  Game { tastes, piles: [Set(), Set(), Set(), Set()] }
+}
+
+// No two siblings love the same kind.
+pub fn Game.deal(seed: Int) -> Game {
+  var rng = random.new(seed)
+  loved = rng.sample(Kind.all, sibling_count)
+  Game.new([
+    taste.deal(edit rng, loved[0]),
+    taste.deal(edit rng, loved[1]),
+    taste.deal(edit rng, loved[2]),
+    taste.deal(edit rng, loved[3]),
+  ])
+}
+
+pub fn Game.pile(self, sibling: Sibling) -> read Pile { @piles[Int(sibling)] }
+
+pub fn Game.owner(self, object: Object) -> Sibling? {
+  Sibling.all.first_where(sibling => @pile(sibling).has(object))
+}
+
+pub fn Game.your_taste(self) -> read Taste { @tastes[Int(Sibling.you)] }
+
+// The other three pick in turn, and the player gets the lot that's left.
+pub fn Game.divide(edit self, division: Division) {
+  require @phase == :dividing and division.room == @room
+  require not division.has_empty_lot()
+
+  claim @phase == :divided and @room == old @room
+  claim @rounds.last() is some(round)
+    and round.division == division
+    and is_picked_fairly(round, old self)
+    and is_handed_out(round, old @piles, @piles)
+
+  round = @take_turns(division)
+  hand_out(edit @piles, round)
+  @rounds.push(round)
+  @phase = :divided
+}
+
+fn Game.take_turns(self, division: Division) -> Round {
+  claim result.division == division and is_picked_fairly(result, self)
+  claim gives_each_lot_once(result)
+
+  order = picking_order(@room)
+  first = @place_sticker(order[0], division, taken: [])
+  second = @place_sticker(order[1], division, taken: [first.lot])
+  third = @place_sticker(order[2], division, taken: [first.lot, second.lot])
+  [left_over, ..] = lots.free_lots([first.lot, second.lot, third.lot]) else panic("no lot is left")
+  Round { division, stickers: [first, second, third], left_over }
+}
+
+fn hand_out(edit piles: Piles, round: Round) {
+  claim is_handed_out(round, old piles, piles)
+  claim if gives_each_lot_once(round) {
+    every object: Object {
+      if object.room() != round.division.room {
+        owner_count(piles, object) == owner_count(old piles, object)
+      } else if owner_count(old piles, object) == 0 {
+        owner_count(piles, object) == 1
+      }
+    }
+  }
+
+  for at in 0..sibling_count {
+    invariant every later in at..sibling_count { identical(piles[later], (old piles)[later]) }
+    invariant every done in 0..at {
+      has_gained(round, Sibling.all[done], (old piles)[done], piles[done])
+    }
+
+    piles[at].add_all(round.division.contents(round.lot_of(Sibling.all[at])))
+  }
+}
+
+fn Game.place_sticker(self, sibling: Sibling, division: Division, taken: [Lot]) -> Sticker {
+  claim result.sibling == sibling and is_best(result, division, taken, self)
+
+  theirs = @tastes[Int(sibling)]
+  lot = division.best_lot(taken, theirs, @pile(sibling))
+  Sticker { sibling, lot, object: division.favorite(lot, theirs, @pile(sibling)) }
+}
+
+// The siblings pick in the room's order, each from the lots that nobody has taken yet.
+spec fn is_picked_fairly(round: Round, before: Game) -> Bool {
+  order = picking_order(before.room)
+  [first, second, third] = round.stickers
+  (first.sibling, second.sibling, third.sibling) == (order[0], order[1], order[2])
+    and is_best(first, round.division, [], before)
+    and is_best(second, round.division, [first.lot], before)
+    and is_best(third, round.division, [first.lot, second.lot], before)
+    and not [first.lot, second.lot, third.lot].has(round.left_over)
+}
+
+// The sticker is on a free lot, and no other free lot would have added more to that sibling's pile.
+spec fn is_best(sticker: Sticker, division: Division, taken: [Lot], before: Game) -> Bool {
+  theirs = before.tastes[Int(sticker.sibling)]
+  pile = before.piles[Int(sticker.sibling)]
+  chosen = theirs.gain(pile, division.contents(sticker.lot))
+  not taken.has(sticker.lot) and every lot: Lot {
+    taken.has(lot) or theirs.gain(pile, division.contents(lot)) <= chosen
+  }
+}
+
+spec fn gives_each_lot_once(round: Round) -> Bool {
+  every lot: Lot {
+    [round.lot_of(:you), round.lot_of(:bea), round.lot_of(:cal), round.lot_of(:dot)].count(
+      each => each == lot
+    ) == 1
+  }
+}
+
+spec fn is_handed_out(round: Round, before: Piles, after: Piles) -> Bool {
+  every sibling: Sibling {
+    has_gained(round, sibling, before[Int(sibling)], after[Int(sibling)])
+  }
+}
+
+// The sibling keeps what they had, and gets their own lot and nothing else.
+spec fn has_gained(round: Round, sibling: Sibling, before: Pile, after: Pile) -> Bool {
+  every object: Object {
+    is_in_lot = object.room() == round.division.room
+      and round.division.places[object.slot()] == round.lot_of(sibling)
+    after.has(object) == (before.has(object) or is_in_lot)
+  }
+}
+
+// Goes to the next room, or ends the game after the last.
+pub fn Game.move_on(edit self) {
+  require @phase == :divided
+
+  claim @piles == old @piles
+
+  if @room.next() is some(next) { (@room, @phase) = (next, :dividing) } else { @phase = :over }
+}

@@ -1,0 +1,70 @@
+import ./helpers { taste_for }
+
+fn in_twos(room: Room) -> Division { Division { room, places: [0, 0, 1, 1, 2, 2, 3, 3] } }
+
+fn lots_picked(game: Game) -> List<(Sibling, Int)> {
+  round = game.rounds.last() else panic("no room has been divided")
+  round.stickers.map(sticker => (sticker.sibling, sticker.lot))
+}
+
+test "each sibling picks the best lot that's left, and the player gets the last" {
+  var game = Game.new([
+    taste_for([(:portrait, 9)]),
+    taste_for([(:portrait, 5)]),
+    taste_for([(:portrait, 9), (:left_spaniel, 2)]),
+    taste_for([(:guest_book, 3)]),
+  ])
+  game.divide(in_twos(:hall))
+  expect lots_picked(game) == [(:bea, 2), (:cal, 3), (:dot, 1)]
+  expect game.rounds[0].stickers.map(sticker => sticker.object)
+    == [:portrait, :left_spaniel, :guest_book]
+  expect game.pile(:you) == Set.of([:hall_clock, :coat_stand])
+  expect game.owner(:portrait) == :bea and game.owner(:teapot) is none
+}
+
+test "a tie goes to the lowest lot" {
+  flat = taste_for([])
+  var game = Game.new([flat, flat, flat, flat])
+  game.divide(in_twos(:hall))
+  expect lots_picked(game) == [(:bea, 0), (:cal, 1), (:dot, 2)]
+}
+
+test "a lot that completes a pair beats one that's worth more alone" {
+  flat = taste_for([])
+  dot = taste_for([(:teapot, 2), (:piano, 7)], [(:tea, 8)])
+  var game = Game.new([flat, flat, flat, dot])
+  for room in [Room.hall, :kitchen] {
+    game.divide(in_twos(room))
+    game.move_on()
+  }
+
+  expect game.owner(:teapot) == :dot
+  game.divide(in_twos(:parlor))
+  expect game.rounds[2].stickers[0] == Sticker { sibling: :dot, lot: 3, object: :teacups }
+}
+
+test "a division needs something in every lot" {
+  expect not in_twos(:hall).has_empty_lot()
+  empty = each(0..4)
+  var division = in_twos(:hall)
+  for edit place in division.places {
+    if place == empty { place = (empty + 1) % 4 }
+  }
+
+  expect division.has_empty_lot()
+}
+
+test "six rooms end the game, with every object owned" (seed: u32) {
+  var game = Game.deal(seed)
+  loved = game.tastes.map(each => Kind.all.filter(kind => each.interest(kind) == :loves))
+  expect Set.of(loved).size == 4
+  for room in Room.all {
+    expect game.phase == :dividing and game.room == room
+    game.divide(in_twos(room))
+    game.move_on()
+  }
+
+  expect game.phase == :over
+  expect Object.all.all(object => game.owner(object) is not none)
+  expect game.piles.map(pile => pile.size) == [12, 12, 12, 12]
+}

@@ -1,0 +1,52 @@
+// How a room is divided into lots, and which lot a sibling picks.
+import ./family { Sibling, sibling_count }
+import ./house { Object, Pile, Room, objects_per_room }
+import ./taste { Taste }
+
+pub const lot_count = sibling_count
+
+pub type Lot = Int where 0 <= it < lot_count
+
+pub const all_lots: [Lot; lot_count] = [0, 1, 2, 3]
+
+// `places` has the lot for each slot of the room, so no object can be left out or put in two.
+pub data Division { room: Room, places: [Lot; objects_per_room] }
+
+// The lot that a sibling picked, and the object in it that they wanted most.
+pub data Sticker { sibling: Sibling, lot: Lot, object: Object }
+
+pub fn Division.contents(self, lot: Lot) -> Pile {
+  claim every object: Object {
+    result.has(object) == (object.room() == @room and @places[object.slot()] == lot)
+  }
+
+  Set.of(Object.all.filter(object => object.room() == @room and @places[object.slot()] == lot))
+}
+
+pub fn Division.has_empty_lot(self) -> Bool { all_lots.any(lot => not @places.has(lot)) }
+
+pub fn free_lots(taken: [Lot]) -> List<Lot> {
+  claim every lot: Lot { result.has(lot) == not taken.has(lot) }
+
+  all_lots.filter(lot => not taken.has(lot))
+}
+
+// Returns the free lot that adds most to the pile. A tie goes to the lowest.
+pub fn Division.best_lot(self, taken: [Lot], taste: Taste, pile: Pile) -> Lot {
+  claim not taken.has(result)
+  claim every lot: Lot {
+    taken.has(lot) or taste.gain(pile, @contents(lot)) <= taste.gain(pile, @contents(result))
+  }
+
+  free = free_lots(taken)
+  free.max_by(lot => taste.gain(pile, @contents(lot))) else panic("no lot is free")
+}
+
+// Returns the object in the lot that would be missed most, counting any pair that it completes.
+pub fn Division.favorite(self, lot: Lot, taste: Taste, pile: Pile) -> Object {
+  contents = @contents(lot)
+  whole = pile.union(contents)
+  objects = contents.keys()
+  objects.min_by(object => taste.worth(whole.difference(Set.of([object]))))
+    else panic("a lot is never empty")
+}
