@@ -1,5 +1,5 @@
 // The four siblings, and the order in which they pick.
-import ./house { Room }
+import ./house { Object, Pile, Room }
 
 pub const sibling_count = 4
 
@@ -11,6 +11,20 @@ pub table Sibling | title: Str {
 }
 
 pub const others: [Sibling; 3] = [:bea, :cal, :dot]
+
+// One pile for each sibling, in the order above.
+pub type Piles = [Pile; sibling_count]
+
+pub spec fn owner_count(piles: Piles, object: Object) -> Int {
+  copies(piles[0], object)
+    + copies(piles[1], object)
+    + copies(piles[2], object)
+    + copies(piles[3], object)
+}
+
+spec fn copies(pile: Pile, object: Object) -> Int {
+  if pile.has(object) { 1 } else { 0 }
+}
 
 // Each of the six orders is used once, so nobody is favored. The player always comes after these.
 pub table picking_order(room: Room) -> [Sibling; 3] {

@@ -1,9 +1,12 @@
 // One game, from the deal to the last room. Only this module moves objects or holds the tastes.
 import random
-import ./family { Sibling, picking_order, sibling_count }
+import ./family { Piles, Sibling, owner_count, picking_order, sibling_count }
 import ./house { Kind, Object, Pile, Room }
 import ./lots { Division, Lot, Sticker }
+import ./swaps { Offer, is_swapped }
 import ./taste { Taste }
+
+pub const offers_per_room = 2
 
 pub type Phase = dividing | divided | over
 
@@ -14,7 +17,7 @@ pub fn Round.lot_of(self, sibling: Sibling) -> Lot {
   @stickers.first_where(sticker => sticker.sibling == sibling)?.lot else @left_over
 }
 
-type Piles = [Pile; sibling_count]
+pub data Answer { room: Room, offer: Offer, is_accepted: Bool }
 
 pub type Game {
   tastes: [Taste; sibling_count],
@@ -22,6 +25,7 @@ pub type Game {
   pub readonly room: Room = :hall,
   pub readonly phase: Phase = :dividing,
   pub readonly rounds: List<Round> = [],
+  pub readonly answers: List<Answer> = [],
 }
   // An object has exactly one owner once its room is divided, and none before that.
   claim every object: Object {
@@ -29,8 +33,14 @@ pub type Game {
   }
   // Private values never change.
   claim every method { @tastes == old @tastes }
+  // Whatever the player does, no other sibling's pile loses worth in their own eyes.
+  claim every method {
+    every sibling in family.others { own_worth(self, sibling) >= own_worth(old self, sibling) }
+  }
 
-spec fn owner_count(piles: Piles, object: Object) -> Int { piles.count(pile => pile.has(object)) }
+spec fn own_worth(game: Game, sibling: Sibling) -> Int {
+  game.tastes[Int(sibling)].worth(game.piles[Int(sibling)])
+}
 
 spec fn is_divided(room: Room, current: Room, phase: Phase) -> Bool {
   phase == :over or Int(room) < Int(current) or (room == current and phase == :divided)
@@ -72,7 +82,14 @@ pub fn Game.divide(edit self, division: Division) {
     and is_handed_out(round, old @piles, @piles)
 
   round = @take_turns(division)
+  spec before = @piles
   hand_out(edit @piles, round)
+  prove every at in 0..sibling_count {
+    @tastes[at].worth(@piles[at]) >= @tastes[at].worth(before[at])
+  } by {
+    taste.more_is_never_worse(@tastes[at], before[at], @piles[at])
+  }
+
   @rounds.push(round)
   @phase = :divided
 }
@@ -161,6 +178,28 @@ spec fn has_gained(round: Round, sibling: Sibling, before: Pile, after: Pile) ->
       and round.division.places[object.slot()] == round.lot_of(sibling)
     after.has(object) == (before.has(object) or is_in_lot)
   }
+}
+
+pub fn Game.offers_left(self) -> Int {
+  offers_per_room - @answers.count(answer => answer.room == @room)
+}
+
+// Makes the swap if the sibling accepts it, and returns whether they did.
+pub fn Game.propose(edit self, offer: Offer) -> Bool {
+  require @phase == :divided and @offers_left() > 0 and offer.is_possible(@piles)
+
+  claim result == offer.appeals_to(old @tastes[Int(offer.to)], old @piles[Int(offer.to)])
+  claim if result {
+    own_worth(self, offer.to) > own_worth(old self, offer.to)
+      and is_swapped(offer, old @piles, @piles)
+  } else {
+    identical(@piles, old @piles)
+  }
+
+  is_accepted = offer.appeals_to(@tastes[Int(offer.to)], @pile(offer.to))
+  if is_accepted { offer.carry_out(edit @piles) }
+  @answers.push(Answer { room: @room, offer, is_accepted })
+  is_accepted
 }
 
 // Goes to the next room, or ends the game after the last.

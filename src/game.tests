@@ -68,3 +68,46 @@ test "six rooms end the game, with every object owned" (seed: u32) {
   expect Object.all.all(object => game.owner(object) is not none)
   expect game.piles.map(pile => pile.size) == [12, 12, 12, 12]
 }
+
+// After the hall, Bea has the clock and the coat stand, and the player has the kite and a spaniel.
+fn game_where_bea_values(kite: u8) -> Game {
+  flat = taste_for([])
+  bea = taste_for([(:hall_clock, 9), (:coat_stand, 3), (:box_kite, kite)])
+  var game = Game.new([flat, bea, flat, flat])
+  game.divide(in_twos(:hall))
+  game
+}
+
+test "a swap is accepted for a gain, and refused for a tie or a loss" {
+  kite = each(u8(2), 3, 4)
+  var game = game_where_bea_values(kite)
+  offer = Offer { to: :bea, give: Set.of([:box_kite]), get: Set.of([:coat_stand]) }
+  expect game.propose(offer) == (kite == 4)
+  expect game.owner(:box_kite) == if kite == 4 { Sibling.bea } else { :you }
+  expect game.owner(:coat_stand) == if kite == 4 { Sibling.you } else { :bea }
+  expect game.answers == [Answer { room: :hall, offer, is_accepted: kite == 4 }]
+}
+
+test "a second object can sweeten an offer, and each room allows two offers" {
+  var game = game_where_bea_values(kite: 3)
+  get = Set.of([Object.coat_stand])
+  expect not game.propose(Offer { to: :bea, give: Set.of([:box_kite]), get })
+  expect game.offers_left() == 1
+  expect game.propose(Offer { to: :bea, give: Set.of([:box_kite, :left_spaniel]), get })
+  expect game.offers_left() == 0 and game.pile(:you) == get
+  game.move_on()
+  expect game.offers_left() == 2
+}
+
+test "a sibling won't break up a pair for something that beats only its half" {
+  flat = taste_for([])
+  cal = taste_for([], [(:baking, 8)])
+  var game = Game.new([flat, flat, cal, flat])
+  game.divide(in_twos(:hall))
+  game.move_on()
+  game.divide(Division { room: :kitchen, places: [1, 1, 0, 2, 2, 3, 3, 0] })
+  expect game.owner(:mixing_bowl) == :cal and game.owner(:recipe_book) == :cal
+  three = Set.of(game.pile(:you).keys()[..3])
+  expect not game.propose(Offer { to: :cal, give: three, get: Set.of([:mixing_bowl]) })
+  expect game.propose(Offer { to: :cal, give: three, get: Set.of([:brass_bell]) })
+}

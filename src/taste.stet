@@ -30,13 +30,30 @@ pub fn Taste.bonus(self, pair: Pair) -> Int { @bonuses[Int(pair)] }
 pub fn Taste.interest(self, kind: Kind) -> Interest { @interests[Int(kind)] }
 
 pub fn Taste.worth(self, pile: Pile) -> Int {
-  objects = Object.all.sum(object => if pile.has(object) { @value(object) } else { 0 })
-  pairs = Pair.all.sum(pair => if pair.is_in(pile) { @bonus(pair) } else { 0 })
-  objects + pairs
+  Object.all.sum(object => @value_in(pile, object)) + Pair.all.sum(pair => @bonus_in(pile, pair))
+}
+
+fn Taste.value_in(self, pile: Pile, object: Object) -> Int {
+  if pile.has(object) { @value(object) } else { 0 }
+}
+
+fn Taste.bonus_in(self, pile: Pile, pair: Pair) -> Int {
+  if pair.is_in(pile) { @bonus(pair) } else { 0 }
 }
 
 // What `more` would add to a pile, with any pairs that it completes.
 pub fn Taste.gain(self, pile: Pile, more: Pile) -> Int { @worth(pile.union(more)) - @worth(pile) }
+
+pub proof fn more_is_never_worse(taste: Taste, less: Pile, more: Pile) {
+  require every object: Object {
+    if less.has(object) { more.has(object) }
+  }
+
+  claim taste.worth(less) <= taste.worth(more)
+
+  sum_le(Object.all, object => taste.value_in(less, object), object => taste.value_in(more, object))
+  sum_le(Pair.all, pair => taste.bonus_in(less, pair), pair => taste.bonus_in(more, pair))
+}
 
 // Everyone is dealt the same numbers in different places, so the whole house is worth the same to
 // each, and one game's score can be compared with another's.
