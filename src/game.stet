@@ -1,5 +1,6 @@
 // One game, from the deal to the last room. Only this module moves objects or holds the tastes.
 import random
+import ./ending { Ending }
 import ./family { Piles, Sibling, owner_count, picking_order, sibling_count }
 import ./house { Kind, Object, Pile, Room }
 import ./lots { Division, Lot, Sticker }
@@ -209,4 +210,16 @@ pub fn Game.move_on(edit self) {
   claim @piles == old @piles
 
   if @room.next() is some(next) { (@room, @phase) = (next, :dividing) } else { @phase = :over }
+}
+
+// This is the only way for other modules to get at a sibling's values.
+pub fn Game.ending(self) -> Ending? {
+  claim (result is none) == (@phase != :over)
+  claim if result is some(shown) {
+    shown.tastes == @tastes
+      and shown.piles == @piles
+      and every object: Object { owner_count(shown.piles, object) == 1 }
+  }
+
+  if @phase == :over { Ending { tastes: @tastes, piles: @piles } } else { none }
 }

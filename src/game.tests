@@ -61,10 +61,11 @@ test "six rooms end the game, with every object owned" (seed: u32) {
   for room in Room.all {
     expect game.phase == :dividing and game.room == room
     game.divide(in_twos(room))
+    expect game.ending() is none
     game.move_on()
   }
 
-  expect game.phase == :over
+  expect game.ending()?.tastes == Game.deal(seed).tastes
   expect Object.all.all(object => game.owner(object) is not none)
   expect game.piles.map(pile => pile.size) == [12, 12, 12, 12]
 }

@@ -1,0 +1,32 @@
+// What comes out when the house is empty: everyone's values, who envies whom, and the score.
+import ./family { Piles, Sibling, sibling_count }
+import ./taste { Taste }
+
+pub const envy_penalty = 10
+
+pub data Ending { tastes: [Taste; sibling_count], piles: Piles }
+
+pub fn Ending.taste(self, sibling: Sibling) -> read Taste { @tastes[Int(sibling)] }
+
+// What the owner's pile would be worth to the judge.
+pub fn Ending.worth(self, judge: Sibling, owner: Sibling) -> Int {
+  @taste(judge).worth(@piles[Int(owner)])
+}
+
+pub fn Ending.envies(self, judge: Sibling, owner: Sibling) -> Bool {
+  spec theirs = @tastes[Int(judge)]
+  claim result == (theirs.worth(@piles[Int(owner)]) > theirs.worth(@piles[Int(judge)]))
+
+  @worth(judge, owner) > @worth(judge, judge)
+}
+
+pub fn Ending.envied_by(self, judge: Sibling) -> List<Sibling> {
+  claim every owner: Sibling { result.has(owner) == @envies(judge, owner) }
+  claim not result.has(judge)
+
+  Sibling.all.filter(owner => @envies(judge, owner))
+}
+
+pub fn Ending.envy_count(self) -> Int { Sibling.all.sum(judge => @envied_by(judge).size) }
+
+pub fn Ending.score(self) -> Int { @worth(:you, :you) - envy_penalty * @envy_count() }
