@@ -9,7 +9,7 @@ const pairs_each = 4
 
 // `values` are shuffled among the eight objects of a kind.
 pub table Interest | values: [u8; 8] {
-  loves            | [6, 6, 7, 7, 8, 8, 9, 9]
+  loves            | [8, 8, 8, 9, 9, 9, 10, 10]
   likes            | [3, 3, 4, 4, 4, 4, 5, 5]
   neutral          | [1, 1, 1, 1, 1, 2, 2, 2]
 }

@@ -16,12 +16,12 @@ test "every deal has the shape that the title screen describes" (seed: u32, love
   expect Kind.all.count(kind => taste.interest(kind) == :likes) == 2
   expect Set.of(taste.keepsakes).size == 2
   expect Pair.all.map(pair => taste.bonus(pair)).filter(bonus => bonus > 0) == [8, 8, 8, 8]
-  expect taste.worth(Set.of(Object.all)) == 201
+  expect taste.worth(Set.of(Object.all)) == 212
 
   for object in Object.all {
     usual = taste.value(object) - if taste.keepsakes.has(object) { 6 } else { 0 }
     match taste.interest(object.kind) {
-      :loves => expect 6 <= usual <= 9
+      :loves => expect 8 <= usual <= 10
       :likes => expect 3 <= usual <= 5
       :neutral => expect 1 <= usual <= 2
     }
