@@ -1,10 +1,31 @@
-// The state of the interface, and what each key does to it.
+// The state of the interface: which screen is showing, and which one a key leads to.
 import extra/tui { Key }
+import ./dividing_screen { Draft }
+import ./game { Game }
 
-pub type App { pub readonly has_quit: Bool = false }
+pub type Screen = title | dividing(Draft)
 
-pub fn App.new() -> App { App {} }
+pub type App {
+  pub readonly game: Game,
+  pub readonly screen: Screen = :title,
+  pub readonly has_quit: Bool = false,
+}
+
+// The number of the house decides the deal.
+pub fn App.new(house: u32) -> App { App { game: Game.deal(house) } }
 
 pub fn App.press(edit self, key: Key) {
   if key is :char('q') { @has_quit = true }
+  match edit @screen {
+    :title => if key is :enter | :char(' ') { @screen = :dividing(Draft.new()) }
+    :dividing(draft) => if draft.press(key, @game.room) is some(division) {
+      @game.divide(division)
+      @move_on()
+    }
+  }
+}
+
+fn App.move_on(edit self) {
+  @game.move_on()
+  if @game.phase == :over { @has_quit = true } else { @screen = :dividing(Draft.new()) }
 }

@@ -30,7 +30,7 @@ pub table Object | title: Str        | kind: Kind {
   coat_stand     | "coat stand"      | :furniture
   brass_bell     | "brass bell"      | :music
   guest_book     | "guest book"      | :books
-  portrait       | "Gran's portrait" | :pictures
+  portrait       | "family portrait" | :pictures
   harbor_print   | "harbor print"    | :pictures
   box_kite       | "box kite"        | :games
   left_spaniel   | "left spaniel"    | :china
@@ -56,7 +56,7 @@ pub table Object | title: Str        | kind: Kind {
   desk           | "writing desk"    | :furniture
   footstool      | "footstool"       | :furniture
   sheet_music    | "sheet music"     | :music
-  diaries        | "Dad's diaries"   | :books
+  diaries        | "war diaries"     | :books
   encyclopedia   | "encyclopedia"    | :books
   projector      | "projector"       | :pictures
   chessmen       | "chessmen"        | :games
@@ -66,7 +66,7 @@ pub table Object | title: Str        | kind: Kind {
   music_box      | "music box"       | :music
   love_letters   | "love letters"    | :books
   photo_album    | "photo album"     | :pictures
-  sketches       | "Mom's sketches"  | :pictures
+  watercolors    | "watercolors"     | :pictures
   dollhouse      | "dollhouse"       | :games
   wash_jug       | "wash jug"        | :china
   right_spaniel  | "right spaniel"   | :china

@@ -1,5 +1,8 @@
 // The styles and small drawing tools that the screens share.
-import extra/tui { Frame, Run, Style }
+import extra/tui { Color, Frame, Run, Style }
+import ./family { Sibling }
+import ./game { Game }
+import ./house { Object, Room }
 
 // Every screen is laid out for a page of this size.
 pub const page_columns = 80
@@ -8,8 +11,47 @@ pub const page_rows = 24
 pub const plain = Style {}
 pub const bold = Style { bold: true }
 pub const faint = Style { dim: true }
+pub const selected = Style { reverse: true }
+pub const warning = Style { color: :red, bold: true }
+
+table color(sibling: Sibling) -> Color {
+  :you => :yellow
+  :bea => :magenta
+  :cal => :cyan
+  :dot => :green
+}
+
+pub fn style_of(sibling: Sibling) -> Style { Style { color: color(sibling) } }
 
 pub fn run(text: Str, style: Style = plain) -> Run { Run { text, style } }
+
+pub fn name(sibling: Sibling) -> Run {
+  run(sibling.title, Style { ..style_of(sibling), bold: true })
+}
+
+pub fn label(object: Object) -> Text { "{object.kind.symbol} {object.title}" }
+
+// Writes text so that it ends just before the column `end`.
+pub fn put_right(edit page: Frame, end: Int, row: Int, text: Str, style: Style) {
+  page.put(end - text.char_count(), row, text, style)
+}
+
+// The first row shows the way through the house, and what the player has so far.
+pub fn put_progress(edit page: Frame, game: Game) {
+  page.put_row(1, 0, Room.all.map(room => {
+    run(
+      " {room.title} ",
+      if room == game.room {
+        Style { bold: true, reverse: true }
+      } else {
+        Style { dim: true, strike: Int(room) < Int(game.room) }
+      },
+    )
+  }))
+
+  worth = game.your_taste().worth(game.pile(:you))
+  put_right(edit page, page_columns - 1, 0, "Your pile is worth {worth}", style_of(:you))
+}
 
 // Lists the keys that work on this screen, each with what it does, in the last row.
 pub fn put_keys(edit page: Frame, keys: [(Str, Str)]) {

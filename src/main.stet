@@ -10,7 +10,11 @@ import ./app { App }
 import ./view
 
 // Divide the family house among four siblings, and learn what they treasure.
-data Options is cli.Cli {}
+data Options {
+  house: u32?,  // play the deal with this number, instead of a random one
+}
+
+Options is cli.Cli { house as "--house NUMBER" }
 
 // How long the program has to finish after a signal such as SIGTERM.
 const time_to_stop = 5s
@@ -30,8 +34,8 @@ fn run_on_screen(edit app: App) -> ui.Ending {
 }
 
 fn main() -> u8 {
-  _ = cli.read<Options>("stickers") catch e { return cli.report(e) }
-  var app = App.new()
+  options = cli.read<Options>("stickers") catch e { return cli.report(e) }
+  var app = App.new(options.house else u32(Random.below(100_000)))
   ending = run_on_screen(edit app) catch e {
     return io.report(1, "stickers: can't use the terminal: {e}")
   }

@@ -67,5 +67,5 @@ pub fn draw(edit page: Frame) {
     row += 1
   }
 
-  ink.put_keys(edit page, [("q", "quit")])
+  ink.put_keys(edit page, [("Enter", "go in"), ("q", "quit")])
 }

@@ -22,7 +22,14 @@ pub fn show(edit app: App) {
     }
 
     var page = Frame.new((page_columns, page_rows))
-    title_screen.draw(edit page)
+    draw(edit page, app)
     frame.put_frame((frame.columns - page_columns) / 2, (frame.rows - page_rows) / 2, page)
   })
+}
+
+fn draw(edit page: Frame, app: App) {
+  match app.screen {
+    :title => title_screen.draw(edit page)
+    :dividing(draft) => draft.draw(edit page, app.game)
+  }
 }

@@ -1,6 +1,6 @@
 // Returns the text on a terminal of this size after these keys are typed.
 fn screen_after(keys: Str, size: (Int, Int) = (80, 24)) -> Text {
-  var app = App.new(), session = ui.Session.new(size)
+  var app = App.new(7), session = ui.Session.new(size)
   session.send_keys(keys)
   frame = session.render((edit provider) => with ui.View = edit provider { show(edit app) })
   frame.text()
@@ -13,4 +13,35 @@ test "the first screen has the rules" {
 test "a small window asks to be enlarged, and a large one centers the page" {
   expect screen_after("", each((79, 24), (80, 23))).contains("Enlarge the window")
   expect screen_after("", (100, 30)).lines()[4].starts_with(" ".repeat(12) + "STICKERS")
+}
+
+const up = "\x1b[A"
+const down = "\x1b[B"
+const right = "\x1b[C"
+const left = "\x1b[D"
+
+// Returns the words of the first line that has this text, with one space between them.
+fn line_with(screen: Str, text: Str) -> Text {
+  line = screen.lines().first_where(each => each.contains(text)) else panic("no {text} in {screen}")
+  line.words().list().join(" ")
+}
+
+test "a digit puts an object in a lot and moves down, and arrows change it" {
+  expect line_with(screen_after("\r31"), "hall clock").starts_with("3 ╥ hall clock")
+  expect line_with(screen_after("\r31"), "▸").starts_with("▸ · ♪ brass bell")
+  expect line_with(screen_after("\r31{up}{left}"), "▸").starts_with("▸ 4 ╥ coat stand")
+  expect line_with(screen_after("\r{up}{right}{right}"), "▸").starts_with("▸ 2 ∪ left spaniel")
+  expect screen_after("\r{down}059x") == screen_after("\r{down}")
+}
+
+test "a room can't be handed in with an object left out or a lot empty" {
+  expect screen_after("\r1234{down}123\r").contains("Choose a lot for the family portrait first.")
+  expect screen_after("\r11223311\r").contains("Every lot needs something in it.")
+  expect screen_after("\r11111111").contains("and 4 more")
+}
+
+test "the next room shows who has the other half of a pair" {
+  screen = screen_after("\r11223344\r11223344\r")
+  expect screen.contains("only ever allowed in here")
+  expect line_with(screen, "teacups").ends_with("teapot (Cal)")
 }

@@ -1,0 +1,73 @@
+// Draws a room's objects, and the four lots that they're sorted into.
+import extra/tui { Frame, Run, Style }
+import ./game { Game }
+import ./house { Object, Slot, objects_per_room }
+import ./ink { faint, plain, run }
+import ./lots { Lot, lot_count }
+
+const table_row = 3
+const lots_row = 12
+const lot_width = 20
+
+// The most that one lot can hold once each of the others has something.
+const lot_height = objects_per_room - (lot_count - 1)
+
+// The first row below the picture.
+pub const end_row = lots_row + lot_height + 2
+
+pub fn put_objects(edit page: Frame, game: Game, places: [Lot?], cursor: Slot?) {
+  ink.put_progress(edit page, game)
+  page.put(2, 1, game.room.mood, Style { dim: true, italic: true })
+  page.put(2, table_row, "Lot  Object             Kind       To you          Goes with", faint)
+  for slot, place in places {
+    object = game.room.object(slot)
+    value = game.your_taste().value(object)
+    row = table_row + 1 + slot
+    is_selected = cursor == slot
+    if is_selected { page.put(1, row, "▸", ink.bold) }
+    page.put(3, row, if place is some(lot) { "{lot + 1}" } else { "·" }, ink.bold)
+    page.put(6, row, " {ink.label(object)} ", if is_selected { ink.selected } else { plain })
+    page.put(26, row, object.kind.name, faint)
+    page.put(37, row, "{value}".pad_start(2) + " " + "■".repeat(value), ink.style_of(:you))
+    page.put_row(53, row, other_half(game, object))
+  }
+}
+
+// Says where the other half of an object's pair is, and what the pair would add for the player.
+pub fn other_half(game: Game, object: Object) -> List<Run> {
+  pair = object.pair() else return []
+  other = pair.other_half(object)
+  place = if game.owner(other) is some(owner) {
+    ink.name(owner)
+  } else {
+    run(if other.room() == game.room { "here" } else { other.room().title }, faint)
+  }
+
+  bonus = game.your_taste().bonus(pair)
+  bonus_text = if bonus > 0 { " +{bonus}" } else { "" }
+  [run("{other.title} ("), place, run(")"), run(bonus_text, ink.style_of(:you))]
+}
+
+pub fn put_lot(edit page: Frame, game: Game, lot: Lot, objects: [Object]) {
+  (left, bottom) = (lot * lot_width, lots_row + lot_height + 1)
+  edge = "─".repeat(lot_width - 2)
+  page.put(left, lots_row, "╭{edge}╮", faint)
+  for row in lots_row + 1..bottom {
+    page.put(left, row, "│" + " ".repeat(lot_width - 2) + "│", faint)
+  }
+
+  page.put(left, bottom, "╰{edge}╯", faint)
+  page.put(left + 1, lots_row, " Lot {lot + 1} ", ink.bold)
+
+  shown = if objects.size > lot_height { objects[..lot_height - 1] } else { objects }
+  for i, object in shown {
+    page.put(left + 1, lots_row + 1 + i, ink.label(object), plain)
+  }
+
+  if shown.size < objects.size {
+    page.put(left + 3, bottom - 1, "and {objects.size - shown.size} more", faint)
+  }
+
+  gain = game.your_taste().gain(game.pile(:you), Set.of(objects))
+  ink.put_right(edit page, left + lot_width - 1, bottom, " +{gain} to you ", ink.style_of(:you))
+}
