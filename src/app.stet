@@ -2,8 +2,10 @@
 import extra/tui { Key }
 import ./dividing_screen { Draft }
 import ./game { Game }
+import ./lots { Division }
+import ./stickers_screen { Picking }
 
-pub type Screen = title | dividing(Draft)
+pub type Screen = title | dividing(Draft) | picking(Picking)
 
 pub type App {
   pub readonly game: Game,
@@ -18,11 +20,16 @@ pub fn App.press(edit self, key: Key) {
   if key is :char('q') { @has_quit = true }
   match edit @screen {
     :title => if key is :enter | :char(' ') { @screen = :dividing(Draft.new()) }
-    :dividing(draft) => if draft.press(key, @game.room) is some(division) {
-      @game.divide(division)
-      @move_on()
-    }
+    :dividing(draft) => if draft.press(key, @game.room) is some(division) { @divide(division) }
+    :picking(picking) => if picking.press(key) { @move_on() }
   }
+}
+
+fn App.divide(edit self, division: Division) {
+  before = @game
+  @game.divide(division)
+  round = @game.rounds.last() else panic("a room has just been divided")
+  @screen = :picking(Picking.new(before, round))
 }
 
 fn App.move_on(edit self) {

@@ -1,9 +1,10 @@
 // Draws a room's objects, and the four lots that they're sorted into.
 import extra/tui { Frame, Run, Style }
+import ./family { Sibling }
 import ./game { Game }
 import ./house { Object, Slot, objects_per_room }
 import ./ink { faint, plain, run }
-import ./lots { Lot, lot_count }
+import ./lots { Division, Lot, Sticker, lot_count }
 
 const table_row = 3
 const lots_row = 12
@@ -70,4 +71,26 @@ pub fn put_lot(edit page: Frame, game: Game, lot: Lot, objects: [Object]) {
 
   gain = game.your_taste().gain(game.pile(:you), Set.of(objects))
   ink.put_right(edit page, left + lot_width - 1, bottom, " +{gain} to you ", ink.style_of(:you))
+}
+
+// Labels a lot that's already drawn with the name of whoever gets it.
+pub fn put_taker(edit page: Frame, lot: Lot, taker: Sibling) {
+  style = Style { ..ink.style_of(taker), bold: true, reverse: true }
+  page.put(
+    lot * lot_width + 1,
+    lots_row,
+    " Lot {lot + 1}: {taker.title}".pad_end(lot_width - 2),
+    style,
+  )
+}
+
+// Marks the sticker's object, both in the table and in its lot.
+pub fn put_sticker(edit page: Frame, division: Division, sticker: Sticker) {
+  style = Style { ..ink.style_of(sticker.sibling), bold: true }
+  row = table_row + 1 + sticker.object.slot()
+  page.put(5, row, "● {ink.label(sticker.object)}", style)
+
+  position = division.contents(sticker.lot).position(sticker.object) else panic("it's in its lot")
+  text = ink.label(sticker.object).pad_end(lot_width - 3) + "●"
+  page.put(sticker.lot * lot_width + 1, lots_row + 1 + position, text, style)
 }

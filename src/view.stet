@@ -31,5 +31,6 @@ fn draw(edit page: Frame, app: App) {
   match app.screen {
     :title => title_screen.draw(edit page)
     :dividing(draft) => draft.draw(edit page, app.game)
+    :picking(picking) => picking.draw(edit page)
   }
 }

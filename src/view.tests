@@ -19,6 +19,7 @@ const up = "\x1b[A"
 const down = "\x1b[B"
 const right = "\x1b[C"
 const left = "\x1b[D"
+const whole_room = "11223344\r   "
 
 // Returns the words of the first line that has this text, with one space between them.
 fn line_with(screen: Str, text: Str) -> Text {
@@ -41,7 +42,17 @@ test "a room can't be handed in with an object left out or a lot empty" {
 }
 
 test "the next room shows who has the other half of a pair" {
-  screen = screen_after("\r11223344\r11223344\r")
+  screen = screen_after("\r{whole_room}{whole_room}")
   expect screen.contains("only ever allowed in here")
   expect line_with(screen, "teacups").ends_with("teapot (Cal)")
+}
+
+test "the stickers go on one at a time, and the player's pile isn't counted early" {
+  first = screen_after("\r11223344\r")
+  expect first.contains("Lot 2: Bea") and first.contains("Cal is still looking")
+  expect not first.contains(": Cal") and first.contains("Your pile is worth 0")
+
+  last = screen_after("\r11223344\r  ")
+  expect last.contains("Bea gets lost in the guest book, and takes lot 2.")
+  expect last.contains("Lot 3: You") and last.contains("You keep lot 3.")
 }

@@ -1,0 +1,67 @@
+// Where the siblings put their stickers on, one at a time.
+import extra/tui { Frame, Key, Run }
+import ./game { Game, Round }
+import ./house { Kind }
+import ./ink { faint, run }
+import ./lots { Sticker, all_lots }
+import ./room_picture
+
+// The room has already been shared out, so this draws the game as it was `before`.
+pub type Picking { before: Game, round: Round, shown: Int = 1 } where 1 <= shown <= 3
+
+pub fn Picking.new(take before: Game, round: Round) -> Picking { Picking { before, round } }
+
+fn Picking.is_finished(self) -> Bool { @shown == @round.stickers.size }
+
+// Returns true when the player has seen every sticker, and goes on.
+pub fn Picking.press(edit self, key: Key) -> Bool {
+  if key is not :enter | :char(' ') { return false }
+  if @is_finished() { return true }
+  @shown += 1
+  false
+}
+
+pub fn Picking.draw(self, edit page: Frame) {
+  division = @round.division
+  room_picture.put_objects(edit page, @before, division.places.map(lot => some(lot)), none)
+  for lot in all_lots {
+    room_picture.put_lot(edit page, @before, lot, division.contents(lot).keys())
+  }
+
+  row = room_picture.end_row
+  for turn, sticker in @round.stickers[..@shown] {
+    room_picture.put_taker(edit page, sticker.lot, sticker.sibling)
+    room_picture.put_sticker(edit page, division, sticker)
+    page.put_row(1, row + turn, narration(sticker))
+  }
+
+  if @is_finished() {
+    room_picture.put_taker(edit page, @round.left_over, :you)
+    page.put_row(1, row + 3, [ink.name(:you), run(" keep lot {@round.left_over + 1}.")])
+  } else {
+    next = @round.stickers[@shown].sibling
+    page.put(1, row + @shown, "{next.title} is still looking…", faint)
+  }
+
+  ink.put_keys(edit page, [("Enter", "go on"), ("q", "quit")])
+}
+
+// What a sibling does only depends on the object's kind, so it gives nothing more away.
+table gesture(kind: Kind) -> Str {
+  :furniture => "runs a hand over"
+  :music     => "starts humming at the sight of"
+  :books     => "gets lost in"
+  :pictures  => "looks for a long time at"
+  :games     => "can't help playing with"
+  :china     => "very carefully dusts"
+}
+
+fn narration(sticker: Sticker) -> List<Run> {
+  object = sticker.object
+  [
+    ink.name(sticker.sibling),
+    run(" {gesture(object.kind)} the "),
+    run(object.title, ink.style_of(sticker.sibling)),
+    run(", and takes lot {sticker.lot + 1}."),
+  ]
+}
