@@ -1,20 +1,22 @@
 // The state of the interface: which screen is showing, and which one a key leads to.
 import extra/tui { Key }
 import ./dividing_screen { Draft }
+import ./ending_screen { Finale }
 import ./game { Game }
 import ./lots { Division }
 import ./stickers_screen { Picking }
 
-pub type Screen = title | dividing(Draft) | picking(Picking)
+pub type Screen = title | dividing(Draft) | picking(Picking) | ending(Finale)
 
 pub type App {
+  pub readonly house_number: u32,
   pub readonly game: Game,
   pub readonly screen: Screen = :title,
   pub readonly has_quit: Bool = false,
 }
 
 // The number of the house decides the deal.
-pub fn App.new(house: u32) -> App { App { game: Game.deal(house) } }
+pub fn App.new(house_number: u32) -> App { App { house_number, game: Game.deal(house_number) } }
 
 pub fn App.press(edit self, key: Key) {
   if key is :char('q') { @has_quit = true }
@@ -22,7 +24,13 @@ pub fn App.press(edit self, key: Key) {
     :title => if key is :enter | :char(' ') { @screen = :dividing(Draft.new()) }
     :dividing(draft) => if draft.press(key, @game.room) is some(division) { @divide(division) }
     :picking(picking) => if picking.press(key) { @move_on() }
+    :ending(finale) => if key is :char('r') { @play_again() } else { finale.press(key) }
   }
+}
+
+fn App.play_again(edit self) {
+  self = App.new(@house_number +% 1)
+  @screen = :dividing(Draft.new())
 }
 
 fn App.divide(edit self, division: Division) {
@@ -34,5 +42,9 @@ fn App.divide(edit self, division: Division) {
 
 fn App.move_on(edit self) {
   @game.move_on()
-  if @game.phase == :over { @has_quit = true } else { @screen = :dividing(Draft.new()) }
+  @screen = if @game.ending() is some(ending) {
+    :ending(Finale.new(ending))
+  } else {
+    :dividing(Draft.new())
+  }
 }

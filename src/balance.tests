@@ -3,7 +3,7 @@ import random { Rng }
 import ./ending { Ending }
 import ./family { Sibling }
 import ./game { Game }
-import ./house { Kind, Object, Room }
+import ./house { Kind, Room }
 import ./lots { Division }
 
 const game_count = 200
@@ -23,7 +23,7 @@ fn play(seed: Int, player: Player) -> Ending {
 // Baits a lot for each sibling with what they seem to love, keeps the best two objects that are
 // left, and spreads the rest over the baited lots.
 fn bait_and_keep(game: Game, room: Room, player: Player, edit rng: Rng) -> Division {
-  var left = Object.all.filter(object => object.room() == room)
+  var left = room.objects()
   rng.shuffle(edit left)
   left.sort_by_int(object => game.your_taste().value(object))
 

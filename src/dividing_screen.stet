@@ -2,7 +2,7 @@
 import extra/tui { Frame, Key }
 import ./family { Sibling, picking_order }
 import ./game { Game }
-import ./house { Object, Room, Slot, objects_per_room }
+import ./house { Room, Slot, objects_per_room }
 import ./ink { faint, run }
 import ./lots { Division, Lot, all_lots, lot_count }
 import ./room_picture
@@ -59,7 +59,7 @@ fn Draft.hand_in(edit self, room: Room) -> Division? {
 pub fn Draft.draw(self, edit page: Frame, game: Game) {
   room_picture.put_objects(edit page, game, @places, @cursor)
   for lot in all_lots {
-    objects = Object.all.filter(each => each.room() == game.room and @places[each.slot()] == lot)
+    objects = game.room.objects().filter(each => @places[each.slot()] == lot)
     room_picture.put_lot(edit page, game, lot, objects)
   }
 

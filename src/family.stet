@@ -15,6 +15,10 @@ pub const others: [Sibling; 3] = [:bea, :cal, :dot]
 // One pile for each sibling, in the order above.
 pub type Piles = [Pile; sibling_count]
 
+pub fn owner(piles: Piles, object: Object) -> Sibling? {
+  Sibling.all.first_where(sibling => piles[Int(sibling)].has(object))
+}
+
 pub spec fn owner_count(piles: Piles, object: Object) -> Int {
   copies(piles[0], object)
     + copies(piles[1], object)

@@ -22,7 +22,7 @@ pub data Answer { room: Room, offer: Offer, is_accepted: Bool }
 
 pub type Game {
   tastes: [Taste; sibling_count],
-  piles: Piles,
+  pub readonly piles: Piles,
   pub readonly room: Room = :hall,
   pub readonly phase: Phase = :dividing,
   pub readonly rounds: List<Round> = [],
@@ -65,9 +65,7 @@ pub fn Game.deal(seed: Int) -> Game {
 
 pub fn Game.pile(self, sibling: Sibling) -> read Pile { @piles[Int(sibling)] }
 
-pub fn Game.owner(self, object: Object) -> Sibling? {
-  Sibling.all.first_where(sibling => @pile(sibling).has(object))
-}
+pub fn Game.owner(self, object: Object) -> Sibling? { family.owner(@piles, object) }
 
 pub fn Game.your_taste(self) -> read Taste { @tastes[Int(Sibling.you)] }
 

@@ -118,4 +118,6 @@ pub fn Pair.other_half(self, half: Object) -> Object {
 
 pub fn Room.object(self, slot: Slot) -> Object { Object.all[Int(self) * objects_per_room + slot] }
 
+pub fn Room.objects(self) -> List<Object> { Object.all.filter(object => object.room() == self) }
+
 pub fn Room.next(self) -> Room? { Room.all.get(Int(self) + 1) }

@@ -12,6 +12,7 @@ pub const plain = Style {}
 pub const bold = Style { bold: true }
 pub const faint = Style { dim: true }
 pub const selected = Style { reverse: true }
+pub const heading = Style { bold: true, reverse: true }
 pub const warning = Style { color: :red, bold: true }
 
 table color(sibling: Sibling) -> Color {
@@ -29,6 +30,10 @@ pub fn name(sibling: Sibling) -> Run {
   run(sibling.title, Style { ..style_of(sibling), bold: true })
 }
 
+pub fn tab(title: Str, is_open: Bool) -> Run {
+  run(" {title} ", if is_open { heading } else { faint })
+}
+
 pub fn label(object: Object) -> Text { "{object.kind.symbol} {object.title}" }
 
 // Writes text so that it ends just before the column `end`.
@@ -38,17 +43,7 @@ pub fn put_right(edit page: Frame, end: Int, row: Int, text: Str, style: Style) 
 
 // The first row shows the way through the house, and what the player has so far.
 pub fn put_progress(edit page: Frame, game: Game) {
-  page.put_row(1, 0, Room.all.map(room => {
-    run(
-      " {room.title} ",
-      if room == game.room {
-        Style { bold: true, reverse: true }
-      } else {
-        Style { dim: true, strike: Int(room) < Int(game.room) }
-      },
-    )
-  }))
-
+  page.put_row(1, 0, Room.all.map(room => tab(room.title, is_open: room == game.room)))
   worth = game.your_taste().worth(game.pile(:you))
   put_right(edit page, page_columns - 1, 0, "Your pile is worth {worth}", style_of(:you))
 }

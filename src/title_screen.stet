@@ -1,5 +1,5 @@
 // The first screen, which has the rules.
-import extra/tui { Frame, Style }
+import extra/tui { Frame }
 import ./ink { bold, plain, run }
 
 const house_picture: [Str] = [
@@ -52,7 +52,7 @@ const rules: [(Str, [Str])] = [
 ]
 
 pub fn draw(edit page: Frame) {
-  page.put(1, 1, " STICKERS ON THE FURNITURE ", Style { bold: true, reverse: true })
+  page.put(1, 1, " STICKERS ON THE FURNITURE ", ink.heading)
   page.put(1, 3, "The house is sold. You're the eldest, so the dividing falls to you.", plain)
   for row, line in house_picture { page.put(1, 6 + row, line, plain) }
 

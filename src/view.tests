@@ -1,3 +1,5 @@
+import ./house
+
 // Returns the text on a terminal of this size after these keys are typed.
 fn screen_after(keys: Str, size: (Int, Int) = (80, 24)) -> Text {
   var app = App.new(7), session = ui.Session.new(size)
@@ -55,4 +57,27 @@ test "the stickers go on one at a time, and the player's pile isn't counted earl
   last = screen_after("\r11223344\r  ")
   expect last.contains("Bea gets lost in the guest book, and takes lot 2.")
   expect last.contains("Lot 3: You") and last.contains("You keep lot 3.")
+}
+
+fn whole_game() -> Text { "\r" + whole_room.repeat(6) }
+
+test "the ending shows who envies whom, and the score" {
+  screen = screen_after(whole_game())
+  expect line_with(screen, "You envy") == "You envy Cal Bea envies nobody"
+  expect line_with(screen, "envied").starts_with("Cal 56 ") and screen.count("envied") == 1
+  expect line_with(screen, "Score") == "Score 42 52 for your pile - 10 × 1 for envy"
+}
+
+test "its other pages show the secrets, and every object's values and owner" {
+  secrets = screen_after("{whole_game()}{right}")
+  expect line_with(secrets, "Bea") == "Bea Kinds loves ¶ books likes ♞ games and ∪ china"
+
+  values = screen_after("{whole_game()}{right}{right}") + screen_after("{whole_game()}{left}")
+  expect house.Object.all.all(object => values.contains(ink.label(object)))
+  expect line_with(values, "guest book").starts_with("¶ guest book 2 8● 1 2")
+}
+
+test "r starts the next house from nothing" {
+  expect screen_after("{whole_game()}r").contains("Your pile is worth 0")
+  expect screen_after("{whole_game()}r{whole_room.repeat(6)}").contains("House 8")
 }
