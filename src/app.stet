@@ -5,8 +5,9 @@ import ./ending_screen { Finale }
 import ./game { Game }
 import ./lots { Division }
 import ./stickers_screen { Picking }
+import ./swapping_screen { Bargain }
 
-pub type Screen = title | dividing(Draft) | picking(Picking) | ending(Finale)
+pub type Screen = title | dividing(Draft) | picking(Picking) | swapping(Bargain) | ending(Finale)
 
 pub type App {
   pub readonly house_number: u32,
@@ -23,7 +24,8 @@ pub fn App.press(edit self, key: Key) {
   match edit @screen {
     :title => if key is :enter | :char(' ') { @screen = :dividing(Draft.new()) }
     :dividing(draft) => if draft.press(key, @game.room) is some(division) { @divide(division) }
-    :picking(picking) => if picking.press(key) { @move_on() }
+    :picking(picking) => if picking.press(key) { @screen = :swapping(Bargain.new()) }
+    :swapping(bargain) => if bargain.press(key, edit @game) { @move_on() }
     :ending(finale) => if key is :char('r') { @play_again() } else { finale.press(key) }
   }
 }

@@ -42,9 +42,7 @@ fn bait_and_keep(game: Game, room: Room, player: Player, edit rng: Rng) -> Divis
 }
 
 fn stickers_on(game: Game, sibling: Sibling, kind: Kind) -> Int {
-  game.rounds.sum(
-    round => round.stickers.count(each => each.sibling == sibling and each.object.kind == kind)
-  )
+  game.stickers().count(each => each.sibling == sibling and each.object.kind == kind)
 }
 
 test "a player who watches the stickers scores more, and causes less envy" {

@@ -84,6 +84,6 @@ pub fn Draft.draw(self, edit page: Frame, game: Game) {
 
 // The kind of each object that this sibling's sticker has gone on.
 fn sticker_trail(game: Game, sibling: Sibling) -> Text {
-  stickers = game.rounds.flat_map(round => round.stickers.filter(each => each.sibling == sibling))
+  stickers = game.stickers().filter(each => each.sibling == sibling)
   if stickers.is_empty() { "?" } else { stickers.map(each => each.object.kind.symbol).join(" ") }
 }

@@ -67,6 +67,8 @@ pub fn Game.pile(self, sibling: Sibling) -> read Pile { @piles[Int(sibling)] }
 
 pub fn Game.owner(self, object: Object) -> Sibling? { family.owner(@piles, object) }
 
+pub fn Game.stickers(self) -> List<Sticker> { @rounds.flat_map(round => round.stickers) }
+
 pub fn Game.your_taste(self) -> read Taste { @tastes[Int(Sibling.you)] }
 
 // The other three pick in turn, and the player gets the lot that's left.

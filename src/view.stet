@@ -32,6 +32,7 @@ fn draw(edit page: Frame, app: App) {
     :title => title_screen.draw(edit page)
     :dividing(draft) => draft.draw(edit page, app.game)
     :picking(picking) => picking.draw(edit page)
+    :swapping(bargain) => bargain.draw(edit page, app.game)
     :ending(finale) => finale.draw(edit page, app.house_number)
   }
 }

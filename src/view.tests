@@ -21,7 +21,8 @@ const up = "\x1b[A"
 const down = "\x1b[B"
 const right = "\x1b[C"
 const left = "\x1b[D"
-const whole_room = "11223344\r   "
+const up_to_swaps = "11223344\r   "
+const whole_room = "11223344\r   m"
 
 // Returns the words of the first line that has this text, with one space between them.
 fn line_with(screen: Str, text: Str) -> Text {
@@ -80,4 +81,40 @@ test "its other pages show the secrets, and every object's values and owner" {
 test "r starts the next house from nothing" {
   expect screen_after("{whole_game()}r").contains("Your pile is worth 0")
   expect screen_after("{whole_game()}r{whole_room.repeat(6)}").contains("House 8")
+}
+
+// In this house, the player has the portrait and the print after the hall. Cal has the kite, which
+// the player loves, and the spaniel, which Cal loves.
+fn bargaining(keys: Str) -> Text { screen_after("\r{up_to_swaps}{keys}") }
+
+test "a swap that suits a sibling is made" {
+  marks = "c {down} {right} "
+  expect bargaining(marks).contains("This would take your pile from 3 to 8.")
+  done = bargaining("{marks}\r")
+  expect line_with(done, "Accepted") == `Cal: "Done. No take-backs." Accepted`
+  expect done.contains("Your pile is worth 8") and done.contains("1 offer left")
+  expect not done.contains("[x]")
+}
+
+test "a refused offer moves nothing, and a third isn't heard" {
+  refused = bargaining("c {right}{down} \r")
+  expect refused.contains("Refused") and refused.contains("Your pile is worth 3")
+  expect refused.count("[x]") == 2
+  expect bargaining("c {right}{down} \r{up} \r{down} \r").contains("heard enough offers")
+}
+
+test "pressing Enter twice doesn't waste an offer" {
+  screen = bargaining("c {right}{down} \r\r")
+  expect screen.contains("already made that offer") and screen.contains("1 offer left")
+}
+
+test "an offer needs something from each side, and marks don't carry over to another sibling" {
+  screen = bargaining(each("\r", " \r", "{right} \r", " {right} c\r"))
+  expect screen.contains("Mark something on each side") and screen.contains("2 offers left")
+}
+
+test "a long pile is shown a page at a time" {
+  keys = "\r" + "11111234\r   m".repeat(5) + "{up_to_swaps}{right}"
+  expect screen_after(keys).contains("1 to 14 of 15")
+  expect screen_after(keys + up + left).contains("15 to 15 of 15")
 }

@@ -1,0 +1,185 @@
+// Where the player puts offers to the siblings, after each room.
+import extra/tui { Frame, Key, Run }
+import ./family { Sibling }
+import ./game { Game }
+import ./house { Object, Pile }
+import ./ink { bold, faint, plain, run }
+import ./room_picture
+import ./swaps { Offer }
+
+const list_row = 4
+const list_height = 14
+
+type Side = yours | theirs
+
+// An offer that's being put together.
+pub type Bargain {
+  offer: Offer = Offer { to: :bea, give: Set(), get: Set() },
+  side: Side = :yours,
+  cursors: [Size; 2] = [0, 0],
+  message: List<Run> = [],
+}
+
+pub fn Bargain.new() -> Bargain { Bargain {} }
+
+// Returns true when the player is done with this room.
+pub fn Bargain.press(edit self, key: Key, edit game: Game) -> Bool {
+  @message.clear()
+  match key {
+    :up => @move_cursor(game, -1)
+    :down => @move_cursor(game, 1)
+    :left => @side = :yours
+    :right => @side = :theirs
+    :char('b') => @turn_to(:bea)
+    :char('c') => @turn_to(:cal)
+    :char('d') => @turn_to(:dot)
+    :char(' ') => @toggle(game)
+    :enter => @propose(edit game)
+    :char('m') => return true
+    else => {}
+  }
+
+  false
+}
+
+fn Bargain.holder(self, side: Side) -> Sibling {
+  if side == :yours { :you } else { @offer.to }
+}
+
+fn Bargain.marked(self, side: Side) -> read Pile {
+  if side == :yours { @offer.give } else { @offer.get }
+}
+
+// A side's objects, sorted by kind. There's always one, since an offer needs something from each.
+fn Bargain.listed(self, game: Game, side: Side) -> List<Object> {
+  game.pile(@holder(side)).keys().sorted_by(object => (Int(object.kind), Int(object)))
+}
+
+fn Bargain.selected(self, game: Game) -> Object { @listed(game, @side)[@cursors[Int(@side)]] }
+
+fn Bargain.move_cursor(edit self, game: Game, step: Int) {
+  count = game.pile(@holder(@side)).size
+  edit cursor = @cursors[Int(@side)]
+  cursor = (cursor + step).floor_mod(count)
+}
+
+fn Bargain.turn_to(edit self, sibling: Sibling) {
+  if sibling == @offer.to { return }
+  @offer.to = sibling
+  @offer.get.clear()
+  @cursors[Int(Side.theirs)] = 0
+}
+
+fn Bargain.toggle(edit self, game: Game) {
+  object = @selected(game)
+  edit marked = if @side == :yours { @offer.give } else { @offer.get }
+  if not marked.swap_remove(object) { marked.add(object) }
+}
+
+fn Bargain.propose(edit self, edit game: Game) {
+  if game.offers_left() == 0 {
+    @message = [run("They've heard enough offers for one room. Press m to move on.", ink.warning)]
+  } else if @offer.give.is_empty() or @offer.get.is_empty() {
+    @message = [run("Mark something on each side with Space, or press m to move on.", ink.warning)]
+  } else if game.answers.any(answer => answer.room == game.room and answer.offer == @offer) {
+    @message = [run("You've already made that offer.", ink.warning)]
+  } else {
+    is_accepted = game.propose(@offer)
+    @message = [
+      ink.name(@offer.to),
+      run(": \"{reply(@offer.to, is_accepted)}\" ", bold),
+      verdict(is_accepted),
+    ]
+    if is_accepted {
+      @offer.give.clear()
+      @offer.get.clear()
+      @cursors = [0, 0]
+    }
+  }
+}
+
+table reply(sibling: Sibling, is_accepted: Bool) -> Str {
+  :bea | true  => "Oh, would you really? Yes, please."
+  :bea | false => "That's sweet of you, but no."
+  :cal | true  => "Done. No take-backs."
+  :cal | false => "Nice try."
+  _    | true  => "I suppose I could live with that."
+  _    | false => "I'll pretend I didn't hear that."
+}
+
+pub fn verdict(is_accepted: Bool) -> Run {
+  if is_accepted { run("Accepted", bold) } else { run("Refused", ink.warning) }
+}
+
+pub fn Bargain.draw(self, edit page: Frame, game: Game) {
+  ink.put_progress(edit page, game)
+  left = game.offers_left().with_noun("offer", "offers")
+  page.put(2, 1, "Out on the landing, there's time to haggle. You have {left} left.", plain)
+  page.put_row(2, list_row - 1, [ink.name(:you), run(" would give", faint)])
+  page.put_row(42, list_row - 1, [ink.name(@offer.to), run(" would give", faint)])
+  for side in Side.all { @put_list(edit page, game, side) }
+
+  other_half = room_picture.other_half(game, @selected(game))
+  if not other_half.is_empty() {
+    page.put_row(2, 19, [run("The other half of this pair: ", faint)] + other_half)
+  }
+
+  page.put_row(2, 21, if @message.is_empty() { @forecast(game) } else { @message })
+  ink.put_keys(edit page, [
+    ("Space", "mark"),
+    ("b c d", "who"),
+    ("Enter", "offer"),
+    ("m", "move on"),
+    ("q", "quit"),
+  ])
+}
+
+// What the marked swap would do for the player.
+fn Bargain.forecast(self, game: Game) -> List<Run> {
+  if @offer.give.is_empty() and @offer.get.is_empty() {
+    return [run("Use the arrows to find a swap that would suit you both.", faint)]
+  }
+
+  (taste, pile) = (game.your_taste(), game.pile(:you))
+  change = "from {taste.worth(pile)} to {taste.worth(@offer.your_pile_after(pile))}"
+  [run("This would take your pile "), run(change, ink.style_of(:you)), run(".")]
+}
+
+// A long list is shown a page at a time.
+fn Bargain.put_list(self, edit page: Frame, game: Game, side: Side) {
+  left = 1 + 40 * Int(side)
+  objects = @listed(game, side)
+  cursor = @cursors[Int(side)]
+  first = cursor / list_height * list_height
+  for i, object in objects[first..].first_items(list_height) {
+    is_selected = side == @side and first + i == cursor
+    page.put_row(
+      left,
+      list_row + i,
+      [
+        run(if is_selected { "▸" } else { " " }, bold),
+        if @marked(side).has(object) { run("[x]", bold) } else { run("[ ]", faint) },
+        run(" {ink.label(object)} ".pad_end(19), if is_selected { ink.selected } else { plain }),
+        run("{game.your_taste().value(object)}".pad_start(3), ink.style_of(:you)),
+      ] + remarks(game, object),
+    )
+  }
+
+  if objects.size > list_height {
+    last = min(first + list_height, objects.size)
+    page.put(left + 5, list_row + list_height, "{first + 1} to {last} of {objects.size}", faint)
+  }
+}
+
+// The bonus of a pair that the player treasures, and the sticker if one went on this object.
+fn remarks(game: Game, object: Object) -> List<Run> {
+  bonus = if object.pair() is some(pair) { game.your_taste().bonus(pair) } else { 0 }
+  var runs: List<Run> = [
+    run(if bonus > 0 { " pair +{bonus} " } else { " ".repeat(9) }, ink.style_of(:you)),
+  ]
+  for sticker in game.stickers() {
+    if sticker.object == object { runs.push(run("●", ink.style_of(sticker.sibling))) }
+  }
+
+  runs
+}
