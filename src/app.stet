@@ -2,17 +2,23 @@
 import extra/tui { Key }
 import ./dividing_screen { Draft }
 import ./ending_screen { Finale }
+import ./family { Sibling, picking_order }
 import ./game { Game }
 import ./lots { Division }
+import ./notebook_screen { Notebook }
 import ./stickers_screen { Picking }
 import ./swapping_screen { Bargain }
 
 pub type Screen = title | dividing(Draft) | picking(Picking) | swapping(Bargain) | ending(Finale)
 
+// What covers the screen for a while, and takes its keys.
+pub type Overlay = notebook(Notebook)
+
 pub type App {
   pub readonly house_number: u32,
   pub readonly game: Game,
   pub readonly screen: Screen = :title,
+  pub readonly overlay: Overlay? = none,
   pub readonly has_quit: Bool = false,
 }
 
@@ -21,6 +27,25 @@ pub fn App.new(house_number: u32) -> App { App { house_number, game: Game.deal(h
 
 pub fn App.press(edit self, key: Key) {
   if key is :char('q') { @has_quit = true }
+  if edit @overlay is some(:notebook(notebook)) {
+    if notebook.press(key) { @overlay = none }
+  } else if key is :char('n') and @notebook_page() is some(sibling) {
+    @overlay = :notebook(Notebook.new(sibling))
+  } else {
+    @press_on_screen(key)
+  }
+}
+
+// Whose page the notebook opens at. It stays shut while the stickers go on, since it has them all.
+fn App.notebook_page(self) -> Sibling? {
+  match @screen {
+    :dividing(_) => picking_order(@game.room)[0]
+    :swapping(bargain) => bargain.partner()
+    :title | :picking(_) | :ending(_) => none
+  }
+}
+
+fn App.press_on_screen(edit self, key: Key) {
   match edit @screen {
     :title => if key is :enter | :char(' ') { @screen = :dividing(Draft.new()) }
     :dividing(draft) => if draft.press(key, @game.room) is some(division) { @divide(division) }

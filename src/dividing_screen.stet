@@ -78,6 +78,7 @@ pub fn Draft.draw(self, edit page: Frame, game: Game) {
     ("1-4", "lot"),
     ("↑↓←→", "move"),
     ("Enter", "call them in"),
+    ("n", "notebook"),
     ("q", "quit"),
   ])
 }

@@ -34,6 +34,10 @@ pub fn tab(title: Str, is_open: Bool) -> Run {
   run(" {title} ", if is_open { heading } else { faint })
 }
 
+pub fn verdict(is_accepted: Bool) -> Run {
+  if is_accepted { run("Accepted", bold) } else { run("Refused", warning) }
+}
+
 pub fn label(object: Object) -> Text { "{object.kind.symbol} {object.title}" }
 
 // Writes text so that it ends just before the column `end`.

@@ -22,6 +22,8 @@ pub type Bargain {
 
 pub fn Bargain.new() -> Bargain { Bargain {} }
 
+pub fn Bargain.partner(self) -> Sibling { @offer.to }
+
 // Returns true when the player is done with this room.
 pub fn Bargain.press(edit self, key: Key, edit game: Game) -> Bool {
   @message.clear()
@@ -88,7 +90,7 @@ fn Bargain.propose(edit self, edit game: Game) {
     @message = [
       ink.name(@offer.to),
       run(": \"{reply(@offer.to, is_accepted)}\" ", bold),
-      verdict(is_accepted),
+      ink.verdict(is_accepted),
     ]
     if is_accepted {
       @offer.give.clear()
@@ -105,10 +107,6 @@ table reply(sibling: Sibling, is_accepted: Bool) -> Str {
   :cal | false => "Nice try."
   _    | true  => "I suppose I could live with that."
   _    | false => "I'll pretend I didn't hear that."
-}
-
-pub fn verdict(is_accepted: Bool) -> Run {
-  if is_accepted { run("Accepted", bold) } else { run("Refused", ink.warning) }
 }
 
 pub fn Bargain.draw(self, edit page: Frame, game: Game) {
@@ -130,6 +128,7 @@ pub fn Bargain.draw(self, edit page: Frame, game: Game) {
     ("b c d", "who"),
     ("Enter", "offer"),
     ("m", "move on"),
+    ("n", "notebook"),
     ("q", "quit"),
   ])
 }

@@ -28,6 +28,7 @@ pub fn show(edit app: App) {
 }
 
 fn draw(edit page: Frame, app: App) {
+  if app.overlay is some(:notebook(notebook)) { return notebook.draw(edit page, app.game) }
   match app.screen {
     :title => title_screen.draw(edit page)
     :dividing(draft) => draft.draw(edit page, app.game)

@@ -118,3 +118,17 @@ test "a long pile is shown a page at a time" {
   expect screen_after(keys).contains("1 to 14 of 15")
   expect screen_after(keys + up + left).contains("15 to 15 of 15")
 }
+
+test "the notebook has what a sibling picked, passed over and answered" {
+  screen = bargaining("c {right}{down} \r{down} {up} {left}{down} \rn")
+  expect line_with(screen, "left spaniel") == "Hall ∪ left spaniel ♞ box kite [╥╥] [▣▣]"
+  expect line_with(screen, "Refused") == "Hall Refused ▣ family portrait ∪ left spaniel"
+  expect line_with(screen, "Accepted") == "Hall Accepted family portrait, harbor print ♞ box kite"
+  expect bargaining("c {right}{down} \rn{right}").contains("No offers yet.")
+}
+
+test "the notebook has the player's own tastes, and closes without losing the lots" {
+  expect screen_after("\rn{left}").contains("loves ♞ games")
+  expect screen_after("\r12n34n") == screen_after("\r12")
+  expect screen_after("\r11223344\rn") == screen_after("\r11223344\r")
+}
