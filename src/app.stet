@@ -12,7 +12,7 @@ import ./swapping_screen { Bargain }
 pub type Screen = title | dividing(Draft) | picking(Picking) | swapping(Bargain) | ending(Finale)
 
 // What covers the screen for a while, and takes its keys.
-pub type Overlay = notebook(Notebook)
+pub type Overlay = notebook(Notebook) | rules | leaving
 
 pub type App {
   pub readonly house_number: u32,
@@ -26,14 +26,27 @@ pub type App {
 pub fn App.new(house_number: u32) -> App { App { house_number, game: Game.deal(house_number) } }
 
 pub fn App.press(edit self, key: Key) {
-  if key is :char('q') { @has_quit = true }
-  if edit @overlay is some(:notebook(notebook)) {
-    if notebook.press(key) { @overlay = none }
+  if edit @overlay is some(overlay) {
+    match edit overlay {
+      :leaving => if key is :char('y') { @has_quit = true } else { @overlay = none }
+      _ if key is :char('q') => @leave()
+      :rules => @overlay = none
+      :notebook(notebook) => if notebook.press(key) { @overlay = none }
+    }
+  } else if key is :char('q') {
+    @leave()
+  } else if key is :char('?') {
+    @overlay = :rules
   } else if key is :char('n') and @notebook_page() is some(sibling) {
     @overlay = :notebook(Notebook.new(sibling))
   } else {
     @press_on_screen(key)
   }
+}
+
+// Nothing is saved, so this asks first if a game is under way.
+fn App.leave(edit self) {
+  if @screen is :title | :ending(_) { @has_quit = true } else { @overlay = :leaving }
 }
 
 // Whose page the notebook opens at. It stays shut while the stickers go on, since it has them all.

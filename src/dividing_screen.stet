@@ -79,6 +79,7 @@ pub fn Draft.draw(self, edit page: Frame, game: Game) {
     ("↑↓←→", "move"),
     ("Enter", "call them in"),
     ("n", "notebook"),
+    ("?", "rules"),
     ("q", "quit"),
   ])
 }

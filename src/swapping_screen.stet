@@ -129,6 +129,7 @@ pub fn Bargain.draw(self, edit page: Frame, game: Game) {
     ("Enter", "offer"),
     ("m", "move on"),
     ("n", "notebook"),
+    ("?", "rules"),
     ("q", "quit"),
   ])
 }

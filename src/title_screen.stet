@@ -66,6 +66,4 @@ pub fn draw(edit page: Frame) {
 
     row += 1
   }
-
-  ink.put_keys(edit page, [("Enter", "go in"), ("q", "quit")])
 }

@@ -6,6 +6,18 @@ import ./ink { page_columns, page_rows }
 import ./title_screen
 
 pub fn show(edit app: App) {
+  ui.with_size((columns, rows) => {
+    if columns < page_columns or rows < page_rows { ask_for_space() } else { play(edit app) }
+  })
+}
+
+// The game takes no keys while it can't be seen.
+fn ask_for_space() {
+  ui.text("Enlarge the window to {page_columns} by {page_rows}, or press q to quit.")
+  if ui.is_pressed(:char('q')) { ui.quit() }
+}
+
+fn play(edit app: App) {
   ui.intercept_keys(event => {
     // Ctrl-C, Ctrl-L and Ctrl-Z are left to the library.
     :key(key, :plain) = event else return false
@@ -15,12 +27,6 @@ pub fn show(edit app: App) {
   })
 
   ui.canvas((edit frame) => {
-    if frame.columns < page_columns or frame.rows < page_rows {
-      frame.put(0, 0, "Enlarge the window", ink.bold)
-      frame.put(0, 1, "to {page_columns} by {page_rows}.", ink.bold)
-      return
-    }
-
     var page = Frame.new((page_columns, page_rows))
     draw(edit page, app)
     frame.put_frame((frame.columns - page_columns) / 2, (frame.rows - page_rows) / 2, page)
@@ -28,9 +34,27 @@ pub fn show(edit app: App) {
 }
 
 fn draw(edit page: Frame, app: App) {
-  if app.overlay is some(:notebook(notebook)) { return notebook.draw(edit page, app.game) }
+  match app.overlay {
+    none => draw_screen(edit page, app)
+    some(:notebook(notebook)) => notebook.draw(edit page, app.game)
+    some(:rules) => {
+      title_screen.draw(edit page)
+      ink.put_keys(edit page, [("Enter", "go back"), ("q", "quit")])
+    }
+    some(:leaving) => {
+      draw_screen(edit page, app)
+      question = " Walk out? This game will be lost. Press y to quit, or any other key to stay."
+      page.put(0, page_rows - 1, question.pad_end(page_columns), ink.heading)
+    }
+  }
+}
+
+fn draw_screen(edit page: Frame, app: App) {
   match app.screen {
-    :title => title_screen.draw(edit page)
+    :title => {
+      title_screen.draw(edit page)
+      ink.put_keys(edit page, [("Enter", "go in"), ("q", "quit")])
+    }
     :dividing(draft) => draft.draw(edit page, app.game)
     :picking(picking) => picking.draw(edit page)
     :swapping(bargain) => bargain.draw(edit page, app.game)

@@ -132,3 +132,33 @@ test "the notebook has the player's own tastes, and closes without losing the lo
   expect screen_after("\r12n34n") == screen_after("\r12")
   expect screen_after("\r11223344\rn") == screen_after("\r11223344\r")
 }
+
+test "the rules can be read again in the middle of a room" {
+  expect screen_after("\r12?").contains("You keep the lot that's left.")
+  expect screen_after("\r12?3") == screen_after("\r12")
+}
+
+fn quits(keys: Str, size: (Int, Int) = (80, 24)) -> Bool {
+  var app = App.new(7), session = ui.Session.new(size)
+  session.send_keys(keys)
+  _ = session.render((edit provider) => with ui.View = edit provider { show(edit app) })
+  session.has_quit()
+}
+
+test "q asks first, but only while a game is under way" {
+  expect quits("q") and quits("{whole_game()}q") and quits("q", (20, 5))
+  expect screen_after("\rq").contains("Walk out?")
+  expect not quits(each("\rq", "\rnq", "\rqny")) and quits("\rqy")
+}
+
+test "keys do nothing while the window is too small, and the game goes on once it's enlarged" {
+  var app = App.new(7), session = ui.Session.new((80, 24)), shown = ""
+  for (size, keys) in [((80, 24), "\r12"), ((1, 1), "34"), ((79, 40), "\r"), ((80, 24), "")] {
+    session.resize(size)
+    session.send_keys(keys)
+    frame = session.render((edit provider) => with ui.View = edit provider { show(edit app) })
+    shown = frame.text()
+  }
+
+  expect shown == screen_after("\r12")
+}
