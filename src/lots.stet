@@ -33,6 +33,8 @@ pub fn free_lots(taken: [Lot]) -> List<Lot> {
 
 // Returns the free lot that adds most to the pile. A tie goes to the lowest.
 pub fn Division.best_lot(self, taken: [Lot], taste: Taste, pile: Pile) -> Lot {
+  require taken.size < lot_count
+
   claim not taken.has(result)
   claim every lot: Lot {
     taken.has(lot) or taste.gain(pile, @contents(lot)) <= taste.gain(pile, @contents(result))

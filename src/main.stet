@@ -1,4 +1,4 @@
-// stickers
+// stickers [HOUSE]
 //
 // Plays Stickers on the Furniture on the terminal.
 import cli
@@ -14,7 +14,7 @@ data Options {
   house: u32?,  // play the deal with this number, instead of a random one
 }
 
-Options is cli.Cli { house as "--house NUMBER" }
+Options is cli.Cli { house as "HOUSE" }
 
 // How long the program has to finish after a signal such as SIGTERM.
 const time_to_stop = 5s

@@ -18,6 +18,19 @@ test "q quits, and the terminal is put back" {
   expect Stdout.out.contains("STICKERS")
 }
 
+test "a house number chooses the deal" {
+  run_as_written()
+  Env.arguments = ["4294967295"]
+  Stdin.after(1s, "\r" + "11223344\r   m".repeat(6))
+  Stdin.after(2s, "q")
+  expect main() == 0 and Stdout.out.contains("House 4294967295")
+}
+
+test "a house number that's out of range is refused" {
+  Env.arguments = [each("-1", "4294967296", "seven")]
+  expect main() == 2
+}
+
 test "Ctrl-C isn't a success" {
   run_as_written()
   Stdin.after(1s, "\x03")

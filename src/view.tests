@@ -1,3 +1,4 @@
+import random
 import ./house
 
 // Returns the text on a terminal of this size after these keys are typed.
@@ -161,4 +162,44 @@ test "keys do nothing while the window is too small, and the game goes on once i
   }
 
   expect shown == screen_after("\r12")
+}
+
+test "the notebook has room for every offer in a game" {
+  offer_twice = " {right} \r{left}{down} \r"
+  keys = "\r" + "{up_to_swaps}{offer_twice}m".repeat(5) + "{up_to_swaps}{offer_twice}n"
+  screen = screen_after(keys)
+  expect screen.count("Accepted") + screen.count("Refused") == 12
+}
+
+// Single keys seldom get past the first room, so some of these are several.
+table Move    | keys: Str {
+  one         | "1"
+  four        | "4"
+  even_lots   | "11223344\r"
+  uneven_lots | "41111123\r"
+  enter       | "\r"
+  space       | " "
+  up          | "\x1b[A"
+  down        | "\x1b[B"
+  right       | "\x1b[C"
+  left        | "\x1b[D"
+  offer       | "\x1b[D \x1b[C \r"
+  bea         | "b"
+  cal         | "c"
+  dot         | "d"
+  move_on     | "m"
+  notebook    | "n"
+  rules       | "?"
+  again       | "r"
+  quit        | "q"
+}
+
+test "no keys break a screen, or lose or double an object" (house_number: u32, seed: u32) {
+  var app = App.new(house_number), session = ui.Session.new((80, 24)), rng = random.new(seed)
+  for _ in 0..700 {
+    session.send_keys(Move.all[rng.below(Move.all.size)].keys)
+    _ = session.render((edit provider) => with ui.View = edit provider { show(edit app) })
+    expect app.game.piles.sum(pile => pile.size) == 8 * app.game.rounds.size
+    expect (app.screen is :ending(_)) == (app.game.phase == :over)
+  }
 }

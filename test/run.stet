@@ -1,6 +1,6 @@
 // Types into the built program, PROGRAM, on a terminal of its own, and checks what it draws.
 //
-// Keep this to starting, a key or two and quitting. Test whole screens with a ui.Session.
+// It plays one whole game. The screens' details are tested in src/view.tests.
 import exec
 import net
 import settings
@@ -25,11 +25,19 @@ fn main() {
     input_permit: exec.any_input(),
   }
 
-  // To pass arguments, write "{program} ARG" in place of `program`.
-  :started(child) = exec.start(program, options) else panic("it didn't start")
+  :started(child) = exec.start("{program} 7", options) else panic("it didn't start")
   terminal = Exec.stream(child, :input) else panic("it has no terminal")
   var screen = tui.Pane.new(80, 24, 0)
   wait_for(terminal, edit screen, "STICKERS")
+  terminal.add("\r".bytes)
+  for _ in 0..6 {
+    wait_for(terminal, edit screen, "They pick in this order")
+    terminal.add("11223344\r   ".bytes)
+    wait_for(terminal, edit screen, "2 offers left")
+    terminal.add("m".bytes)
+  }
+
+  wait_for(terminal, edit screen, "Score 42")
   terminal.add("q".bytes)
 
   // Read to the end, since it can't end while the terminal's buffer is full.
