@@ -75,7 +75,7 @@ fn App.play_again(edit self) {
 
 fn App.divide(edit self, division: Division) {
   before = @game
-  @game.divide(division)
+  @game.divide(division)  // allow(slow-guard): it looks at eight objects
   round = @game.rounds.last() else panic("a room has just been divided")
   @screen = :picking(Picking.new(before, round))
 }

@@ -86,7 +86,7 @@ fn Bargain.propose(edit self, edit game: Game) {
   } else if game.answers.any(answer => answer.room == game.room and answer.offer == @offer) {
     @message = [run("You've already made that offer.", ink.warning)]
   } else {
-    is_accepted = game.propose(@offer)
+    is_accepted = game.propose(@offer)  // allow(slow-guard): the piles are small
     @message = [
       ink.name(@offer.to),
       run(": \"{reply(@offer.to, is_accepted)}\" ", bold),

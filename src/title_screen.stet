@@ -33,34 +33,32 @@ const rules: [(Str, [Str])] = [
     "Watch",
     [
       "Each secretly loves one kind of thing, likes",
-      "two more, and has two keepsakes and four pairs",
-      "that are worth more together. A sticker goes",
-      "on the thing in the lot that they want most.",
+      "two more, and has two keepsakes. They also",
+      "treasure four pairs, worth more together.",
+      "A sticker goes on the thing in the lot that",
+      "they want most.",
     ],
   ),
   (
     "Swap",
-    ["After each room you may make two offers. They", "only say yes if they come out ahead."],
+    ["After each room you may make two offers.", "They only say yes if they come out ahead."],
   ),
   (
     "Score",
-    [
-      "You score what your pile is worth to you, less",
-      "10 each time anyone envies another's pile.",
-    ],
+    ["You score what your pile is worth to you,", "less 10 for each pile that anyone envies."],
   ),
 ]
 
 pub fn draw(edit page: Frame) {
   page.put(1, 1, " STICKERS ON THE FURNITURE ", ink.heading)
   page.put(1, 3, "The house is sold. You're the eldest, so the dividing falls to you.", plain)
-  for row, line in house_picture { page.put(1, 6 + row, line, plain) }
+  for row, line in house_picture { page.put(1, 5 + row, line, plain) }
 
-  var row = 6
+  var row = 5
   for (heading, lines) in rules {
-    page.put_row(31 - heading.size, row, [run(heading, bold)])
+    page.put_row(33 - heading.size, row, [run(heading, bold)])
     for line in lines {
-      page.put(33, row, line, plain)
+      page.put(35, row, line, plain)
       row += 1
     }
 
