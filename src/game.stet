@@ -137,7 +137,8 @@ fn Game.place_sticker(self, sibling: Sibling, division: Division, taken: [Lot]) 
   Sticker { sibling, lot, object: division.favorite(lot, theirs, @pile(sibling)) }
 }
 
-// The siblings pick in the room's order, each from the lots that nobody has taken yet.
+// The siblings pick in the room's order, each from the lots that nobody has taken yet, and each
+// is down for the lot that they picked.
 spec fn is_picked_fairly(round: Round, before: Game) -> Bool {
   order = picking_order(before.room)
   [first, second, third] = round.stickers
@@ -146,15 +147,17 @@ spec fn is_picked_fairly(round: Round, before: Game) -> Bool {
     and is_best(second, round.division, [first.lot], before)
     and is_best(third, round.division, [first.lot, second.lot], before)
     and not [first.lot, second.lot, third.lot].has(round.left_over)
+    and round.lot_of(:you) == round.left_over
+    and every sticker in round.stickers { round.lot_of(sticker.sibling) == sticker.lot }
 }
 
 // The sticker is on a free lot, and no other free lot would have added more to that sibling's pile.
 spec fn is_best(sticker: Sticker, division: Division, taken: [Lot], before: Game) -> Bool {
   theirs = before.tastes[Int(sticker.sibling)]
   pile = before.piles[Int(sticker.sibling)]
-  chosen = theirs.gain(pile, division.contents(sticker.lot))
+  chosen = theirs.worth(pile.union(division.contents(sticker.lot)))
   not taken.has(sticker.lot) and every lot: Lot {
-    taken.has(lot) or theirs.gain(pile, division.contents(lot)) <= chosen
+    taken.has(lot) or theirs.worth(pile.union(division.contents(lot))) <= chosen
   }
 }
 
@@ -189,7 +192,10 @@ pub fn Game.offers_left(self) -> Int {
 pub fn Game.propose(edit self, offer: Offer) -> Bool {
   require @phase == :divided and @offers_left() > 0 and offer.is_possible(@piles)
 
-  claim result == offer.appeals_to(old @tastes[Int(offer.to)], old @piles[Int(offer.to)])
+  // They accept exactly when the swap would leave them better off.
+  spec theirs = old @tastes[Int(offer.to)]
+  spec had = old @piles[Int(offer.to)]
+  claim result == (theirs.worth(had.difference(offer.get).union(offer.give)) > theirs.worth(had))
   claim if result {
     own_worth(self, offer.to) > own_worth(old self, offer.to)
       and is_swapped(offer, old @piles, @piles)
