@@ -14,3 +14,19 @@
 4. A sibling accepts a swap only if it leaves them better off, and a refused swap moves nothing.
 5. I can't see a sibling's values until the ending.
 6. The ending says that someone envies a pile exactly when they value it above their own.
+
+## Other rules
+- The house has the same six rooms of eight objects in every game, and the same twelve pairs, which
+  everyone can see. Only the values are dealt.
+- Each of the four loves a different kind (8 to 10 an object) and likes two more (3 to 5). The rest
+  are worth 1 or 2. Two keepsakes, never of the loved kind, add 6 each, and four pairs add 8 each
+  when both halves are in one pile. So the whole house is worth the same to everyone.
+- Every lot needs at least one object.
+- Bea, Cal and Dot pick in a different order in each room, which is shown before you divide.
+- Between lots that would add the same, a sibling takes the one with the lowest number.
+- A sticker goes on the object in the lot that its sibling would miss most, pairs included.
+- You may make two offers after each room, the last included. A refused one counts, and unused ones
+  don't carry over. Repeating an offer in the same room is turned down without using one up.
+- An offer has at least one object from each side, from any room so far. Siblings never make offers.
+- Nothing is saved, so `q` asks first during a game. In a window that's too small the game waits,
+  and `q` quits at once.
