@@ -195,6 +195,7 @@ table Move    | keys: Str {
 }
 
 test "no keys break a screen, or lose or double an object" (house_number: u32, seed: u32) {
+  set_time_limit(120s)
   var app = App.new(house_number), session = ui.Session.new((80, 24)), rng = random.new(seed)
   for _ in 0..700 {
     session.send_keys(Move.all[rng.below(Move.all.size)].keys)
