@@ -30,6 +30,12 @@ pub fn Taste.bonus(self, pair: Pair) -> Int { @bonuses[Int(pair)] }
 pub fn Taste.interest(self, kind: Kind) -> Interest { @interests[Int(kind)] }
 
 pub fn Taste.worth(self, pile: Pile) -> Int {
+  // It's the value of each thing in the pile, and the bonus of each pair that's there in full.
+  spec things = Object.all.filter(object => pile.has(object))
+  spec pairs = Pair.all.filter(pair => pile.has(pair.first) and pile.has(pair.second))
+  claim result
+    == things.sum(object => @values[Int(object)]) + pairs.sum(pair => @bonuses[Int(pair)])
+
   Object.all.sum(object => @value_in(pile, object)) + Pair.all.sum(pair => @bonus_in(pile, pair))
 }
 
@@ -43,6 +49,46 @@ fn Taste.bonus_in(self, pile: Pile, pair: Pair) -> Int {
 
 // What `more` would add to a pile, with any pairs that it completes.
 pub fn Taste.gain(self, pile: Pile, more: Pile) -> Int { @worth(pile.union(more)) - @worth(pile) }
+
+// These two say what every pile is worth a second way, by building it up one thing at a time.
+pub proof fn nothing_is_worth_nothing(taste: Taste, pile: Pile) {
+  require pile.is_empty()
+
+  claim taste.worth(pile) == 0
+}
+
+pub proof fn one_more_adds_its_value(taste: Taste, less: Pile, added: Object, more: Pile) {
+  require not less.has(added)
+  require every object: Object { more.has(object) == (less.has(object) or object == added) }
+
+  claim taste.worth(more) - taste.worth(less)
+    == taste.values[Int(added)] + Pair.all.sum(pair => bonus_won(taste, less, added, pair))
+
+  prove every at, object in Object.all { Int(object) == at }
+
+  sum_differs_at(
+    Object.all,
+    Int(added),
+    object => taste.value_in(less, object),
+    object => taste.value_in(more, object),
+  )
+  prove Object.all.sum(object => taste.value_in(more, object))
+    == Object.all.sum(object => taste.value_in(less, object)) + taste.values[Int(added)]
+  prove every pair in Pair.all {
+    taste.bonus_in(more, pair) == taste.bonus_in(less, pair) + bonus_won(taste, less, added, pair)
+  }
+
+  prove Pair.all.sum(pair => taste.bonus_in(more, pair))
+    == Pair.all.sum(pair => taste.bonus_in(less, pair))
+      + Pair.all.sum(pair => bonus_won(taste, less, added, pair))
+}
+
+// The pair's bonus, if `added` is one half and the pile has the other.
+spec fn bonus_won(taste: Taste, pile: Pile, added: Object, pair: Pair) -> Int {
+  completes = (added == pair.first and pile.has(pair.second))
+    or (added == pair.second and pile.has(pair.first))
+  if completes { taste.bonuses[Int(pair)] } else { 0 }
+}
 
 pub proof fn more_is_never_worse(taste: Taste, less: Pile, more: Pile) {
   require every object: Object {
