@@ -10,6 +10,8 @@ pub fn Ending.taste(self, sibling: Sibling) -> read Taste { @tastes[Int(sibling)
 
 // What the owner's pile would be worth to the judge.
 pub fn Ending.worth(self, judge: Sibling, owner: Sibling) -> Int {
+  claim result == @tastes[Int(judge)].worth(@piles[Int(owner)])
+
   @taste(judge).worth(@piles[Int(owner)])
 }
 
@@ -23,10 +25,28 @@ pub fn Ending.envies(self, judge: Sibling, owner: Sibling) -> Bool {
 pub fn Ending.envied_by(self, judge: Sibling) -> List<Sibling> {
   claim every owner: Sibling { result.has(owner) == @envies(judge, owner) }
   claim not result.has(judge)
+  claim result.size == better_piles(self, judge)
 
   Sibling.all.filter(owner => @envies(judge, owner))
 }
 
-pub fn Ending.envy_count(self) -> Int { Sibling.all.sum(judge => @envied_by(judge).size) }
+pub fn Ending.envy_count(self) -> Int {
+  claim result == Sibling.all.sum(judge => better_piles(self, judge))
 
-pub fn Ending.score(self) -> Int { @worth(:you, :you) - envy_penalty * @envy_count() }
+  Sibling.all.sum(judge => @envied_by(judge).size)
+}
+
+pub fn Ending.score(self) -> Int {
+  // Each case of envy costs 10, so a pile that two people envy costs 20.
+  spec yours = @tastes[Int(Sibling.you)].worth(@piles[Int(Sibling.you)])
+  claim result == yours - 10 * Sibling.all.sum(judge => better_piles(self, judge))
+
+  @worth(:you, :you) - envy_penalty * @envy_count()
+}
+
+// How many piles the judge values above their own.
+spec fn better_piles(ending: Ending, judge: Sibling) -> Int {
+  theirs = ending.tastes[Int(judge)]
+  own = theirs.worth(ending.piles[Int(judge)])
+  Sibling.all.count(owner => theirs.worth(ending.piles[Int(owner)]) > own)
+}
