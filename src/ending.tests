@@ -16,3 +16,13 @@ test "envy is by one's own values, counts pairs, and needs more than a tie" {
   expect ending.envied_by(:dot) == [:cal]
   expect ending.envy_count() == 3 and ending.score() == 0
 }
+
+test "a pile that three people envy costs three times" {
+  musical = taste_for([(:piano, 50)])
+  ending = Ending {
+    tastes: [musical, musical, musical, musical],
+    piles: [Set.of([:piano]), Set.of([:atlas]), Set.of([:teapot]), Set.of([:radio])],
+  }
+
+  expect ending.score() == 20
+}

@@ -45,7 +45,7 @@ const rules: [(Str, [Str])] = [
   ),
   (
     "Score",
-    ["You score what your pile is worth to you,", "less 10 for each pile that anyone envies."],
+    ["You score what your pile is worth to you,", "less 10 each time anyone envies a pile."],
   ),
 ]
 

@@ -11,6 +11,7 @@ fn screen_after(keys: Str, size: (Int, Int) = (80, 24)) -> Text {
 
 test "the first screen has the rules" {
   expect screen_after("").contains("You keep the lot that's left.")
+  expect screen_after("").contains("less 10 each time anyone envies a pile.")
 }
 
 test "a small window asks to be enlarged, and a large one centers the page" {
