@@ -24,7 +24,8 @@
 - Every lot needs at least one object.
 - Bea, Cal and Dot pick in a different order in each room, which is shown before you divide.
 - Between lots that would add the same, a sibling takes the one with the lowest number.
-- A sticker goes on the object in the lot that its sibling would miss most, pairs included.
+- A sticker goes on the object in the lot that its sibling would miss most, pairs included. A tie
+  goes to the one that's listed first in the room.
 - You may make two offers after each room, the last included. A refused one counts, and unused ones
   don't carry over. Repeating an offer in the same room is turned down without using one up.
 - An offer has at least one object from each side, from any room so far. Siblings never make offers.

@@ -3,7 +3,7 @@ import random
 import ./ending { Ending }
 import ./family { Piles, Sibling, owner_count, picking_order, sibling_count }
 import ./house { Kind, Object, Pile, Room }
-import ./lots { Division, Lot, Sticker }
+import ./lots { Division, Lot, Sticker, is_missed_most }
 import ./swaps { Offer, is_swapped }
 import ./taste { Taste }
 
@@ -152,13 +152,16 @@ spec fn is_picked_fairly(round: Round, before: Game) -> Bool {
 }
 
 // The sticker is on a free lot, and no other free lot would have added more to that sibling's pile.
+// It's on the object in that lot that they would miss most.
 spec fn is_best(sticker: Sticker, division: Division, taken: [Lot], before: Game) -> Bool {
   theirs = before.tastes[Int(sticker.sibling)]
   pile = before.piles[Int(sticker.sibling)]
   chosen = theirs.worth(pile.union(division.contents(sticker.lot)))
-  not taken.has(sticker.lot) and every lot: Lot {
-    taken.has(lot) or theirs.worth(pile.union(division.contents(lot))) <= chosen
-  }
+  not taken.has(sticker.lot)
+    and is_missed_most(sticker.object, division.contents(sticker.lot), theirs, pile)
+    and every lot: Lot {
+      taken.has(lot) or theirs.worth(pile.union(division.contents(lot))) <= chosen
+    }
 }
 
 spec fn gives_each_lot_once(round: Round) -> Bool {

@@ -43,6 +43,16 @@ test "a lot that completes a pair beats one that's worth more alone" {
   expect game.rounds[2].stickers[0] == Sticker { sibling: :dot, lot: 3, object: :teacups }
 }
 
+test "a sticker goes on the half of a pair, though the lot has something that's worth more alone" {
+  flat = taste_for([])
+  cal = taste_for([(:radio, 7)], [(:baking, 8)])
+  var game = Game.new([flat, flat, cal, flat])
+  game.divide(in_twos(:hall))
+  game.move_on()
+  game.divide(Division { room: :kitchen, places: [0, 1, 1, 2, 2, 3, 3, 1] })
+  expect game.rounds[1].stickers[0] == Sticker { sibling: :cal, lot: 1, object: :recipe_book }
+}
+
 test "a division needs something in every lot" {
   expect not in_twos(:hall).has_empty_lot()
   empty = each(0..4)

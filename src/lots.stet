@@ -40,15 +40,34 @@ pub fn Division.best_lot(self, taken: [Lot], taste: Taste, pile: Pile) -> Lot {
     taken.has(lot) or taste.gain(pile, @contents(lot)) <= taste.gain(pile, @contents(result))
   }
 
+  claim every lot in 0..result {
+    taken.has(lot) or taste.gain(pile, @contents(lot)) < taste.gain(pile, @contents(result))
+  }
+
   free = free_lots(taken)
   free.max_by(lot => taste.gain(pile, @contents(lot))) else panic("no lot is free")
 }
 
 // Returns the object in the lot that would be missed most, counting any pair that it completes.
 pub fn Division.favorite(self, lot: Lot, taste: Taste, pile: Pile) -> Object {
+  claim is_missed_most(result, @contents(lot), taste, pile)
+
   contents = @contents(lot)
   whole = pile.union(contents)
   objects = contents.keys()
-  objects.min_by(object => taste.worth(whole.difference(Set.of([object]))))
-    else panic("a lot is never empty")
+  objects.min_by(object => worth_without(object, whole, taste)) else panic("a lot is never empty")
+}
+
+fn worth_without(object: Object, pile: Pile, taste: Taste) -> Int {
+  claim result == taste.worth(pile.difference(Set.of([object])))
+
+  taste.worth(pile.difference(Set.of([object])))
+}
+
+// The object is in the lot, and losing any other one from it would leave the pile worth no less.
+pub spec fn is_missed_most(chosen: Object, lot: Pile, taste: Taste, pile: Pile) -> Bool {
+  whole = pile.union(lot)
+  lot.has(chosen) and every other in lot.keys() {
+    worth_without(other, whole, taste) >= worth_without(chosen, whole, taste)
+  }
 }

@@ -1,10 +1,10 @@
 // Plays whole games against a plain model, which is written from SPEC.md and only takes the dealt
 // numbers from the real code.
 import random { Rng }
-import ./family { Sibling, picking_order }
+import ./family { Sibling }
 import ./game { Game }
 import ./house { Object, Pair, Room }
-import ./lots { Division }
+import ./lots { Division, Sticker }
 import ./swaps { Offer }
 import ./taste { Taste }
 
@@ -31,16 +31,43 @@ fn given(owners: Owners, objects: [Object], owner: Sibling) -> Owners {
   after
 }
 
-fn divided(owners: Owners, division: Division, tastes: [Taste]) -> Owners {
-  var after = copy owners, left = List.filled(4, List<Object>())
-  for slot, lot in division.places { left[lot].push(Object.all[8 * Int(division.room) + slot]) }
-  for sibling in picking_order(division.room) {
-    worths = left.map(lot => worth_of(given(after, lot, sibling), sibling, tastes[Int(sibling)]))
-    best = worths.find_where(worth => worths.all(other => other <= worth)) else panic("no lots")
-    after = given(after, left.remove(best), sibling)
+const orders: [[Sibling; 3]; 6] = [
+  [:bea, :cal, :dot],
+  [:cal, :dot, :bea],
+  [:dot, :bea, :cal],
+  [:bea, :dot, :cal],
+  [:cal, :bea, :dot],
+  [:dot, :cal, :bea],
+]
+
+fn in_lot(division: Division, lot: Int) -> List<Object> {
+  first = 8 * Int(division.room)
+  Object.all[first..first + 8].filter(object => division.places[Int(object) - first] == lot)
+}
+
+// The position of the first of the largest numbers.
+fn first_best(numbers: [Int]) -> Int {
+  numbers.find_where(each => numbers.all(other => other <= each)) else panic("there are none")
+}
+
+// Shares out a room, and returns the stickers.
+fn divide(edit owners: Owners, division: Division, tastes: [Taste]) -> List<Sticker> {
+  var left: List<Int> = [0, 1, 2, 3], stickers = List<Sticker>()
+  for sibling in orders[Int(division.room)] {
+    taste = tastes[Int(sibling)]
+    worths =
+      left.map(lot => worth_of(given(owners, in_lot(division, lot), sibling), sibling, taste))
+    lot = left.remove(first_best(worths))
+    objects = in_lot(division, lot)
+    owners = given(owners, objects, sibling)
+
+    all = worth_of(owners, sibling, taste)
+    losses = objects.map(object => all - worth_of(given(owners, [object], :you), sibling, taste))
+    stickers.push(Sticker { sibling, lot, object: objects[first_best(losses)] })
   }
 
-  given(after, left[0], :you)
+  owners = given(owners, in_lot(division, left[0]), :you)
+  stickers
 }
 
 fn any_division(room: Room, edit rng: Rng) -> Division {
@@ -78,7 +105,8 @@ fn check_game(tastes: [Taste; 4], seed: u32) {
   for room in Room.all {
     division = any_division(room, edit rng)
     game.divide(division)
-    owners = divided(owners, division, tastes)
+    stickers = divide(edit owners, division, tastes)
+    expect game.stickers().last_items(3) == stickers
 
     for _ in 0..2 {
       to = family.others[rng.below(3)]
