@@ -217,6 +217,11 @@ pub fn Game.move_on(edit self) {
   require @phase == :divided
 
   claim @piles == old @piles
+  claim if old @room == :attic {
+    @phase == :over
+  } else {
+    @phase == :dividing and Int(@room) == Int(old @room) + 1
+  }
 
   if @room.next() is some(next) { (@room, @phase) = (next, :dividing) } else { @phase = :over }
 }
