@@ -1,5 +1,16 @@
-import ./house { Object, Pair, object_count, pair_count }
+import random { Rng }
+import extra/term_ui as ui
+import extra/tui { Frame }
+import ./app { App }
+import ./house { Object, Pair, Room, object_count, pair_count }
+import ./lots { Division }
 import ./taste { Interest, Taste }
+import ./view
+
+pub const up = "\x1b[A"
+pub const down = "\x1b[B"
+pub const right = "\x1b[C"
+pub const left = "\x1b[D"
 
 // A taste by which everything is worth 1, except what's listed.
 pub fn taste_for(values: [(Object, u8)], bonuses: [(Pair, u8)] = []) -> Taste {
@@ -13,4 +24,18 @@ pub fn taste_for(values: [(Object, u8)], bonuses: [(Pair, u8)] = []) -> Taste {
   for (object, value) in values { made.values[Int(object)] = value }
   for (pair, bonus) in bonuses { made.bonuses[Int(pair)] = bonus }
   made
+}
+
+pub fn any_division(room: Room, edit rng: Rng) -> Division {
+  var division = Division { room, places: [0, 1, 2, 3, 0, 0, 0, 0] }
+  for slot in 4..8 { division.places[slot] = rng.below(4) }
+  rng.shuffle(edit division.places)
+  division
+}
+
+// Types the keys into the app, and returns what an 80 by 24 terminal then shows.
+pub fn frame_after(edit app: App, keys: Str) -> Frame {
+  var session = ui.Session.new((80, 24))
+  session.send_keys(keys)
+  session.render((edit provider) => with ui.View = edit provider { view.show(edit app) })
 }

@@ -3,6 +3,7 @@
 import random { Rng }
 import ./family { Sibling }
 import ./game { Game }
+import ./helpers { any_division }
 import ./house { Object, Pair, Room }
 import ./lots { Division, Sticker }
 import ./swaps { Offer }
@@ -68,13 +69,6 @@ fn divide(edit owners: Owners, division: Division, tastes: [Taste]) -> List<Stic
 
   owners = given(owners, in_lot(division, left[0]), :you)
   stickers
-}
-
-fn any_division(room: Room, edit rng: Rng) -> Division {
-  var division = Division { room, places: [0, 1, 2, 3, 0, 0, 0, 0] }
-  for slot in 4..8 { division.places[slot] = rng.below(4) }
-  rng.shuffle(edit division.places)
-  division
 }
 
 fn some_of(owners: Owners, owner: Sibling, edit rng: Rng) -> List<Object> {

@@ -1,4 +1,5 @@
 import random
+import ./helpers { down, left, right, up }
 import ./house
 
 // Returns the text on a terminal of this size after these keys are typed.
@@ -19,10 +20,6 @@ test "a small window asks to be enlarged, and a large one centers the page" {
   expect screen_after("", (100, 30)).lines()[4].starts_with(" ".repeat(12) + "STICKERS")
 }
 
-const up = "\x1b[A"
-const down = "\x1b[B"
-const right = "\x1b[C"
-const left = "\x1b[D"
 const up_to_swaps = "11223344\r   "
 const whole_room = "11223344\r   m"
 

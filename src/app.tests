@@ -1,0 +1,95 @@
+// Plays the same keys in two houses where Bea, Cal and Dot have different secrets, but happen to
+// choose alike. The player mustn't be able to tell the two apart before the ending.
+import arrays
+import random { Rng }
+import ./helpers { any_division, down, frame_after, left, right, up }
+import ./house { Room }
+import ./taste { Taste }
+
+// A whole game that visits every screen and overlay. Only its last key reaches the ending.
+fn tour(edit rng: Rng) -> List<Text> {
+  look_around: List<Text> = ["n", right, right, right, "n", "?", " ", "q", "n"]
+  var keys: List<Text> = ["\r"]
+  for room in Room.all {
+    for lot in any_division(room, edit rng).places { keys.push("{lot + 1}") }
+    keys += look_around + ["\r", " ", " ", " "]
+    for partner in rng.sample(["b", "c", "d"], 3) {
+      keys += [
+        partner,
+        left,
+        down.repeat(rng.below(9)),
+        " ",
+        right,
+        up.repeat(rng.below(9)),
+        " ",
+        "\r",
+      ]
+    }
+
+    keys += look_around + ["m"]
+  }
+
+  keys
+}
+
+// Whether siblings with these tastes would have placed the same stickers and given the same
+// answers.
+fn would_choose_alike(tastes: [Taste; 4], played: Game) -> Bool {
+  var game = Game.new(tastes)
+  for round in played.rounds {
+    game.divide(round.division)
+    if game.rounds.last() != round { return false }
+    for answer in played.answers.filter(each => each.room == game.room) {
+      if game.propose(answer.offer) != answer.is_accepted { return false }
+    }
+
+    game.move_on()
+  }
+
+  true
+}
+
+// Gives the three siblings other kinds and keepsakes and doubles their numbers, which changes no
+// choice. Then it redraws each number, unless that would change one.
+fn other_secrets(played: Game, edit rng: Rng) -> [Taste; 4] {
+  var tastes = played.ending()?.tastes else panic("the game didn't end")
+  for at in 1..4 {
+    tastes[at] = Taste {
+      ..taste.deal(edit rng, house.Kind.all[rng.below(6)]),
+      values: arrays.map(tastes[at].values, value => value * 2),
+      bonuses: arrays.map(tastes[at].bonuses, bonus => bonus * 2),
+    }
+  }
+
+  for at in 1..4 {
+    for i in 0..60 {
+      var tried = copy tastes
+      edit number = if i < 48 { tried[at].values[i] } else { tried[at].bonuses[i - 48] }
+      number = u8(rng.below(24))
+      if would_choose_alike(tried, played) { tastes = tried }
+    }
+  }
+
+  tastes
+}
+
+test "no screen gives a secret away before the ending" (house_number: u32, seed: u32) {
+  set_time_limit(120s)
+  var rng = random.new(seed), rehearsal = App.new(house_number)
+  keys = tour(edit rng)
+  _ = frame_after(edit rehearsal, keys.join(""))
+
+  var app = App.new(house_number)
+  var twin = App {
+    house_number: house_number +% 1,
+    game: Game.new(other_secrets(rehearsal.game, edit rng)),
+  }
+
+  for key in [""] + keys[..keys.size - 1] {
+    expect frame_after(edit app, key).runs() == frame_after(edit twin, key).runs()
+  }
+
+  // The numbers do differ, as the ending shows.
+  expect frame_after(edit app, "m{left}").text().lines()[3..]
+    != frame_after(edit twin, "m{left}").text().lines()[3..]
+}
