@@ -63,7 +63,14 @@ fn App.press_on_screen(edit self, key: Key) {
     :title => if key is :enter | :char(' ') { @screen = :dividing(Draft.new()) }
     :dividing(draft) => if draft.press(key, @game.room) is some(division) { @divide(division) }
     :picking(picking) => if picking.press(key) { @screen = :swapping(Bargain.new()) }
-    :swapping(bargain) => if bargain.press(key, edit @game) { @move_on() }
+    :swapping(bargain) => match bargain.press(key, @game) {
+      none => {}
+      some(:propose(offer)) => {
+        is_accepted = @game.propose(offer)  // allow(slow-guard): the piles are small
+        bargain.hear(is_accepted)
+      }
+      some(:move_on) => @move_on()
+    }
     :ending(finale) => if key is :char('r') { @play_again() } else { finale.press(key) }
   }
 }

@@ -12,6 +12,8 @@ const list_height = 14
 
 type Side = yours | theirs
 
+pub type Decision = propose(Offer) | move_on
+
 // An offer that's being put together.
 pub type Bargain {
   offer: Offer = Offer { to: :bea, give: Set(), get: Set() },
@@ -24,8 +26,8 @@ pub fn Bargain.new() -> Bargain { Bargain {} }
 
 pub fn Bargain.partner(self) -> Sibling { @offer.to }
 
-// Returns true when the player is done with this room.
-pub fn Bargain.press(edit self, key: Key, edit game: Game) -> Bool {
+// Returns what the player has decided, if the key was for more than this screen.
+pub fn Bargain.press(edit self, key: Key, game: Game) -> Decision? {
   @message.clear()
   match key {
     :up => @move_cursor(game, -1)
@@ -36,12 +38,12 @@ pub fn Bargain.press(edit self, key: Key, edit game: Game) -> Bool {
     :char('c') => @turn_to(:cal)
     :char('d') => @turn_to(:dot)
     :char(' ') => @toggle(game)
-    :enter => @propose(edit game)
-    :char('m') => return true
+    :enter => return @hand_in(game)
+    :char('m') => return :move_on
     else => {}
   }
 
-  false
+  none
 }
 
 fn Bargain.holder(self, side: Side) -> Sibling {
@@ -78,7 +80,7 @@ fn Bargain.toggle(edit self, game: Game) {
   if not marked.swap_remove(object) { marked.add(object) }
 }
 
-fn Bargain.propose(edit self, edit game: Game) {
+fn Bargain.hand_in(edit self, game: Game) -> Decision? {
   if game.offers_left() == 0 {
     @message = [run("They've heard enough offers for one room. Press m to move on.", ink.warning)]
   } else if @offer.give.is_empty() or @offer.get.is_empty() {
@@ -86,17 +88,23 @@ fn Bargain.propose(edit self, edit game: Game) {
   } else if game.answers.any(answer => answer.room == game.room and answer.offer == @offer) {
     @message = [run("You've already made that offer.", ink.warning)]
   } else {
-    is_accepted = game.propose(@offer)  // allow(slow-guard): the piles are small
-    @message = [
-      ink.name(@offer.to),
-      run(": \"{reply(@offer.to, is_accepted)}\" ", bold),
-      ink.verdict(is_accepted),
-    ]
-    if is_accepted {
-      @offer.give.clear()
-      @offer.get.clear()
-      @cursors = [0, 0]
-    }
+    return :propose(@offer)
+  }
+
+  none
+}
+
+// Shows the sibling's answer to the offer that was handed in.
+pub fn Bargain.hear(edit self, is_accepted: Bool) {
+  @message = [
+    ink.name(@offer.to),
+    run(": \"{reply(@offer.to, is_accepted)}\" ", bold),
+    ink.verdict(is_accepted),
+  ]
+  if is_accepted {
+    @offer.give.clear()
+    @offer.get.clear()
+    @cursors = [0, 0]
   }
 }
 
