@@ -63,7 +63,7 @@ fn App.press_on_screen(edit self, key: Key) {
     :title => if key is :enter | :char(' ') { @screen = :dividing(Draft.new()) }
     :dividing(draft) => if draft.press(key, @game.room) is some(division) { @divide(division) }
     :picking(picking) => if picking.press(key) { @screen = :swapping(Bargain.new()) }
-    :swapping(bargain) => match bargain.press(key, @game) {
+    :swapping(bargain) => match bargain.press(key, @game.seen()) {
       none => {}
       some(:propose(offer)) => {
         is_accepted = @game.propose(offer)  // allow(slow-guard): the piles are small
@@ -81,7 +81,7 @@ fn App.play_again(edit self) {
 }
 
 fn App.divide(edit self, division: Division) {
-  before = @game
+  before = @game.seen()
   @game.divide(division)  // allow(slow-guard): it looks at eight objects
   round = @game.rounds.last() else panic("a room has just been divided")
   @screen = :picking(Picking.new(before, round))
@@ -90,7 +90,7 @@ fn App.divide(edit self, division: Division) {
 fn App.move_on(edit self) {
   @game.move_on()
   @screen = if @game.ending() is some(ending) {
-    :ending(Finale.new(ending))
+    :ending(Finale.new(ending, @house_number))
   } else {
     :dividing(Draft.new())
   }

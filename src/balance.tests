@@ -5,6 +5,7 @@ import ./family { Sibling }
 import ./game { Game }
 import ./house { Kind, Room }
 import ./lots { Division }
+import ./seen { Seen }
 
 const game_count = 200
 
@@ -13,7 +14,7 @@ type Player = guessing | watching
 fn play(seed: Int, player: Player) -> Ending {
   var game = Game.deal(seed), rng = random.stream(seed, 1)
   for room in Room.all {
-    game.divide(bait_and_keep(game, room, player, edit rng))
+    game.divide(bait_and_keep(game.seen(), room, player, edit rng))
     game.move_on()
   }
 
@@ -22,16 +23,16 @@ fn play(seed: Int, player: Player) -> Ending {
 
 // Baits a lot for each sibling with what they seem to love, keeps the best two objects that are
 // left, and spreads the rest over the baited lots.
-fn bait_and_keep(game: Game, room: Room, player: Player, edit rng: Rng) -> Division {
+fn bait_and_keep(seen: Seen, room: Room, player: Player, edit rng: Rng) -> Division {
   var left = room.objects()
   rng.shuffle(edit left)
-  left.sort_by_int(object => game.your_taste().value(object))
+  left.sort_by_int(object => seen.your_taste.value(object))
 
   var division = Division { room, places: [0; 8] }
   for lot, sibling in family.others {
     at = left.find_max_by(object => match player {
       :guessing => 0
-      :watching => stickers_on(game, sibling, object.kind)
+      :watching => stickers_on(seen, sibling, object.kind)
     }) else panic("the room is empty")
 
     division.places[left.remove(at).slot()] = lot
@@ -41,8 +42,8 @@ fn bait_and_keep(game: Game, room: Room, player: Player, edit rng: Rng) -> Divis
   division
 }
 
-fn stickers_on(game: Game, sibling: Sibling, kind: Kind) -> Int {
-  game.stickers().count(each => each.sibling == sibling and each.object.kind == kind)
+fn stickers_on(seen: Seen, sibling: Sibling, kind: Kind) -> Int {
+  seen.stickers().count(each => each.sibling == sibling and each.object.kind == kind)
 }
 
 test "a player who watches the stickers scores more, and causes less envy" {

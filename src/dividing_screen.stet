@@ -1,11 +1,11 @@
 // Where the player sorts a room into lots.
 import extra/tui { Frame, Key }
 import ./family { Sibling, picking_order }
-import ./game { Game }
 import ./house { Room, Slot, objects_per_room }
 import ./ink { faint, run }
 import ./lots { Division, Lot, all_lots, lot_count }
 import ./room_picture
+import ./seen { Seen }
 
 // A division that's still being made.
 pub type Draft {
@@ -56,19 +56,19 @@ fn Draft.hand_in(edit self, room: Room) -> Division? {
   division
 }
 
-pub fn Draft.draw(self, edit page: Frame, game: Game) {
-  room_picture.put_objects(edit page, game, @places, @cursor)
+pub fn Draft.draw(self, edit page: Frame, seen: Seen) {
+  room_picture.put_objects(edit page, seen, @places, @cursor)
   for lot in all_lots {
-    objects = game.room.objects().filter(each => @places[each.slot()] == lot)
-    room_picture.put_lot(edit page, game, lot, objects)
+    objects = seen.room.objects().filter(each => @places[each.slot()] == lot)
+    room_picture.put_lot(edit page, seen, lot, objects)
   }
 
   row = room_picture.end_row
   page.put(1, row + 1, "They pick in this order. Their stickers so far went on:", faint)
-  for turn, sibling in picking_order(game.room) {
+  for turn, sibling in picking_order(seen.room) {
     page.put_row(1 + 20 * turn, row + 2, [
       ink.name(sibling),
-      run(" {sticker_trail(game, sibling)}"),
+      run(" {sticker_trail(seen, sibling)}"),
     ])
   }
 
@@ -85,7 +85,7 @@ pub fn Draft.draw(self, edit page: Frame, game: Game) {
 }
 
 // The kind of each object that this sibling's sticker has gone on.
-fn sticker_trail(game: Game, sibling: Sibling) -> Text {
-  stickers = game.stickers().filter(each => each.sibling == sibling)
+fn sticker_trail(seen: Seen, sibling: Sibling) -> Text {
+  stickers = seen.stickers().filter(each => each.sibling == sibling)
   if stickers.is_empty() { "?" } else { stickers.map(each => each.object.kind.symbol).join(" ") }
 }

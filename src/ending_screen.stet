@@ -15,9 +15,11 @@ table Tab    | title: Str {
 
 const bar_width = 20
 
-pub type Finale { ending: Ending, tab: Tab = :envy }
+pub type Finale { ending: Ending, house_number: u32, tab: Tab = :envy }
 
-pub fn Finale.new(take ending: Ending) -> Finale { Finale { ending } }
+pub fn Finale.new(take ending: Ending, house_number: u32) -> Finale {
+  Finale { ending, house_number }
+}
 
 pub fn Finale.press(edit self, key: Key) {
   step = match key {
@@ -29,9 +31,9 @@ pub fn Finale.press(edit self, key: Key) {
   @tab = Tab.all[(Int(@tab) + step).floor_mod(Tab.all.size)]
 }
 
-pub fn Finale.draw(self, edit page: Frame, house_number: u32) {
+pub fn Finale.draw(self, edit page: Frame) {
   page.put_row(1, 0, Tab.all.map(tab => ink.tab(tab.title, is_open: tab == @tab)))
-  ink.put_right(edit page, ink.page_columns - 1, 0, "House {house_number}", faint)
+  ink.put_right(edit page, ink.page_columns - 1, 0, "House {@house_number}", faint)
   match @tab {
     :envy => put_envy(edit page, @ending)
     :secrets => put_secrets(edit page, @ending)

@@ -4,6 +4,7 @@ import ./ending { Ending }
 import ./family { Piles, Sibling, owner_count, picking_order, sibling_count }
 import ./house { Kind, Object, Pile, Room }
 import ./lots { Division, Lot, Sticker, is_missed_most }
+import ./seen { Seen }
 import ./swaps { Offer, is_swapped }
 import ./taste { Taste }
 
@@ -63,13 +64,18 @@ pub fn Game.deal(seed: Int) -> Game {
   ])
 }
 
-pub fn Game.pile(self, sibling: Sibling) -> read Pile { @piles[Int(sibling)] }
+fn Game.pile(self, sibling: Sibling) -> read Pile { @piles[Int(sibling)] }
 
-pub fn Game.owner(self, object: Object) -> Sibling? { family.owner(@piles, object) }
-
-pub fn Game.stickers(self) -> List<Sticker> { @rounds.flat_map(round => round.stickers) }
-
-pub fn Game.your_taste(self) -> read Taste { @tastes[Int(Sibling.you)] }
+pub fn Game.seen(self) -> Seen {
+  Seen {
+    your_taste: @tastes[Int(Sibling.you)],
+    piles: @piles,
+    room: @room,
+    rounds: @rounds,
+    answers: @answers,
+    offers_left: @offers_left(),
+  }
+}
 
 // The other three pick in turn, and the player gets the lot that's left.
 pub fn Game.divide(edit self, division: Division) {
@@ -187,7 +193,7 @@ spec fn has_gained(round: Round, sibling: Sibling, before: Pile, after: Pile) ->
   }
 }
 
-pub fn Game.offers_left(self) -> Int {
+fn Game.offers_left(self) -> Int {
   offers_per_room - @answers.count(answer => answer.room == @room)
 }
 

@@ -2,6 +2,8 @@ import ./helpers { taste_for }
 
 fn in_twos(room: Room) -> Division { Division { room, places: [0, 0, 1, 1, 2, 2, 3, 3] } }
 
+fn Game.owner(self, object: Object) -> Sibling? { @seen().owner(object) }
+
 fn lots_picked(game: Game) -> List<(Sibling, Int)> {
   round = game.rounds.last() else panic("no room has been divided")
   round.stickers.map(sticker => (sticker.sibling, sticker.lot))

@@ -1,8 +1,8 @@
 // The styles and small drawing tools that the screens share.
 import extra/tui { Color, Frame, Run, Style }
 import ./family { Sibling }
-import ./game { Game }
 import ./house { Object, Room }
+import ./seen { Seen }
 
 // Every screen is laid out for a page of this size.
 pub const page_columns = 80
@@ -46,9 +46,9 @@ pub fn put_right(edit page: Frame, end: Int, row: Int, text: Str, style: Style) 
 }
 
 // The first row shows the way through the house, and what the player has so far.
-pub fn put_progress(edit page: Frame, game: Game) {
-  page.put_row(1, 0, Room.all.map(room => tab(room.title, is_open: room == game.room)))
-  worth = game.your_taste().worth(game.pile(:you))
+pub fn put_progress(edit page: Frame, seen: Seen) {
+  page.put_row(1, 0, Room.all.map(room => tab(room.title, is_open: room == seen.room)))
+  worth = seen.your_taste.worth(seen.pile(:you))
   put_right(edit page, page_columns - 1, 0, "Your pile is worth {worth}", style_of(:you))
 }
 

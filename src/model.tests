@@ -100,7 +100,7 @@ fn check_game(tastes: [Taste; 4], seed: u32) {
     division = any_division(room, edit rng)
     game.divide(division)
     stickers = divide(edit owners, division, tastes)
-    expect game.stickers().last_items(3) == stickers
+    expect game.seen().stickers().last_items(3) == stickers
 
     for _ in 0..2 {
       to = family.others[rng.below(3)]
@@ -112,7 +112,8 @@ fn check_game(tastes: [Taste; 4], seed: u32) {
       if is_better { owners = swapped }
     }
 
-    expect Object.all.all(object => game.owner(object) == owners.get(object))
+    seen = game.seen()
+    expect Object.all.all(object => seen.owner(object) == owners.get(object))
     game.move_on()
   }
 

@@ -1,10 +1,11 @@
 // Everything that the player has seen each sibling choose, and the player's own tastes.
 import extra/tui { Frame, Key }
 import ./family { Sibling }
-import ./game { Answer, Game, Round }
+import ./game { Answer, Round }
 import ./house { Kind, Pile }
 import ./ink { faint, plain, run }
 import ./lots
+import ./seen { Seen }
 import ./taste_picture
 
 const answers_row = 11
@@ -29,25 +30,25 @@ fn Notebook.turn_page(edit self, step: Int) {
   @open_at = Sibling.all[(Int(@open_at) + step).floor_mod(Sibling.all.size)]
 }
 
-pub fn Notebook.draw(self, edit page: Frame, game: Game) {
+pub fn Notebook.draw(self, edit page: Frame, seen: Seen) {
   page.put_row(1, 0, Sibling.all.map(each => ink.tab(each.title, is_open: each == @open_at)))
   legend = Kind.all.map(kind => "{kind.symbol} {kind.name}").join(" ")
   ink.put_right(edit page, ink.page_columns, 0, legend, faint)
   if @open_at == :you {
-    taste_picture.put_taste(edit page, 2, :you, game.your_taste(), game.piles)
+    taste_picture.put_taste(edit page, 2, :you, seen.your_taste, seen.piles)
     page.put(6, 7, "A thing that's been taken has the color of its owner.", faint)
   } else {
-    put_picks(edit page, game, @open_at)
-    put_answers(edit page, game.answers.filter(answer => answer.offer.to == @open_at))
+    put_picks(edit page, seen, @open_at)
+    put_answers(edit page, seen.answers.filter(answer => answer.offer.to == @open_at))
   }
 
   ink.put_keys(edit page, [("←→", "turn the page"), ("n", "close"), ("q", "quit")])
 }
 
-fn put_picks(edit page: Frame, game: Game, sibling: Sibling) {
+fn put_picks(edit page: Frame, seen: Seen, sibling: Sibling) {
   page.put(1, 2, "Room     Sticker on         In a lot with                   Passed over", faint)
-  if game.rounds.is_empty() { page.put(1, 3, "Nothing yet.", plain) }
-  for i, round in game.rounds { put_pick(edit page, 3 + i, round, sibling) }
+  if seen.rounds.is_empty() { page.put(1, 3, "Nothing yet.", plain) }
+  for i, round in seen.rounds { put_pick(edit page, 3 + i, round, sibling) }
 }
 
 fn put_pick(edit page: Frame, row: Int, round: Round, sibling: Sibling) {

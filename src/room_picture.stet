@@ -1,10 +1,10 @@
 // Draws a room's objects, and the four lots that they're sorted into.
 import extra/tui { Frame, Run, Style }
 import ./family { Sibling }
-import ./game { Game }
 import ./house { Object, Slot, objects_per_room }
 import ./ink { faint, plain, run }
 import ./lots { Division, Lot, Sticker, lot_count }
+import ./seen { Seen }
 
 const table_row = 3
 const lots_row = 12
@@ -16,13 +16,13 @@ const lot_height = objects_per_room - (lot_count - 1)
 // The first row below the picture.
 pub const end_row = lots_row + lot_height + 2
 
-pub fn put_objects(edit page: Frame, game: Game, places: [Lot?], cursor: Slot?) {
-  ink.put_progress(edit page, game)
-  page.put(2, 1, game.room.mood, Style { dim: true, italic: true })
+pub fn put_objects(edit page: Frame, seen: Seen, places: [Lot?], cursor: Slot?) {
+  ink.put_progress(edit page, seen)
+  page.put(2, 1, seen.room.mood, Style { dim: true, italic: true })
   page.put(2, table_row, "Lot  Object             Kind       To you          Goes with", faint)
   for slot, place in places {
-    object = game.room.object(slot)
-    value = game.your_taste().value(object)
+    object = seen.room.object(slot)
+    value = seen.your_taste.value(object)
     row = table_row + 1 + slot
     is_selected = cursor == slot
     if is_selected { page.put(1, row, "▸", ink.bold) }
@@ -30,26 +30,26 @@ pub fn put_objects(edit page: Frame, game: Game, places: [Lot?], cursor: Slot?) 
     page.put(6, row, " {ink.label(object)} ", if is_selected { ink.selected } else { plain })
     page.put(26, row, object.kind.name, faint)
     page.put(37, row, "{value}".pad_start(2) + " " + "■".repeat(value), ink.style_of(:you))
-    page.put_row(53, row, other_half(game, object))
+    page.put_row(53, row, other_half(seen, object))
   }
 }
 
 // Says where the other half of an object's pair is, and what the pair would add for the player.
-pub fn other_half(game: Game, object: Object) -> List<Run> {
+pub fn other_half(seen: Seen, object: Object) -> List<Run> {
   pair = object.pair() else return []
   other = pair.other_half(object)
-  place = if game.owner(other) is some(owner) {
+  place = if seen.owner(other) is some(owner) {
     ink.name(owner)
   } else {
-    run(if other.room() == game.room { "here" } else { other.room().title }, faint)
+    run(if other.room() == seen.room { "here" } else { other.room().title }, faint)
   }
 
-  bonus = game.your_taste().bonus(pair)
+  bonus = seen.your_taste.bonus(pair)
   bonus_text = if bonus > 0 { " +{bonus}" } else { "" }
   [run("{other.title} ("), place, run(")"), run(bonus_text, ink.style_of(:you))]
 }
 
-pub fn put_lot(edit page: Frame, game: Game, lot: Lot, objects: [Object]) {
+pub fn put_lot(edit page: Frame, seen: Seen, lot: Lot, objects: [Object]) {
   (left, bottom) = (lot * lot_width, lots_row + lot_height + 1)
   edge = "─".repeat(lot_width - 2)
   page.put(left, lots_row, "╭{edge}╮", faint)
@@ -69,7 +69,7 @@ pub fn put_lot(edit page: Frame, game: Game, lot: Lot, objects: [Object]) {
     page.put(left + 3, bottom - 1, "and {objects.size - shown.size} more", faint)
   }
 
-  gain = game.your_taste().gain(game.pile(:you), Set.of(objects))
+  gain = seen.your_taste.gain(seen.pile(:you), Set.of(objects))
   ink.put_right(edit page, left + lot_width - 1, bottom, " +{gain} to you ", ink.style_of(:you))
 }
 

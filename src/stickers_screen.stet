@@ -1,15 +1,16 @@
 // Where the siblings put their stickers on, one at a time.
 import extra/tui { Frame, Key, Run }
-import ./game { Game, Round }
+import ./game { Round }
 import ./house { Kind }
 import ./ink { faint, run }
 import ./lots { Sticker, all_lots }
 import ./room_picture
+import ./seen { Seen }
 
 // The room has already been shared out, so this draws the game as it was `before`.
-pub type Picking { before: Game, round: Round, shown: Int = 1 } where 1 <= shown <= 3
+pub type Picking { before: Seen, round: Round, shown: Int = 1 } where 1 <= shown <= 3
 
-pub fn Picking.new(take before: Game, round: Round) -> Picking { Picking { before, round } }
+pub fn Picking.new(take before: Seen, round: Round) -> Picking { Picking { before, round } }
 
 fn Picking.is_finished(self) -> Bool { @shown == @round.stickers.size }
 

@@ -1,10 +1,10 @@
 // Where the player puts offers to the siblings, after each room.
 import extra/tui { Frame, Key, Run }
 import ./family { Sibling }
-import ./game { Game }
 import ./house { Object, Pile }
 import ./ink { bold, faint, plain, run }
 import ./room_picture
+import ./seen { Seen }
 import ./swaps { Offer }
 
 const list_row = 4
@@ -27,18 +27,18 @@ pub fn Bargain.new() -> Bargain { Bargain {} }
 pub fn Bargain.partner(self) -> Sibling { @offer.to }
 
 // Returns what the player has decided, if the key was for more than this screen.
-pub fn Bargain.press(edit self, key: Key, game: Game) -> Decision? {
+pub fn Bargain.press(edit self, key: Key, seen: Seen) -> Decision? {
   @message.clear()
   match key {
-    :up => @move_cursor(game, -1)
-    :down => @move_cursor(game, 1)
+    :up => @move_cursor(seen, -1)
+    :down => @move_cursor(seen, 1)
     :left => @side = :yours
     :right => @side = :theirs
     :char('b') => @turn_to(:bea)
     :char('c') => @turn_to(:cal)
     :char('d') => @turn_to(:dot)
-    :char(' ') => @toggle(game)
-    :enter => return @hand_in(game)
+    :char(' ') => @toggle(seen)
+    :enter => return @hand_in(seen)
     :char('m') => return :move_on
     else => {}
   }
@@ -55,14 +55,14 @@ fn Bargain.marked(self, side: Side) -> read Pile {
 }
 
 // A side's objects, sorted by kind. There's always one, since an offer needs something from each.
-fn Bargain.listed(self, game: Game, side: Side) -> List<Object> {
-  game.pile(@holder(side)).keys().sorted_by(object => (Int(object.kind), Int(object)))
+fn Bargain.listed(self, seen: Seen, side: Side) -> List<Object> {
+  seen.pile(@holder(side)).keys().sorted_by(object => (Int(object.kind), Int(object)))
 }
 
-fn Bargain.selected(self, game: Game) -> Object { @listed(game, @side)[@cursors[Int(@side)]] }
+fn Bargain.selected(self, seen: Seen) -> Object { @listed(seen, @side)[@cursors[Int(@side)]] }
 
-fn Bargain.move_cursor(edit self, game: Game, step: Int) {
-  count = game.pile(@holder(@side)).size
+fn Bargain.move_cursor(edit self, seen: Seen, step: Int) {
+  count = seen.pile(@holder(@side)).size
   edit cursor = @cursors[Int(@side)]
   cursor = (cursor + step).floor_mod(count)
 }
@@ -74,18 +74,18 @@ fn Bargain.turn_to(edit self, sibling: Sibling) {
   @cursors[Int(Side.theirs)] = 0
 }
 
-fn Bargain.toggle(edit self, game: Game) {
-  object = @selected(game)
+fn Bargain.toggle(edit self, seen: Seen) {
+  object = @selected(seen)
   edit marked = if @side == :yours { @offer.give } else { @offer.get }
   if not marked.swap_remove(object) { marked.add(object) }
 }
 
-fn Bargain.hand_in(edit self, game: Game) -> Decision? {
-  if game.offers_left() == 0 {
+fn Bargain.hand_in(edit self, seen: Seen) -> Decision? {
+  if seen.offers_left == 0 {
     @message = [run("They've heard enough offers for one room. Press m to move on.", ink.warning)]
   } else if @offer.give.is_empty() or @offer.get.is_empty() {
     @message = [run("Mark something on each side with Space, or press m to move on.", ink.warning)]
-  } else if game.answers.any(answer => answer.room == game.room and answer.offer == @offer) {
+  } else if seen.answers.any(answer => answer.room == seen.room and answer.offer == @offer) {
     @message = [run("You've already made that offer.", ink.warning)]
   } else {
     return :propose(@offer)
@@ -117,20 +117,20 @@ table reply(sibling: Sibling, is_accepted: Bool) -> Str {
   _    | false => "I'll pretend I didn't hear that."
 }
 
-pub fn Bargain.draw(self, edit page: Frame, game: Game) {
-  ink.put_progress(edit page, game)
-  left = game.offers_left().with_noun("offer", "offers")
+pub fn Bargain.draw(self, edit page: Frame, seen: Seen) {
+  ink.put_progress(edit page, seen)
+  left = seen.offers_left.with_noun("offer", "offers")
   page.put(2, 1, "Out on the landing, there's time to haggle. You have {left} left.", plain)
   page.put_row(2, list_row - 1, [ink.name(:you), run(" would give", faint)])
   page.put_row(42, list_row - 1, [ink.name(@offer.to), run(" would give", faint)])
-  for side in Side.all { @put_list(edit page, game, side) }
+  for side in Side.all { @put_list(edit page, seen, side) }
 
-  other_half = room_picture.other_half(game, @selected(game))
+  other_half = room_picture.other_half(seen, @selected(seen))
   if not other_half.is_empty() {
     page.put_row(2, 19, [run("The other half of this pair: ", faint)] + other_half)
   }
 
-  page.put_row(2, 21, if @message.is_empty() { @forecast(game) } else { @message })
+  page.put_row(2, 21, if @message.is_empty() { @forecast(seen) } else { @message })
   ink.put_keys(edit page, [
     ("Space", "mark"),
     ("b c d", "who"),
@@ -143,20 +143,20 @@ pub fn Bargain.draw(self, edit page: Frame, game: Game) {
 }
 
 // What the marked swap would do for the player.
-fn Bargain.forecast(self, game: Game) -> List<Run> {
+fn Bargain.forecast(self, seen: Seen) -> List<Run> {
   if @offer.give.is_empty() and @offer.get.is_empty() {
     return [run("Use the arrows to find a swap that would suit you both.", faint)]
   }
 
-  (taste, pile) = (game.your_taste(), game.pile(:you))
+  (taste, pile) = (seen.your_taste, seen.pile(:you))
   change = "from {taste.worth(pile)} to {taste.worth(@offer.your_pile_after(pile))}"
   [run("This would take your pile "), run(change, ink.style_of(:you)), run(".")]
 }
 
 // A long list is shown a page at a time.
-fn Bargain.put_list(self, edit page: Frame, game: Game, side: Side) {
+fn Bargain.put_list(self, edit page: Frame, seen: Seen, side: Side) {
   left = 1 + 40 * Int(side)
-  objects = @listed(game, side)
+  objects = @listed(seen, side)
   cursor = @cursors[Int(side)]
   first = cursor / list_height * list_height
   for i, object in objects[first..].first_items(list_height) {
@@ -168,8 +168,8 @@ fn Bargain.put_list(self, edit page: Frame, game: Game, side: Side) {
         run(if is_selected { "▸" } else { " " }, bold),
         if @marked(side).has(object) { run("[x]", bold) } else { run("[ ]", faint) },
         run(" {ink.label(object)} ".pad_end(19), if is_selected { ink.selected } else { plain }),
-        run("{game.your_taste().value(object)}".pad_start(3), ink.style_of(:you)),
-      ] + remarks(game, object),
+        run("{seen.your_taste.value(object)}".pad_start(3), ink.style_of(:you)),
+      ] + remarks(seen, object),
     )
   }
 
@@ -180,12 +180,12 @@ fn Bargain.put_list(self, edit page: Frame, game: Game, side: Side) {
 }
 
 // The bonus of a pair that the player treasures, and the sticker if one went on this object.
-fn remarks(game: Game, object: Object) -> List<Run> {
-  bonus = if object.pair() is some(pair) { game.your_taste().bonus(pair) } else { 0 }
+fn remarks(seen: Seen, object: Object) -> List<Run> {
+  bonus = if object.pair() is some(pair) { seen.your_taste.bonus(pair) } else { 0 }
   var runs: List<Run> = [
     run(if bonus > 0 { " pair +{bonus} " } else { " ".repeat(9) }, ink.style_of(:you)),
   ]
-  for sticker in game.stickers() {
+  for sticker in seen.stickers() {
     if sticker.object == object { runs.push(run("●", ink.style_of(sticker.sibling))) }
   }
 

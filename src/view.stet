@@ -1,8 +1,9 @@
 // Passes keys to the app, and draws its screen in the middle of the terminal.
 import extra/term_ui as ui
 import extra/tui { Frame }
-import ./app { App }
+import ./app { App, Overlay, Screen }
 import ./ink { page_columns, page_rows }
+import ./seen { Seen }
 import ./title_screen
 
 pub fn show(edit app: App) {
@@ -27,37 +28,42 @@ fn play(edit app: App) {
   })
 
   ui.canvas((edit frame) => {
-    var page = Frame.new((page_columns, page_rows))
-    draw(edit page, app)
+    page = page_for(app)
     frame.put_frame((frame.columns - page_columns) / 2, (frame.rows - page_rows) / 2, page)
   })
 }
 
-fn draw(edit page: Frame, app: App) {
-  match app.overlay {
-    none => draw_screen(edit page, app)
-    some(:notebook(notebook)) => notebook.draw(edit page, app.game)
+fn page_for(app: App) -> Frame {
+  var page = Frame.new((page_columns, page_rows))
+  draw(edit page, app.screen, app.overlay, app.game.seen())
+  page
+}
+
+fn draw(edit page: Frame, screen: Screen, overlay: Overlay?, seen: Seen) {
+  match overlay {
+    none => draw_screen(edit page, screen, seen)
+    some(:notebook(notebook)) => notebook.draw(edit page, seen)
     some(:rules) => {
       title_screen.draw(edit page)
       ink.put_keys(edit page, [("Enter", "go back"), ("q", "quit")])
     }
     some(:leaving) => {
-      draw_screen(edit page, app)
+      draw_screen(edit page, screen, seen)
       question = " Walk out? This game will be lost. Press y to quit, or any other key to stay."
       page.put(0, page_rows - 1, question.pad_end(page_columns), ink.heading)
     }
   }
 }
 
-fn draw_screen(edit page: Frame, app: App) {
-  match app.screen {
+fn draw_screen(edit page: Frame, screen: Screen, seen: Seen) {
+  match screen {
     :title => {
       title_screen.draw(edit page)
       ink.put_keys(edit page, [("Enter", "go in"), ("q", "quit")])
     }
-    :dividing(draft) => draft.draw(edit page, app.game)
+    :dividing(draft) => draft.draw(edit page, seen)
     :picking(picking) => picking.draw(edit page)
-    :swapping(bargain) => bargain.draw(edit page, app.game)
-    :ending(finale) => finale.draw(edit page, app.house_number)
+    :swapping(bargain) => bargain.draw(edit page, seen)
+    :ending(finale) => finale.draw(edit page)
   }
 }
