@@ -77,6 +77,15 @@ pub fn Game.seen(self) -> Seen {
   }
 }
 
+// Whether the games are the same, but for what Bea, Cal and Dot treasure.
+pub spec fn differ_only_in_secrets(a: Game, b: Game) -> Bool {
+  identical(a.tastes[Int(Sibling.you)], b.tastes[Int(Sibling.you)])
+    and identical(a.piles, b.piles)
+    and (a.room, a.phase) == (b.room, b.phase)
+    and identical(a.rounds, b.rounds)
+    and identical(a.answers, b.answers)
+}
+
 // The other three pick in turn, and the player gets the lot that's left.
 pub fn Game.divide(edit self, division: Division) {
   require @phase == :dividing and division.room == @room
@@ -211,6 +220,10 @@ pub fn Game.propose(edit self, offer: Offer) -> Bool {
   } else {
     identical(@piles, old @piles)
   }
+
+  claim @answers.last() is some(answer)
+    and identical(answer.offer, offer)
+    and answer.is_accepted == result
 
   is_accepted = offer.appeals_to(@tastes[Int(offer.to)], @pile(offer.to))
   if is_accepted { offer.carry_out(edit @piles) }

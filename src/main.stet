@@ -7,6 +7,7 @@ import screen_io { ScreenIo }
 import terminal
 import extra/term_ui as ui
 import ./app { App }
+import ./secrecy
 import ./view
 
 // Divide the family house among four siblings, and learn what they treasure.

@@ -33,7 +33,7 @@ fn play(edit app: App) {
   })
 }
 
-fn page_for(app: App) -> Frame {
+pub fn page_for(app: App) -> Frame {
   var page = Frame.new((page_columns, page_rows))
   draw(edit page, app.screen, app.overlay, app.game.seen())
   page
