@@ -3,7 +3,7 @@ import extra/tui { Key }
 import ./dividing_screen { Draft }
 import ./ending_screen { Finale }
 import ./family { Sibling, picking_order }
-import ./game { Game }
+import ./game { Game, has_same_tastes }
 import ./lots { Division }
 import ./notebook_screen { Notebook }
 import ./stickers_screen { Picking }
@@ -21,11 +21,19 @@ pub type App {
   pub readonly overlay: Overlay? = none,
   pub readonly has_quit: Bool = false,
 }
+  // The ending is shown exactly when the game is over, and it's this game's.
+  claim match @screen {
+    :ending(finale) => @game.phase == :over and identical(@game.ending(), some(finale.ending))
+    else => @game.phase != :over
+  }
 
 // The number of the house decides the deal.
 pub fn App.new(house_number: u32) -> App { App { house_number, game: Game.deal(house_number) } }
 
 pub fn App.press(edit self, key: Key) {
+  // No key deals new values until the game is over.
+  claim old @game.phase == :over or has_same_tastes(@game, old @game)
+
   if edit @overlay is some(overlay) {
     match edit overlay {
       :leaving => if key is :char('y') { @has_quit = true } else { @overlay = none }

@@ -15,7 +15,7 @@ table Tab    | title: Str {
 
 const bar_width = 20
 
-pub type Finale { ending: Ending, house_number: u32, tab: Tab = :envy }
+pub type Finale { pub readonly ending: Ending, house_number: u32, tab: Tab = :envy }
 
 pub fn Finale.new(take ending: Ending, house_number: u32) -> Finale {
   Finale { ending, house_number }

@@ -77,6 +77,8 @@ pub fn Game.seen(self) -> Seen {
   }
 }
 
+pub spec fn has_same_tastes(a: Game, b: Game) -> Bool { a.tastes == b.tastes }
+
 // Whether the games are the same, but for what Bea, Cal and Dot treasure.
 pub spec fn differ_only_in_secrets(a: Game, b: Game) -> Bool {
   identical(a.tastes[Int(Sibling.you)], b.tastes[Int(Sibling.you)])
