@@ -1,7 +1,8 @@
 import random { Rng }
 import extra/term_ui as ui
-import extra/tui { Frame }
+import extra/tui { Color, Frame }
 import ./app { App }
+import ./game { Game }
 import ./house { Object, Pair, Room, object_count, pair_count }
 import ./lots { Division }
 import ./taste { Interest, Taste }
@@ -38,4 +39,30 @@ pub fn frame_after(edit app: App, keys: Str) -> Frame {
   var session = ui.Session.new((80, 24))
   session.send_keys(keys)
   session.render((edit provider) => with ui.View = edit provider { view.show(edit app) })
+}
+
+// What this house deals to each of the four. Only a finished game will say.
+pub fn dealt_tastes(house_number: u32) -> [Taste; 4] {
+  var played = Game.deal(house_number)
+  for room in Room.all {
+    played.divide(Division { room, places: [0, 0, 1, 1, 2, 2, 3, 3] })
+    played.move_on()
+  }
+
+  played.ending()?.tastes else panic("the game didn't end")
+}
+
+// The words in part of a row, with one space between them.
+pub fn words_at(frame: Frame, row: Int, column: Int = 0, width: Int = 80) -> Text {
+  var part = ""
+  for i, char in frame.text().lines()[row].char_list() {
+    if column <= i < column + width { part.push_char(char) }
+  }
+
+  part.words().list().join(" ")
+}
+
+// The color of this text in a row, or none if it isn't there.
+pub fn color_of(frame: Frame, row: Int, text: Str) -> Color? {
+  frame.runs()[row].first_where(run => run.text.contains(text))?.style.color
 }

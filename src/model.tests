@@ -9,9 +9,9 @@ import ./lots { Division, Sticker }
 import ./swaps { Offer }
 import ./taste { Taste }
 
-type Owners = Map<Object, Sibling>
+pub type Owners = Map<Object, Sibling>
 
-fn worth_of(owners: Owners, owner: Sibling, taste: Taste) -> Int {
+pub fn worth_of(owners: Owners, owner: Sibling, taste: Taste) -> Int {
   var total = 0
   for object, holder in owners {
     if holder == owner { total += taste.values[Int(object)] }

@@ -1,0 +1,129 @@
+// Reads the ending's pages back, for any way that the house could have been shared out.
+import ./family { Piles }
+import ./helpers { color_of, dealt_tastes, taste_for, words_at }
+import ./house { Kind, Pair }
+import ./model { Owners, worth_of }
+import ./taste { Interest, Taste }
+
+fn page_of(ending: Ending, tab: Tab) -> Frame {
+  var page = Frame.new((80, 24))
+  Finale { ending, house_number: 0, tab }.draw(edit page)
+  page
+}
+
+// One judge's heading and four bars. Each judge has a quarter of the page.
+fn opinion_on(page: Frame, judge: Sibling) -> List<Text> {
+  (column, top) = (40 * (Int(judge) % 2), 4 + 7 * (Int(judge) / 2))
+  List.filled_by(5, i => words_at(page, top + i, column, 40))
+}
+
+test "each sibling's envy is named, and marked on the piles that they envy" {
+  ending = Ending {
+    tastes: [
+      taste_for([(:piano, 20)]),
+      taste_for([(:piano, 3), (:atlas, 2), (:radio, 2)]),
+      taste_for([(:piano, 3), (:atlas, 4), (:radio, 5)]),
+      taste_for([(:radio, 5)], [(:tea, 8)]),
+    ],
+    piles: [Set.of([:piano]), Set.of([:atlas]), Set.of([:teapot, :teacups]), Set.of([:radio])],
+  }
+
+  page = page_of(ending, :envy)
+  expect opinion_on(page, :you)[0] == "You envy nobody"
+  expect opinion_on(page, :bea)
+    == ["Bea envies You", "You 3 ░░░ envied", "Bea 2 ██", "Cal 2 ░░", "Dot 2 ░░"]
+  expect opinion_on(page, :cal)[0] == "Cal envies You and Bea and Dot"
+  expect opinion_on(page, :dot)[0] == "Dot envies Cal"
+  expect page.text().count("envied") == 5
+  expect words_at(page, 18) == "Score -30 20 for your pile - 10 × 5 for envy"
+}
+
+// Who has each object, in the order that they're listed.
+type Holders = [Sibling; 48]
+
+fn ending_with(house_number: u32, holders: Holders) -> Ending {
+  var piles: Piles = [Set(), Set(), Set(), Set()]
+  for at, holder in holders { piles[Int(holder)].add(Object.all[at]) }
+  Ending { tastes: dealt_tastes(house_number), piles }
+}
+
+test "the envy page agrees with the model" (house_number: u32, holders: Holders) {
+  ending = ending_with(house_number, holders)
+  owners: Owners = Map.of(Object.all, object => (object, holders[Int(object)]))
+  worths = ending.tastes.map(taste => Sibling.all.map(owner => worth_of(owners, owner, taste)))
+  longest = worths.flat_map(row => row).max() else panic("there are siblings")
+  page = page_of(ending, :envy)
+
+  var envy_count = 0
+  for at, judge in Sibling.all {
+    var envied = List<Text>()
+    for i, owner in Sibling.all {
+      worth = worths[at][i]
+      var words: List<Text> = [owner.title, "{worth}"]
+      if worth > 0 {
+        words.push((if i == at { "█" } else { "░" }).repeat((20 * worth).ceil_div(longest)))
+      }
+
+      if worth > worths[at][at] {
+        words.push("envied")
+        envied.push(owner.title)
+      }
+
+      expect opinion_on(page, judge)[1 + i] == words.join(" ")
+    }
+
+    subject = if judge == :you { "You envy" } else { "{judge.title} envies" }
+    whom = if envied.is_empty() { "nobody" } else { envied.join(" and ") }
+    expect opinion_on(page, judge)[0] == "{subject} {whom}"
+    envy_count += envied.size
+  }
+
+  yours = worths[0][0]
+  expect words_at(page, 18)
+    == "Score {yours - 10 * envy_count} {yours} for your pile - 10 × {envy_count} for envy"
+  expect words_at(page, 21).starts_with("Everyone thinks") == (envy_count == 0)
+}
+
+test "every object is listed with its four values and its owner" (
+  house_number: u32,
+  holders: Holders,
+) {
+  ending = ending_with(house_number, holders)
+  pages = [page_of(ending, :downstairs), page_of(ending, :upstairs)]
+  for at, object in Object.all {
+    values = Sibling.all.map(
+      each => "{ending.tastes[Int(each)].values[at]}" + if holders[at] == each { "●" } else { "" }
+    )
+    quarter = at / 8 % 3
+    expect words_at(pages[at / 24], 3 + 10 * (quarter / 2) + at % 8, 40 * (quarter % 2), 40)
+      == "{object.kind.symbol} {object.title} {values.join(" ")}"
+  }
+}
+
+fn kinds_with(taste: Taste, interest: Interest) -> Text {
+  matching = Kind.all.filter(kind => taste.interests[Int(kind)] == interest)
+  matching.map(kind => "{kind.symbol} {kind.name}").join(" and ")
+}
+
+test "each sibling's secrets are their own, in their new owners' colors" (
+  house_number: u32,
+  holders: Holders,
+) {
+  ending = ending_with(house_number, holders)
+  page = page_of(ending, :secrets)
+  for at, taste in ending.tastes {
+    top = 2 + 5 * at
+    kinds = "loves {kinds_with(taste, :loves)} likes {kinds_with(taste, :likes)}"
+    expect words_at(page, top) == "{Sibling.all[at].title} Kinds {kinds}"
+    expect words_at(page, top + 1)
+      == "Keepsakes +6 " + taste.keepsakes.map(each => each.title).join(" ")
+
+    pairs = Pair.all.filter(pair => taste.bonuses[Int(pair)] > 0)
+    expect "{words_at(page, top + 2)} {words_at(page, top + 3)}"
+      == "Pairs +8 " + pairs.map(pair => "{pair.first.title} & {pair.second.title}").join(" ")
+
+    for object in taste.keepsakes {
+      expect color_of(page, top + 1, object.title) == ink.style_of(holders[Int(object)]).color
+    }
+  }
+}
