@@ -26,13 +26,13 @@ pub fn worth_of(owners: Owners, owner: Sibling, taste: Taste) -> Int {
   total
 }
 
-fn given(owners: Owners, objects: [Object], owner: Sibling) -> Owners {
+pub fn given(owners: Owners, objects: [Object], owner: Sibling) -> Owners {
   var after = copy owners
   for object in objects { after[object] = owner }
   after
 }
 
-const orders: [[Sibling; 3]; 6] = [
+pub const orders: [[Sibling; 3]; 6] = [
   [:bea, :cal, :dot],
   [:cal, :dot, :bea],
   [:dot, :bea, :cal],
@@ -41,7 +41,7 @@ const orders: [[Sibling; 3]; 6] = [
   [:dot, :cal, :bea],
 ]
 
-fn in_lot(division: Division, lot: Int) -> List<Object> {
+pub fn in_lot(division: Division, lot: Int) -> List<Object> {
   first = 8 * Int(division.room)
   Object.all[first..first + 8].filter(object => division.places[Int(object) - first] == lot)
 }
@@ -52,7 +52,7 @@ fn first_best(numbers: [Int]) -> Int {
 }
 
 // Shares out a room, and returns the stickers.
-fn divide(edit owners: Owners, division: Division, tastes: [Taste]) -> List<Sticker> {
+pub fn divide(edit owners: Owners, division: Division, tastes: [Taste]) -> List<Sticker> {
   var left: List<Int> = [0, 1, 2, 3], stickers = List<Sticker>()
   for sibling in orders[Int(division.room)] {
     taste = tastes[Int(sibling)]
