@@ -71,7 +71,7 @@ pub fn divide(edit owners: Owners, division: Division, tastes: [Taste]) -> List<
   stickers
 }
 
-fn some_of(owners: Owners, owner: Sibling, edit rng: Rng) -> List<Object> {
+pub fn some_of(owners: Owners, owner: Sibling, edit rng: Rng) -> List<Object> {
   count = rng.between(1, 3)
   rng.sample(owners.keys().filter(object => owners.get(object) == owner), count)
 }

@@ -1,15 +1,26 @@
 // Plays whole games by their keys, and checks what each screen says against the plain model.
 import random { Rng }
+import extra/term_ui as ui
 import extra/tui { Frame }
 import ./app { App }
-import ./helpers { any_division, dealt_tastes, frame_after, words_at }
-import ./house { Object, Pair, Room }
+import ./family { Sibling }
+import ./game { Answer }
+import ./helpers { any_division, dealt_tastes, down, frame_after, left, right, up, words_at }
+import ./house { Kind, Object, Pair, Room }
 import ./lots { Division, Sticker }
 import ./model { Owners, given, in_lot, orders, worth_of }
+import ./swaps { Offer }
 import ./taste { Taste }
 
 // The real app, and beside it what the model says has happened.
-type Play { app: App, tastes: [Taste; 4], owners: Owners = Map(), stickers: List<Sticker> = [] }
+type Play {
+  app: App,
+  tastes: [Taste; 4],
+  owners: Owners = Map(),
+  stickers: List<Sticker> = [],
+  divisions: List<Division> = [],
+  answers: List<Answer> = [],
+}
 
 test "every screen agrees with the model" (house_number: u32, seed: u32) {
   set_time_limit(120s)
@@ -20,6 +31,8 @@ test "every screen agrees with the model" (house_number: u32, seed: u32) {
     division = any_division(room, edit rng)
     play.sort_into_lots(division)
     play.watch_stickers(division)
+    for _ in 0..2 { play.offer_a_swap(room, edit rng) }
+    play.read_notebook()
     _ = play.send("m")
   }
 }
@@ -110,5 +123,127 @@ fn Play.watch_stickers(edit self, division: Division) {
 
   @owners = after
   @stickers += stickers
+  @divisions.push(division)
   _ = @send("\r")
+}
+
+// What someone has, in the order that the swapping screen lists it.
+fn Play.listed(self, holder: Sibling) -> List<Object> {
+  Kind.all.flat_map(
+    kind => Object.all.filter(each => each.kind == kind and @owners.get(each) == holder)
+  )
+}
+
+// Checks the first page of one side's list.
+fn Play.check_list(self, frame: Frame, column: Int, holder: Sibling, marked: [Object]) {
+  expect words_at(frame, 3, column, 40) == "{holder.title} would give"
+  objects = @listed(holder)
+  for i, object in objects.first_items(14) {
+    box = if marked.has(object) { "[x]" } else { "[ ]" }
+    var line = "{box} {label(object)} {@tastes[0].values[Int(object)]}"
+    if pair_with(object) is some(pair) and @tastes[0].bonuses[Int(pair)] > 0 { line += " pair +8" }
+    if @stickers.any(each => each.object == object) { line += " ●" }
+    expect words_at(frame, 4 + i, column + 2, 38) == line
+  }
+
+  if objects.size < 14 { expect words_at(frame, 4 + objects.size, column, 40) == "" }
+}
+
+// Marks or unmarks these objects. The cursor starts at the top of the list, and ends there.
+fn Play.toggle(edit self, holder: Sibling, objects: [Object]) -> Frame {
+  var keys: Text = if holder == :you { left } else { right }
+  for at, object in @listed(holder) {
+    if objects.has(object) { keys += down.repeat(at) + " " + up.repeat(at) }
+  }
+
+  @send(keys)
+}
+
+// One to three of someone's things, in the order that they're listed.
+fn Play.some_of(self, holder: Sibling, edit rng: Rng) -> List<Object> {
+  chosen = model.some_of(@owners, holder, edit rng)
+  @listed(holder).filter(each => chosen.has(each))
+}
+
+fn Play.offer_a_swap(edit self, room: Room, edit rng: Rng) {
+  to = family.others[rng.below(3)]
+  give = @some_of(:you, edit rng)
+  get = @some_of(to, edit rng)
+  offer = Offer { to, give: Set.of(give), get: Set.of(get) }
+  earlier = @answers.filter(each => each.room == room)
+  if earlier.any(each => each.offer == offer) { return }  // view.tests tries a repeated offer.
+
+  _ = @send(to.name[..1])
+  _ = @toggle(:you, give)
+  marked = @toggle(to, get)
+  @check_list(marked, 0, :you, give)
+  @check_list(marked, 40, to, get)
+  swapped = given(given(@owners, give, to), get, :you)
+  expect words_at(marked, 1).contains("You have {2 - earlier.size} offer")
+  expect words_at(marked, 21)
+    == "This would take your pile from {@yours(@owners)} to {@yours(swapped)}."
+
+  theirs = @tastes[Int(to)]
+  is_accepted = worth_of(swapped, to, theirs) > worth_of(@owners, to, theirs)
+  reply = words_at(@send("\r"), 21)
+  expect reply.starts_with("{to.title}: ") and reply.ends_with(verdict(is_accepted))
+  @answers.push(Answer { room, offer, is_accepted })
+  if is_accepted {
+    @owners = swapped
+  } else {
+    _ = @toggle(:you, give)
+    _ = @toggle(to, get)
+  }
+
+  cleared = @send(left)
+  @check_list(cleared, 0, :you, [])
+  @check_list(cleared, 40, to, [])
+  expect words_at(cleared, 0).ends_with("Your pile is worth {@yours(@owners)}")
+}
+
+fn verdict(is_accepted: Bool) -> Str {
+  if is_accepted { "Accepted" } else { "Refused" }
+}
+
+fn symbols(objects: [Object]) -> Text { objects.map(each => each.kind.symbol).join("") }
+
+// The notebook uses the fullest of these that fits.
+fn described(objects: [Object], width: Int) -> Text {
+  forms = [
+    objects.map(each => label(each)).join(" "),
+    objects.map(each => each.title).join(", "),
+    symbols(objects),
+  ]
+  forms.first_where(form => form.char_count() <= width) else panic("the kinds always fit")
+}
+
+fn Play.read_notebook(edit self) {
+  _ = @send("bn")
+  for sibling in family.others {
+    frame = @send("")
+    expect ui.highlighted_text(frame).trim() == sibling.title
+    for row, division in @divisions {
+      stickers = @stickers[3 * row..3 * row + 3]
+      turn = stickers.find_where(each => each.sibling == sibling) else panic("everyone picks")
+      sticker = stickers[turn]
+      others = in_lot(division, sticker.lot).filter(each => each != sticker.object)
+      passed = [0, 1, 2, 3].filter(lot => stickers[..=turn].all(each => each.lot != lot))
+      expect words_at(frame, 3 + row, 0, 29) == "{division.room.title} {label(sticker.object)}"
+      expect words_at(frame, 3 + row, 29, 32) == described(others, 31)
+      expect words_at(frame, 3 + row, 61)
+        == passed.map(lot => "[{symbols(in_lot(division, lot))}]").join(" ")
+    }
+
+    answers = @answers.filter(each => each.offer.to == sibling)
+    expect frame.text().count("Accepted") + frame.text().count("Refused") == answers.size
+    for row, answer in answers {
+      expect words_at(frame, 11 + row, 0, 19) == "{answer.room.title} {verdict(answer.is_accepted)}"
+      expect words_at(frame, 11 + row, 19, 31) == described(answer.offer.give.keys(), 30)
+      expect words_at(frame, 11 + row, 50) == described(answer.offer.get.keys(), 30)
+    }
+
+    _ = @send(right)
+  }
+
+  _ = @send("n")
 }
