@@ -27,8 +27,9 @@ It needs a UTF-8 terminal of at least 80 by 24.
 | Always | `?` shows the rules, and `q` quits |
 
 Your score is what your pile is worth to you, less 10 each time that one of the four, you included,
-envies another's pile. Dividing at random scores about 40, and baiting each lot with what its
-sibling seems to love about 70. Good swaps add to that.
+envies another's pile. On average, dividing at random scores 40 to 45 with two objects in each lot,
+and 0 to 5 with lots of random sizes. Baiting each lot with what its sibling seems to love scores
+about 70. Good swaps add to that.
 
 ## What's proved
 These hold for any values, any division and any offer.

@@ -9,16 +9,37 @@ import ./seen { Seen }
 
 const game_count = 200
 
-type Player = guessing | watching
+type Player = random_twos | random_sizes | guessing | watching
 
 fn play(seed: Int, player: Player) -> Ending {
   var game = Game.deal(seed), rng = random.stream(seed, 1)
   for room in Room.all {
-    game.divide(bait_and_keep(game.seen(), room, player, edit rng))
+    game.divide(match player {
+      :random_twos => in_random_twos(room, edit rng)
+      :random_sizes => in_random_lots(room, edit rng)
+      :guessing | :watching => bait_and_keep(game.seen(), room, player, edit rng)
+    })
+
     game.move_on()
   }
 
   game.ending() else panic("the game didn't end")
+}
+
+fn in_random_twos(room: Room, edit rng: Rng) -> Division {
+  var division = Division { room, places: [0, 0, 1, 1, 2, 2, 3, 3] }
+  rng.shuffle(edit division.places)
+  division
+}
+
+// Puts each object in any lot, and starts again if that leaves one empty.
+fn in_random_lots(room: Room, edit rng: Rng) -> Division {
+  var division = Division { room, places: [0; 8] }
+  while division.has_empty_lot() {
+    for edit place in division.places { place = rng.below(4) }
+  }
+
+  division
 }
 
 // Baits a lot for each sibling with what they seem to love, keeps the best two objects that are
@@ -30,9 +51,10 @@ fn bait_and_keep(seen: Seen, room: Room, player: Player, edit rng: Rng) -> Divis
 
   var division = Division { room, places: [0; 8] }
   for lot, sibling in family.others {
-    at = left.find_max_by(object => match player {
-      :guessing => 0
-      :watching => stickers_on(seen, sibling, object.kind)
+    at = left.find_max_by(object => if player == :watching {
+      stickers_on(seen, sibling, object.kind)
+    } else {
+      0
     }) else panic("the room is empty")
 
     division.places[left.remove(at).slot()] = lot
@@ -51,4 +73,12 @@ test "a player who watches the stickers scores more, and causes less envy" {
   watching = List.filled_by(game_count, seed => play(seed, :watching))
   expect watching.sum(each => each.score()) >= guessing.sum(each => each.score()) + 8 * game_count
   expect watching.sum(each => each.envy_count()) < guessing.sum(each => each.envy_count())
+}
+
+test "the average scores are those that README.md gives" {
+  set_time_limit(120s)
+  (player, low, high) =
+    each((Player.random_twos, 40, 45), (Player.random_sizes, 0, 5), (Player.watching, 67, 73))
+  total = List.filled_by(1000, seed => play(seed, player).score()).sum()
+  expect low * 1000 <= total <= high * 1000
 }

@@ -79,7 +79,7 @@ fn feelings(ending: Ending, judge: Sibling) -> List<Run> {
   [ink.name(judge), run(verb + envied.join(" and "), ink.warning)]
 }
 
-// Dividing at random gets a pile of about 50, and knowing every secret gets over 100.
+// Random lots of two get a pile of about 55, and knowing every secret gets over 100.
 fn haul(worth: Int) -> Str {
   if worth < 55 {
     "You drive home with a car full of things that nobody wanted, you included."
