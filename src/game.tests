@@ -112,6 +112,13 @@ test "a second object can sweeten an offer, and each room allows two offers" {
   expect game.offers_left() == 2
 }
 
+test "unused offers don't carry over" {
+  var game = game_where_bea_values(kite: 3)
+  game.move_on()
+  game.divide(in_twos(:kitchen))
+  expect game.offers_left() == 2
+}
+
 test "a sibling won't break up a pair for something that beats only its half" {
   flat = taste_for([])
   cal = taste_for([], [(:baking, 8)])

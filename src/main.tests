@@ -26,6 +26,14 @@ test "a house number chooses the deal" {
   expect main() == 0 and Stdout.out.contains("House 4294967295")
 }
 
+test "without a number, the house is drawn at random" {
+  run_as_written()
+  Random.below.answer_next(4321)
+  Stdin.after(1s, "\r" + "11223344\r   m".repeat(6))
+  Stdin.after(2s, "q")
+  expect main() == 0 and Stdout.out.contains("House 4321")
+}
+
 test "a house number that's out of range is refused" {
   Env.arguments = [each("-1", "4294967296", "seven")]
   expect main() == 2

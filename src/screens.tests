@@ -5,12 +5,15 @@ import extra/tui { Frame }
 import ./app { App }
 import ./family { Sibling }
 import ./game { Answer }
-import ./helpers { any_division, dealt_tastes, down, frame_after, left, right, up, words_at }
+import ./helpers {
+  any_division, color_of, dealt_tastes, down, frame_after, left, right, up, words_at,
+}
 import ./house { Kind, Object, Pair, Room }
 import ./lots { Division, Sticker }
 import ./model { Owners, given, in_lot, orders, worth_of }
 import ./swaps { Offer }
 import ./taste { Taste }
+import ./ink
 
 // The real app, and beside it what the model says has happened.
 type Play {
@@ -58,6 +61,7 @@ fn Play.goes_with(self, object: Object, room: Room) -> Text? {
 
 // Checks the table of objects and the four lots, when the first `placed` objects are in a lot.
 fn Play.check_room(self, frame: Frame, division: Division, placed: Int) {
+  expect ui.highlighted_text(frame).lines()[0].trim() == division.room.title
   expect words_at(frame, 0).ends_with("Your pile is worth {@yours(@owners)}")
   for slot, lot in division.places {
     object = Object.all[8 * Int(division.room) + slot]
@@ -199,6 +203,11 @@ fn Play.offer_a_swap(edit self, room: Room, edit rng: Rng) {
   @check_list(cleared, 0, :you, [])
   @check_list(cleared, 40, to, [])
   expect words_at(cleared, 0).ends_with("Your pile is worth {@yours(@owners)}")
+
+  at = rng.below(@listed(:you).size)
+  hint = @goes_with(@listed(:you)[at], room).map(text => "The other half of this pair: {text}")
+  expect words_at(@send(down.repeat(at)), 19) == (hint else "")
+  _ = @send(up.repeat(at))
 }
 
 fn verdict(is_accepted: Bool) -> Str {
@@ -243,6 +252,12 @@ fn Play.read_notebook(edit self) {
     }
 
     _ = @send(right)
+  }
+
+  own_page = @send("")
+  for object in @tastes[0].keepsakes {
+    style = @owners.get(object).map(owner => ink.style_of(owner)) else ink.plain
+    expect color_of(own_page, 3, object.title) == style.color
   }
 
   _ = @send("n")

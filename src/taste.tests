@@ -14,7 +14,7 @@ test "every deal has the shape that the title screen describes" (seed: u32, love
   taste = deal(edit rng, loved)
   expect Kind.all.filter(kind => taste.interest(kind) == :loves) == [loved]
   expect Kind.all.count(kind => taste.interest(kind) == :likes) == 2
-  expect Set.of(taste.keepsakes).size == 2
+  expect Set.of(taste.keepsakes).size == 2 and taste.keepsakes.all(each => each.kind != loved)
   expect Pair.all.map(pair => taste.bonus(pair)).filter(bonus => bonus > 0) == [8, 8, 8, 8]
   expect taste.worth(Set.of(Object.all)) == 212
 
