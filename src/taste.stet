@@ -72,8 +72,6 @@ pub proof fn one_more_adds_its_value(taste: Taste, less: Pile, added: Object, mo
     object => taste.value_in(less, object),
     object => taste.value_in(more, object),
   )
-  prove Object.all.sum(object => taste.value_in(more, object))
-    == Object.all.sum(object => taste.value_in(less, object)) + taste.values[Int(added)]
   prove every pair in Pair.all {
     taste.bonus_in(more, pair) == taste.bonus_in(less, pair) + bonus_won(taste, less, added, pair)
   }
