@@ -5,8 +5,10 @@
 // that are alike are drawn the same.
 import extra/tui { Key }
 import ./app { App }
-import ./game { differ_only_in_secrets }
+import ./game { Game, Round, differ_only_in_secrets }
+import ./lots { Division }
 import ./seen { Seen }
+import ./swaps { Offer }
 import ./view
 
 // The house's number is left out, since it decides the deal and so is a secret too.
@@ -60,4 +62,35 @@ spec fn has_same_clues(a: Seen, b: Seen) -> Bool {
   identical(a.your_taste, b.your_taste)
     and identical(a.rounds, b.rounds)
     and identical(a.answers, b.answers)
+}
+
+// The proof above takes whole rounds and answers as clues. These two show that a round tells only
+// where the stickers went, and an answer only yes or no, so a new field can't carry a secret along.
+pub fn a_round_tells_only_its_stickers(edit a: Game, edit b: Game, division: Division) {
+  proved require differ_only_in_secrets(a, b)
+
+  claim if a.rounds.last() is some(one)
+      and b.rounds.last() is some(other)
+      and has_same_stickers(one, other) {
+    identical(one, other)
+  }
+
+  a.divide(division)
+  b.divide(division)
+}
+
+spec fn has_same_stickers(a: Round, b: Round) -> Bool {
+  every turn in 0..3 {
+    a.stickers[turn].lot == b.stickers[turn].lot
+      and a.stickers[turn].object == b.stickers[turn].object
+  }
+}
+
+// Returns whether the two siblings gave the same answer.
+pub fn an_answer_tells_only_yes_or_no(edit a: Game, edit b: Game, offer: Offer) -> Bool {
+  proved require differ_only_in_secrets(a, b)
+
+  claim if result { identical(a.answers, b.answers) }
+
+  a.propose(offer) == b.propose(offer)
 }
