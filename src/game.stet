@@ -169,7 +169,7 @@ spec fn is_picked_fairly(round: Round, before: Game) -> Bool {
 }
 
 // The sticker is on a free lot, and no other free lot would have added more to that sibling's pile.
-// It's on the object in that lot that they would miss most.
+// A tie goes to the lowest. It's on the object in that lot that they would miss most.
 spec fn is_best(sticker: Sticker, division: Division, taken: [Lot], before: Game) -> Bool {
   theirs = before.tastes[Int(sticker.sibling)]
   pile = before.piles[Int(sticker.sibling)]
@@ -177,7 +177,8 @@ spec fn is_best(sticker: Sticker, division: Division, taken: [Lot], before: Game
   not taken.has(sticker.lot)
     and is_missed_most(sticker.object, division.contents(sticker.lot), theirs, pile)
     and every lot: Lot {
-      taken.has(lot) or theirs.worth(pile.union(division.contents(lot))) <= chosen
+      instead = theirs.worth(pile.union(division.contents(lot)))
+      taken.has(lot) or instead < chosen or (instead == chosen and sticker.lot <= lot)
     }
 }
 
