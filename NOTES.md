@@ -12,7 +12,8 @@
 2. Nobody's private values change after the deal.
 3. A sibling always picks the lot that adds most to their own pile, pairs included.
 4. A sibling accepts a swap only if it leaves them better off, and a refused swap moves nothing.
-5. I can't see a sibling's values until the ending.
+5. I can't see a sibling's values until the ending. Before it, a screen depends on them only through
+   their stickers and answers.
 6. The ending says that someone envies a pile exactly when they value it above their own.
 
 ## Other rules

@@ -33,20 +33,44 @@ about 70. Good swaps add to that.
 
 ## What's proved
 These hold for any values, any division and any offer.
+- A pile is worth the values of its objects, plus the bonus of each pair that's there in full.
 - Once its room is divided, an object has exactly one owner, and at the ending every object has one.
-- No move changes anyone's values, and the game hands them to the ending only after the last room.
-- Each sibling in turn picks a free lot that adds at least as much to their pile as any other free
-  lot would, and gets exactly that lot. You get the one that's left.
+- No move or key changes anyone's values while a game is under way.
+- Each sibling in turn picks the free lot that adds most to their pile, or the lowest in a tie, and
+  gets exactly that lot. You get the one that's left. Their sticker goes on an object in their lot
+  that they would miss at least as much as any other.
 - A sibling accepts a swap exactly when it makes their pile worth more to them. Then the objects
   that were named change hands, and no others. A refused swap moves nothing.
 - No move makes Bea's, Cal's or Dot's pile worth less to its owner.
-- Someone counts as envying a pile exactly when it's worth more to them than their own.
+- Before the ending, a page depends on the others' values only through their stickers and answers.
+  Take two houses that deal you the same taste, and press the same keys in both. For as long as the
+  stickers and answers agree, so does every character and color (src/secrecy.stet).
+- The ending comes exactly when you move on from the last room, and has this game's values and piles.
+- Someone counts as envying a pile exactly when it's worth more to them than their own, and the
+  score is your pile less 10 for each such case.
 
-Those rules rest on the sum that says what a pile is worth, pairs included, and that sum is only
-tested: whole games are compared with a plain model. Also only tested are the deal, the score, which
-object a sticker lands on, the screens and keys, and that play never panics. That a move comes at
-the right time, and that an offer names only what each side has, is checked on every call.
+### Where the proofs stop
+- They're about calls that return. That play never panics is only tested, with random keys.
+- They take the tables as given: which room an object is in, the pairs and the picking orders.
+- They don't say that a screen shows the right things, or that a key makes the move that you meant.
+- The proof of secrecy ends at the 80 by 24 page. It leaves out the code that passes keys in and
+  puts the page on the terminal, and how long that takes. It counts a room's three stickers as known
+  at once, so showing them one at a time is only tested. Your own taste is a fair clue too, since
+  nobody else loves the kind that you do.
+
+### Checked on every call
+A move has to come at the right time, no lot may be empty, a room allows two offers, and an offer
+can name only what each side has.
+
+### Only tested
+- Whole games, stickers included, agree with a plain model (src/model.tests).
+- What the screens say agrees with that model: the picking order, the trails, each lot's worth to
+  you, the stickers, the swaps and the notebook (src/screens.tests), and the ending's envy, score,
+  secrets and values (src/ending_screen.tests).
+- Two houses with different secrets look the same on a simulated terminal (src/app.tests).
+- The deal, the tables, the keys, and the average scores above, apart from what swaps add.
 
 ## The code
 src/game.stet has the rules, with house, family, taste, lots, swaps and ending beside it. src/app.stet
-leads from one `*_screen` module to the next, and src/view.stet draws them.
+leads from one `*_screen` module to the next, and src/view.stet draws them. Until the ending, a
+screen is given only what the player has seen (src/seen.stet), and never the game itself.
