@@ -1,6 +1,5 @@
 // Plays the same keys in two houses where Bea, Cal and Dot have different secrets, but happen to
 // choose alike. The player mustn't be able to tell the two apart before the ending.
-import arrays
 import random { Rng }
 import ./helpers { any_division, down, frame_after, left, right, up }
 import ./house { Room }
@@ -54,11 +53,11 @@ fn would_choose_alike(tastes: [Taste; 4], played: Game) -> Bool {
 fn other_secrets(played: Game, edit rng: Rng) -> [Taste; 4] {
   var tastes = played.ending()?.tastes else panic("the game didn't end")
   for at in 1..4 {
-    tastes[at] = Taste {
-      ..taste.deal(edit rng, house.Kind.all[rng.below(6)]),
-      values: arrays.map(tastes[at].values, value => value * 2),
-      bonuses: arrays.map(tastes[at].bonuses, bonus => bonus * 2),
-    }
+    other = taste.deal(edit rng, house.Kind.all[rng.below(6)])
+    tastes[at].interests = other.interests
+    tastes[at].keepsakes = other.keepsakes
+    for edit value in tastes[at].values { value *= 2 }
+    for edit bonus in tastes[at].bonuses { bonus *= 2 }
   }
 
   for at in 1..4 {
