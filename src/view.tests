@@ -137,6 +137,11 @@ test "the rules can be read again in the middle of a room" {
   expect screen_after("\r12?3") == screen_after("\r12")
 }
 
+test "the rules can be read from the notebook" {
+  expect screen_after("\r12n?").contains("You keep the lot that's left.")
+  expect screen_after("\r12n?\r") == screen_after("\r12")
+}
+
 fn quits(keys: Str, size: (Int, Int) = (80, 24)) -> Bool {
   var app = App.new(7), session = ui.Session.new(size)
   session.send_keys(keys)
