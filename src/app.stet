@@ -34,6 +34,21 @@ pub fn App.press(edit self, key: Key) {
   // No key deals new values until the game is over.
   claim old @game.phase == :over or has_same_tastes(@game, old @game)
 
+  // The rules and the way out are one key away, wherever the player is. The question before
+  // quitting says for itself what each key does.
+  claim if key is :char('?') and old @overlay is not some(:rules | :leaving) {
+    @overlay is some(:rules)
+  }
+
+  claim if key is :char('q') and old @overlay is not some(:leaving) {
+    if old @screen is :title | :ending(_) { @has_quit } else { @overlay is some(:leaving) }
+  }
+
+  // A game under way is only given up by answering y to that question.
+  claim if @has_quit and not old @has_quit and old @screen is not :title | :ending(_) {
+    old @overlay is some(:leaving) and key is :char('y')
+  }
+
   if edit @overlay is some(overlay) {
     match edit overlay {
       :leaving => if key is :char('y') { @has_quit = true } else { @overlay = none }
