@@ -30,5 +30,6 @@
 - You may make two offers after each room, the last included. A refused one counts, and unused ones
   don't carry over. Repeating an offer in the same room is turned down without using one up.
 - An offer has at least one object from each side, from any room so far. Siblings never make offers.
+- Any key but `q` closes the rules. Opening them, or asking to quit, closes the notebook.
 - Nothing is saved, so `q` asks first during a game. In a window that's too small the game waits,
   and `q` quits at once.

@@ -48,6 +48,8 @@ These hold for any values, any division and any offer.
 - The ending comes exactly when you move on from the last room, and has this game's values and piles.
 - Someone counts as envying a pile exactly when it's worth more to them than their own, and the
   score is your pile less 10 for each such case.
+- `?` opens the rules and `q` quits from every screen and from the notebook. During a game `q` asks
+  first, and only `y` gives the game up. Ctrl-C and a window that's too small are outside this.
 
 ### Where the proofs stop
 - They're about calls that return. That play never panics is only tested, with random keys.

@@ -54,6 +54,7 @@ pub fn App.press(edit self, key: Key) {
       :leaving => if key is :char('y') { @has_quit = true } else { @overlay = none }
       _ if key is :char('q') => @leave()
       :rules => @overlay = none
+      _ if key is :char('?') => @overlay = :rules
       :notebook(notebook) => if notebook.press(key) { @overlay = none }
     }
   } else if key is :char('q') {

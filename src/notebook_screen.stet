@@ -42,7 +42,7 @@ pub fn Notebook.draw(self, edit page: Frame, seen: Seen) {
     put_answers(edit page, seen.answers.filter(answer => answer.offer.to == @open_at))
   }
 
-  ink.put_keys(edit page, [("←→", "turn the page"), ("n", "close"), ("q", "quit")])
+  ink.put_keys(edit page, [("←→", "turn the page"), ("n", "close"), ("?", "rules"), ("q", "quit")])
 }
 
 fn put_picks(edit page: Frame, seen: Seen, sibling: Sibling) {
