@@ -1,5 +1,5 @@
 import random
-import ./helpers { down, left, right, up }
+import ./helpers { down, frame_after, left, right, up }
 import ./house
 
 // Returns the text on a terminal of this size after these keys are typed.
@@ -165,6 +165,14 @@ test "keys do nothing while the window is too small, and the game goes on once i
   }
 
   expect shown == screen_after("\r12")
+}
+
+test "q asks first when the window has shrunk during a game" {
+  var app = App.new(7), session = ui.Session.new((80, 23))
+  _ = frame_after(edit app, "\r{whole_room}")
+  session.send_keys("q")
+  frame = session.render((edit provider) => with ui.View = edit provider { show(edit app) })
+  expect not session.has_quit() and frame.text().contains("Walk out?")
 }
 
 test "the notebook has room for every offer in a game" {
