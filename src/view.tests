@@ -215,3 +215,21 @@ test "no keys break a screen, or lose or double an object" (house_number: u32, s
     expect (app.screen is :ending(_)) == (app.game.phase == :over)
   }
 }
+
+test "in a window of any size, a game is given up exactly at q and then y" (seed: u32) {
+  sizes = [(80, 24), (120, 40), (79, 24), (80, 23), (20, 5), (1, 1)]
+  keys = ["q", "y", "n", "?", "1", "\r", " ", "\t", down]
+  var app = App.new(7), session = ui.Session.new((80, 24)), rng = random.new(seed)
+  _ = frame_after(edit app, whole_game()[..rng.between(1, whole_game().size - 1)])
+
+  var is_asking = false
+  for _ in 0..60 {
+    key = keys[rng.below(keys.size)]
+    session.resize(sizes[rng.below(sizes.size)])
+    session.send_keys(key)
+    _ = session.render((edit provider) => with ui.View = edit provider { show(edit app) })
+    expect session.has_quit() == (is_asking and key == "y")
+    if session.has_quit() { return }
+    is_asking = not is_asking and key == "q"
+  }
+}
