@@ -32,4 +32,4 @@
 - An offer has at least one object from each side, from any room so far. Siblings never make offers.
 - Any key but `q` closes the rules. Opening them, or asking to quit, closes the notebook.
 - Nothing is saved, so `q` asks first during a game. In a window that's too small the game waits,
-  and `q` quits at once.
+  and takes only `q` and the answer to it. Ctrl-C quits at once, with exit code 130.

@@ -49,7 +49,7 @@ These hold for any values, any division and any offer.
 - Someone counts as envying a pile exactly when it's worth more to them than their own, and the
   score is your pile less 10 for each such case.
 - `?` opens the rules and `q` quits from every screen and from the notebook. During a game `q` asks
-  first, and only `y` gives the game up. Ctrl-C and a window that's too small are outside this.
+  first, and only `y` gives the game up. Ctrl-C is outside this, and quits at once.
 
 ### Where the proofs stop
 - They're about calls that return. That play never panics is only tested, with random keys.
@@ -70,6 +70,7 @@ can name only what each side has.
   you, the stickers, the swaps and the notebook (src/screens.tests), and the ending's envy, score,
   secrets and values (src/ending_screen.tests).
 - Two houses with different secrets look the same on a simulated terminal (src/app.tests).
+- In a window that's too small, the game waits, and `q` still asks first (src/view.tests).
 - The deal, the tables, the keys, and the average scores above, apart from what swaps add.
 
 ## The code

@@ -6,27 +6,37 @@ import ./ink { page_columns, page_rows }
 import ./seen { Seen }
 import ./title_screen
 
+const leaving_question =
+  "Walk out? This game will be lost. Press y to quit, or any other key to stay."
+
 pub fn show(edit app: App) {
   ui.with_size((columns, rows) => {
-    if columns < page_columns or rows < page_rows { ask_for_space() } else { play(edit app) }
+    has_space = columns >= page_columns and rows >= page_rows
+    take_keys(edit app, has_space)
+    if has_space { show_page(app) } else { ask_for_space(app.overlay) }
   })
 }
 
-// The game takes no keys while it can't be seen.
-fn ask_for_space() {
-  ui.text("Enlarge the window to {page_columns} by {page_rows}, or press q to quit.")
-  if ui.is_pressed(:char('q')) { ui.quit() }
-}
-
-fn play(edit app: App) {
+// While the game can't be seen, it takes only the keys for quitting.
+fn take_keys(edit app: App, has_space: Bool) {
   ui.intercept_keys(event => {
     // Ctrl-C, Ctrl-L and Ctrl-Z are left to the library.
     :key(key, :plain) = event else return false
-    app.press(key)
+    if has_space or key is :char('q') or app.overlay is some(:leaving) { app.press(key) }
     if app.has_quit { ui.quit() }
     true
   })
+}
 
+fn ask_for_space(overlay: Overlay?) {
+  if overlay is some(:leaving) {
+    ui.text(leaving_question)
+  } else {
+    ui.text("Enlarge the window to {page_columns} by {page_rows}, or press q to quit.")
+  }
+}
+
+fn show_page(app: App) {
   ui.canvas((edit frame) => {
     page = page_for(app)
     frame.put_frame((frame.columns - page_columns) / 2, (frame.rows - page_rows) / 2, page)
@@ -49,8 +59,7 @@ fn draw(edit page: Frame, screen: Screen, overlay: Overlay?, seen: Seen) {
     }
     some(:leaving) => {
       draw_screen(edit page, screen, seen)
-      question = " Walk out? This game will be lost. Press y to quit, or any other key to stay."
-      page.put(0, page_rows - 1, question.pad_end(page_columns), ink.heading)
+      page.put(0, page_rows - 1, " {leaving_question}".pad_end(page_columns), ink.heading)
     }
   }
 }
