@@ -41,6 +41,8 @@ These hold for any values, any division and any offer.
   that they would miss at least as much as any other.
 - A sibling accepts a swap exactly when it makes their pile worth more to them. Then the objects
   that were named change hands, and no others. A refused swap moves nothing.
+- Each room starts with two offers, and every offer uses one, refused or not. No move changes or
+  drops an earlier sticker or answer.
 - No move makes Bea's, Cal's or Dot's pile worth less to its owner.
 - Before the ending, a page depends on the others' values only through their stickers and answers.
   Take two houses that deal you the same taste, and press the same keys in both. For as long as the

@@ -33,6 +33,11 @@ pub type Game {
   claim every object: Object {
     owner_count(@piles, object) == if is_divided(object.room(), @room, @phase) { 1 } else { 0 }
   }
+  // No room has more than two offers, and rooms that are still to come have none.
+  claim every room: Room {
+    made = @answers.count(answer => answer.room == room)
+    made <= if is_divided(room, @room, @phase) { 2 } else { 0 }
+  }
   // Private values never change.
   claim every method { @tastes == old @tastes }
   // Whatever the player does, no other sibling's pile loses worth in their own eyes.
@@ -94,6 +99,8 @@ pub fn Game.divide(edit self, division: Division) {
   require not division.has_empty_lot()
 
   claim @phase == :divided and @room == old @room
+  claim @offers_left() == 2
+  claim identical(@answers, old @answers) and adds_one(old @rounds, @rounds)
   claim @rounds.last() is some(round)
     and round.division == division
     and is_picked_fairly(round, old self)
@@ -205,6 +212,10 @@ spec fn has_gained(round: Round, sibling: Sibling, before: Pile, after: Pile) ->
   }
 }
 
+spec fn adds_one<T>(before: [T], after: [T]) -> Bool {
+  after.size == before.size + 1 and every at, item in before { identical(after[at], item) }
+}
+
 fn Game.offers_left(self) -> Int {
   offers_per_room - @answers.count(answer => answer.room == @room)
 }
@@ -224,12 +235,19 @@ pub fn Game.propose(edit self, offer: Offer) -> Bool {
     identical(@piles, old @piles)
   }
 
+  // Even the order of a pile follows from the offer alone, so it can't give a secret away.
+  claim if result { identical(@piles, offer.piles_after(old @piles)) }
+
+  // It uses up one of this room's offers, and goes on record beside all that was there.
+  claim @phase == :divided and @room == old @room
+  claim @offers_left() == old @offers_left() - 1
+  claim identical(@rounds, old @rounds) and adds_one(old @answers, @answers)
   claim @answers.last() is some(answer)
     and identical(answer.offer, offer)
     and answer.is_accepted == result
 
   is_accepted = offer.appeals_to(@tastes[Int(offer.to)], @pile(offer.to))
-  if is_accepted { offer.carry_out(edit @piles) }
+  if is_accepted { @piles = offer.piles_after(@piles) }
   @answers.push(Answer { room: @room, offer, is_accepted })
   is_accepted
 }
@@ -238,7 +256,8 @@ pub fn Game.propose(edit self, offer: Offer) -> Bool {
 pub fn Game.move_on(edit self) {
   require @phase == :divided
 
-  claim @piles == old @piles
+  claim identical(@piles, old @piles)
+  claim identical(@rounds, old @rounds) and identical(@answers, old @answers)
   claim if old @room == :attic {
     @phase == :over
   } else {

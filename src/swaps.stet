@@ -19,16 +19,18 @@ pub fn Offer.appeals_to(self, taste: Taste, pile: Pile) -> Bool {
   taste.worth(@their_pile_after(pile)) > taste.worth(pile)
 }
 
-pub fn Offer.carry_out(self, edit piles: Piles) {
+pub fn Offer.piles_after(self, piles: Piles) -> Piles {
   proved require @is_possible(piles)
   proved require every object: Object { owner_count(piles, object) <= 1 }
 
-  claim is_swapped(self, old piles, piles)
-  claim every object: Object { owner_count(piles, object) == owner_count(old piles, object) }
+  claim is_swapped(self, piles, result)
+  claim every object: Object { owner_count(result, object) == owner_count(piles, object) }
 
   (you, them) = (Int(Sibling.you), Int(@to))
-  piles[you] = @your_pile_after(piles[you])
-  piles[them] = @their_pile_after(piles[them])
+  var after = copy piles
+  after[you] = @your_pile_after(piles[you])
+  after[them] = @their_pile_after(piles[them])
+  after
 }
 
 // The objects that the offer names have changed hands, and nothing else has moved.
