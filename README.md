@@ -50,6 +50,9 @@ These hold for any values, any division and any offer.
 - The ending comes exactly when you move on from the last room, and has this game's values and piles.
 - Someone counts as envying a pile exactly when it's worth more to them than their own, and the
   score is your pile less 10 for each such case.
+- Only `Enter` when dividing, `Enter` or `m` when swapping, and `r` at the ending change the game.
+  No key changes the game or your unfinished lots or offer while the notebook, the rules or the
+  question before quitting is open.
 - `?` opens the rules and `q` quits from every screen and from the notebook. During a game `q` asks
   first, and only `y` gives the game up. Ctrl-C is outside this, and quits at once.
 

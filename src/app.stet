@@ -21,10 +21,12 @@ pub type App {
   pub readonly overlay: Overlay? = none,
   pub readonly has_quit: Bool = false,
 }
-  // The ending is shown exactly when the game is over, and it's this game's.
+  // Each screen belongs to one phase. So the ending is shown exactly when the game is over, and
+  // it's this game's.
   claim match @screen {
     :ending(finale) => @game.phase == :over and identical(@game.ending(), some(finale.ending))
-    else => @game.phase != :over
+    :title | :dividing(_) => @game.phase == :dividing
+    :picking(_) | :swapping(_) => @game.phase == :divided
   }
 
 // The number of the house decides the deal.
@@ -33,6 +35,10 @@ pub fn App.new(house_number: u32) -> App { App { house_number, game: Game.deal(h
 pub fn App.press(edit self, key: Key) {
   // No key deals new values until the game is over.
   claim old @game.phase == :over or has_same_tastes(@game, old @game)
+
+  // Only the keys for a move touch the game, and nothing changes behind an overlay.
+  claim if old @overlay is not none { identical(@screen, old @screen) }
+  claim identical(@game, old @game) or (old @overlay is none and makes_a_move(old @screen, key))
 
   // The rules and the way out are one key away, wherever the player is. The question before
   // quitting says for itself what each key does.
@@ -65,6 +71,15 @@ pub fn App.press(edit self, key: Key) {
     @overlay = :notebook(Notebook.new(sibling))
   } else {
     @press_on_screen(key)
+  }
+}
+
+spec fn makes_a_move(screen: Screen, key: Key) -> Bool {
+  match screen {
+    :dividing(_) => key is :enter
+    :swapping(_) => key is :enter | :char('m')
+    :ending(_) => key is :char('r')
+    :title | :picking(_) => false
   }
 }
 

@@ -54,6 +54,8 @@ spec fn is_divided(room: Room, current: Room, phase: Phase) -> Bool {
 }
 
 pub fn Game.new(tastes: [Taste; sibling_count]) -> Game {
+  claim result.tastes == tastes and result.room == :hall and result.phase == :dividing
+
   Game { tastes, piles: [Set(), Set(), Set(), Set()] }
 }
 
