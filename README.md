@@ -40,7 +40,8 @@ These hold for any values, any division and any offer.
   gets exactly that lot. You get the one that's left. Their sticker goes on an object in their lot
   that they would miss at least as much as any other.
 - A sibling accepts a swap exactly when it makes their pile worth more to them. Then the objects
-  that were named change hands, and no others. A refused swap moves nothing.
+  that were named change hands, and no others. No swap empties a pile, and a refused one moves
+  nothing.
 - Each room starts with two offers, and every offer uses one, refused or not. No move changes or
   drops an earlier sticker or answer.
 - No move makes Bea's, Cal's or Dot's pile worth less to its owner.
@@ -67,7 +68,7 @@ These hold for any values, any division and any offer.
 
 ### Checked on every call
 A move has to come at the right time, no lot may be empty, a room allows two offers, and an offer
-can name only what each side has.
+has to name something from each side, and only what that side has.
 
 ### Only tested
 - Whole games, stickers included, agree with a plain model (src/model.tests).

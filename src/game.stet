@@ -237,6 +237,11 @@ pub fn Game.propose(edit self, offer: Offer) -> Bool {
     identical(@piles, old @piles)
   }
 
+  // Neither side is left with nothing.
+  claim if result {
+    not @pile(:you).is_empty() and not @pile(offer.to).is_empty()
+  }
+
   // Even the order of a pile follows from the offer alone, so it can't give a secret away.
   claim if result { identical(@piles, offer.piles_after(old @piles)) }
 

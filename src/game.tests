@@ -112,6 +112,21 @@ test "a second object can sweeten an offer, and each room allows two offers" {
   expect game.offers_left() == 2
 }
 
+test "an offer is to a sibling, and names something that each side has" {
+  piles = game_where_bea_values(kite: 3).piles
+  offer = Offer { to: :bea, give: Set.of([:box_kite]), get: Set.of([:coat_stand]) }
+  expect offer.is_possible(piles)
+
+  wrong = each(
+    Offer { ..offer, give: Set() },
+    Offer { ..offer, get: Set() },
+    Offer { ..offer, give: Set.of([:hall_clock]) },
+    Offer { ..offer, to: :cal },
+    Offer { ..offer, to: :you, get: Set.of([:left_spaniel]) },
+  )
+  expect not wrong.is_possible(piles)
+}
+
 test "unused offers don't carry over" {
   var game = game_where_bea_values(kite: 3)
   game.move_on()

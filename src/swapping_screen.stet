@@ -83,7 +83,7 @@ fn Bargain.toggle(edit self, seen: Seen) {
 fn Bargain.hand_in(edit self, seen: Seen) -> Decision? {
   if seen.offers_left == 0 {
     @message = [run("They've heard enough offers for one room. Press m to move on.", ink.warning)]
-  } else if @offer.give.is_empty() or @offer.get.is_empty() {
+  } else if @offer.is_one_sided() {
     @message = [run("Mark something on each side with Space, or press m to move on.", ink.warning)]
   } else if seen.answers.any(answer => answer.room == seen.room and answer.offer == @offer) {
     @message = [run("You've already made that offer.", ink.warning)]

@@ -6,8 +6,13 @@ import ./taste { Taste }
 // The player would give some of their things to a sibling, and get some of that sibling's.
 pub data Offer { to: Sibling, give: Pile, get: Pile }
 
+pub fn Offer.is_one_sided(self) -> Bool { @give.is_empty() or @get.is_empty() }
+
 pub fn Offer.is_possible(self, piles: Piles) -> Bool {
-  @to != :you and piles[Int(Sibling.you)].has_all(@give) and piles[Int(@to)].has_all(@get)
+  @to != :you
+    and not @is_one_sided()
+    and piles[Int(Sibling.you)].has_all(@give)
+    and piles[Int(@to)].has_all(@get)
 }
 
 pub fn Offer.your_pile_after(self, pile: Pile) -> Pile { pile.difference(@give).union(@get) }
