@@ -29,7 +29,7 @@ It needs a UTF-8 terminal of at least 80 by 24.
 Your score is what your pile is worth to you, less 10 each time that one of the four, you included,
 envies another's pile. On average, dividing at random scores 40 to 45 with two objects in each lot,
 and 0 to 5 with lots of random sizes. Baiting each lot with what its sibling seems to love scores
-about 70. Good swaps add to that.
+about 70. Swaps that follow the stickers add 10 or more to that.
 
 ## What's proved
 These hold for any values, any division and any offer.
@@ -77,7 +77,9 @@ has to name something from each side, and only what that side has.
   secrets and values (src/ending_screen.tests).
 - Two houses with different secrets look the same on a simulated terminal (src/app.tests).
 - In a window that's too small, the game waits, and `q` still asks first (src/view.tests).
-- The deal, the tables, the keys, and the average scores above, apart from what swaps add.
+- The deal, including that a sibling can love any kind but yours, and shares your pairs and
+  keepsakes no more than by chance. The proof of secrecy says nothing about that.
+- The tables, the keys, and the average scores above.
 
 ## The code
 src/game.stet has the rules, with house, family, taste, lots, swaps and ending beside it. src/app.stet

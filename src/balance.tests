@@ -1,4 +1,4 @@
-// Computer players, which check that the game rewards what it's meant to. They make no swaps.
+// Computer players, which check that the game rewards what it's meant to.
 import random { Rng }
 import ./ending { Ending }
 import ./family { Sibling }
@@ -6,10 +6,12 @@ import ./game { Game }
 import ./house { Kind, Room }
 import ./lots { Division }
 import ./seen { Seen }
+import ./swaps { Offer }
 
 const game_count = 200
 
-type Player = random_twos | random_sizes | guessing | watching
+// Only the last makes offers. It divides as the watching player does.
+type Player = random_twos | random_sizes | guessing | watching | swapping
 
 fn play(seed: Int, player: Player) -> Ending {
   var game = Game.deal(seed), rng = random.stream(seed, 1)
@@ -17,8 +19,12 @@ fn play(seed: Int, player: Player) -> Ending {
     game.divide(match player {
       :random_twos => in_random_twos(room, edit rng)
       :random_sizes => in_random_lots(room, edit rng)
-      :guessing | :watching => bait_and_keep(game.seen(), room, player, edit rng)
+      :guessing | :watching | :swapping => bait_and_keep(game.seen(), room, player, edit rng)
     })
+
+    while player == :swapping and likely_swap(game.seen()) is some(offer) {
+      _ = game.propose(offer)
+    }
 
     game.move_on()
   }
@@ -51,7 +57,7 @@ fn bait_and_keep(seen: Seen, room: Room, player: Player, edit rng: Rng) -> Divis
 
   var division = Division { room, places: [0; 8] }
   for lot, sibling in family.others {
-    at = left.find_max_by(object => if player == :watching {
+    at = left.find_max_by(object => if player != :guessing {
       stickers_on(seen, sibling, object.kind)
     } else {
       0
@@ -62,6 +68,27 @@ fn bait_and_keep(seen: Seen, room: Room, player: Player, edit rng: Rng) -> Divis
 
   for at, object in left { division.places[object.slot()] = min(at, 3) }
   division
+}
+
+// The one-for-one swap that gains most, of those that give a sibling a kind they seem to prefer.
+fn likely_swap(seen: Seen) -> Offer? {
+  if seen.offers_left == 0 { return none }
+
+  var best: Offer? = none, most = 0
+  for to in family.others {
+    for give in seen.pile(:you) {
+      for get in seen.pile(to) {
+        gain = seen.your_taste.value(get) - seen.your_taste.value(give)
+        if gain <= most { continue }
+        if stickers_on(seen, to, give.kind) <= stickers_on(seen, to, get.kind) { continue }
+
+        offer = Offer { to, give: Set.of([give]), get: Set.of([get]) }
+        if seen.answers.all(answer => answer.offer != offer) { (best, most) = (offer, gain) }
+      }
+    }
+  }
+
+  best
 }
 
 fn stickers_on(seen: Seen, sibling: Sibling, kind: Kind) -> Int {
@@ -81,4 +108,13 @@ test "the average scores are those that README.md gives" {
     each((Player.random_twos, 40, 45), (Player.random_sizes, 0, 5), (Player.watching, 67, 73))
   total = List.filled_by(1000, seed => play(seed, player).score()).sum()
   expect low * 1000 <= total <= high * 1000
+}
+
+test "swaps that follow the stickers add to the score" {
+  set_time_limit(120s)
+  gains = List.filled_by(
+    game_count,
+    seed => play(seed, :swapping).score() - play(seed, :watching).score(),
+  )
+  expect gains.sum() >= 10 * game_count
 }

@@ -82,6 +82,24 @@ test "six rooms end the game, with every object owned" (seed: u32) {
   expect game.piles.map(pile => pile.size) == [12, 12, 12, 12]
 }
 
+// The proof of secrecy counts your own taste as known, so it can't see a deal that ties theirs to
+// it.
+test "your own taste doesn't give away a sibling's" {
+  at = each(1..4)
+  deals = List.filled_by(600, seed => Game.deal(seed).tastes)
+  loves = deals.map(tastes => (tastes[0].interests.find(:loves), tastes[at].interests.find(:loves)))
+  expect Set.of(loves).size == 6 * 5
+
+  // By chance, they'd share a third of your four pairs, which is 800 in all, and about 50
+  // keepsakes.
+  pairs = deals.sum(
+    tastes => house.Pair.all.count(pair => tastes[0].bonus(pair) > 0 and tastes[at].bonus(pair) > 0)
+  )
+  keepsakes =
+    deals.sum(tastes => tastes[0].keepsakes.count(object => tastes[at].keepsakes.has(object)))
+  expect 700 <= pairs <= 900 and 20 <= keepsakes <= 80
+}
+
 // After the hall, Bea has the clock and the coat stand, and the player has the kite and a spaniel.
 fn game_where_bea_values(kite: u8) -> Game {
   flat = taste_for([])

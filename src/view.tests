@@ -118,6 +118,15 @@ test "a long pile is shown a page at a time" {
   expect screen_after(keys + up + left).contains("15 to 15 of 15")
 }
 
+test "the whole pile can be swapped for one thing on a sibling's second page" {
+  keys = "\r" + "11111234\r   m".repeat(5) + up_to_swaps + " {down}".repeat(7) + "{up}{right}{up} "
+  expect line_with(screen_after(keys), "▸").contains("▸[x] ∪ teapot")
+
+  done = screen_after("{keys}{left}\r")
+  expect done.contains("Accepted") and done.contains("Your pile is worth 4")
+  expect line_with(done, "▸").starts_with("▸[ ] ∪ teapot") and done.contains("1 to 14 of 21")
+}
+
 test "the notebook has what a sibling picked, passed over and answered" {
   screen = bargaining("c {right}{down} \r{down} {up} {left}{down} \rn")
   expect line_with(screen, "left spaniel") == "Hall ∪ left spaniel ♞ box kite [╥╥] [▣▣]"
