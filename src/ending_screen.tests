@@ -100,6 +100,34 @@ test "every object is listed with its four values and its owner" (
   }
 }
 
+test "each table of values is headed by its room, and by whose values they are" {
+  ending = ending_with(7, [Sibling.you; 48])
+  pages = [page_of(ending, :downstairs), page_of(ending, :upstairs)]
+  for at, room in Room.all {
+    quarter = at % 3
+    expect words_at(pages[at / 3], 2 + 10 * (quarter / 2), 40 * (quarter % 2), 40)
+      == "{room.title} You Bea Cal Dot"
+  }
+}
+
+test "the verdict on your haul goes by your own pile" {
+  (worth, verdict) = each(
+    (54, "You drive"),
+    (55, "You came"),
+    (79, "You came"),
+    (80, "You did"),
+    (104, "You did"),
+    (105, "You read"),
+  )
+  flat = taste_for([])
+  ending = Ending {
+    tastes: [taste_for([(:piano, u8(worth))]), flat, flat, flat],
+    piles: [Set.of([:piano]), Set.of([:atlas]), Set.of([:teapot]), Set.of([:radio])],
+  }
+
+  expect words_at(page_of(ending, :envy), 20).starts_with(verdict)
+}
+
 fn kinds_with(taste: Taste, interest: Interest) -> Text {
   matching = Kind.all.filter(kind => taste.interests[Int(kind)] == interest)
   matching.map(kind => "{kind.symbol} {kind.name}").join(" and ")

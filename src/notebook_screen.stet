@@ -90,4 +90,5 @@ test "a pile that's too long to name is shown by its kinds" {
   expect describe(pile, 24) == "♪ piano ¶ atlas ∪ teapot"
   expect describe(pile, 23) == "piano, atlas, teapot"
   expect describe(pile, 19) == "♪¶∪"
+  expect describe(pile, 2) == "♪…"
 }

@@ -1,5 +1,5 @@
 import random
-import ./helpers { down, frame_after, left, right, up }
+import ./helpers { color_of, down, frame_after, left, right, up }
 import ./house
 
 // Returns the text on a terminal of this size after these keys are typed.
@@ -112,6 +112,15 @@ test "an offer needs something from each side, and marks don't carry over to ano
   expect screen.contains("Mark something on each side") and screen.contains("2 offers left")
 }
 
+test "choosing the same sibling again keeps the marks" {
+  expect bargaining("c {right} c") == bargaining("c {right} ")
+}
+
+test "a sticker in a pile has the color of the sibling who put it on" {
+  var app = App.new(7)
+  expect color_of(frame_after(edit app, "\r{up_to_swaps}c"), 5, "●") == ink.style_of(:cal).color
+}
+
 test "a long pile is shown a page at a time" {
   keys = "\r" + "11111234\r   m".repeat(5) + "{up_to_swaps}{right}"
   expect screen_after(keys).contains("1 to 14 of 15")
@@ -139,6 +148,13 @@ test "the notebook has the player's own tastes, and closes without losing the lo
   expect screen_after("\rn{left}").contains("loves ♞ games")
   expect screen_after("\r12n34n") == screen_after("\r12")
   expect screen_after("\r11223344\rn") == screen_after("\r11223344\r")
+}
+
+test "the notebook opens at whoever picks first, and the usual keys close it" {
+  kitchen = "\r{whole_room}"
+  expect line_with(screen_after("{kitchen}n"), "Hall").starts_with("Hall ∪ left spaniel")
+  close = each("n", " ", "\r", "\x1b")
+  expect screen_after("{kitchen}n{close}") == screen_after(kitchen)
 }
 
 test "the rules can be read again in the middle of a room" {
