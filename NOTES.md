@@ -6,6 +6,12 @@
   and gets the lot that's left. The rules on picking and accepting bind the other three.
 - **What is winning?** The spec has no goal. Here it's a score: your pile as you value it, less a
   penalty for each case of envy, your own included.
+- **Should it work without color?** The Secrets page and your own page of the notebook show who has a
+  thing by color alone, as the swapping screen does for whose sticker it bears. With NO_COLOR set,
+  that's lost. The alternative is an initial beside each.
+- **Should capitals count as keys?** Here they don't, so with Caps Lock on, `Q` and `M` do nothing,
+  and `Y` stays in the game.
+- **Should Ctrl-C ask first, or a game be saved?** Here it quits at once, and the game is lost.
 
 ## Rules that must always hold
 1. Every object ends with exactly one owner.
@@ -32,4 +38,4 @@
 - An offer has at least one object from each side, from any room so far. Siblings never make offers.
 - Any key but `q` closes the rules. Opening them, or asking to quit, closes the notebook.
 - Nothing is saved, so `q` asks first during a game. In a window that's too small the game waits,
-  and takes only `q` and the answer to it. Ctrl-C quits at once, with exit code 130.
+  and takes only `q` and the answer to it.
