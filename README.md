@@ -61,6 +61,8 @@ These hold for any values, any division and any offer.
 - They're about calls that return. That play never panics is only tested, with random keys.
 - They take the tables as given: which room an object is in, the pairs and the picking orders.
 - They don't say that a screen shows the right things, or that a key makes the move that you meant.
+- Those about keys begin once a key has reached the app. Passing it there, and closing the program
+  when the app has quit, are only tested.
 - The proof of secrecy ends at the 80 by 24 page. It leaves out the code that passes keys in and
   puts the page on the terminal, and how long that takes. It counts a room's three stickers as known
   at once, so showing them one at a time is only tested. Your own taste is a fair clue too, since
