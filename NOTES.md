@@ -1,17 +1,12 @@
 # Notes
 
 ## Open questions
-- **Who divides?** The spec says that "one sibling" groups each room, and also that "you bundle the
-  contents". Here the player is one of the four and divides every room. So the player never picks,
-  and gets the lot that's left. The rules on picking and accepting bind the other three.
-- **What is winning?** The spec has no goal. Here it's a score: your pile as you value it, less a
-  penalty for each case of envy, your own included.
-- **Should it work without color?** The Secrets page and your own page of the notebook show who has a
-  thing by color alone, as the swapping screen does for whose sticker it bears. With NO_COLOR set,
-  that's lost. The alternative is an initial beside each.
-- **Should capitals count as keys?** Here they don't, so with Caps Lock on, `Q` and `M` do nothing,
-  and `Y` stays in the game.
-- **Should Ctrl-C ask first, or a game be saved?** Here it quits at once, and the game is lost.
+None. The owner has settled these:
+- The player is one of the four and divides every room, which is a fair reading of the spec. So the
+  player never picks, and gets the lot that's left. The rules on picking and accepting bind the
+  other three.
+- The score is your pile's worth to you, less 10 for each case of envy, your own included.
+- Ctrl-C quits at once without asking, and nothing is saved.
 
 ## Rules that must always hold
 1. Every object ends with exactly one owner.
@@ -21,6 +16,9 @@
 5. I can't see a sibling's values until the ending. Before it, a screen depends on them only through
    their stickers and answers.
 6. The ending says that someone envies a pile exactly when they value it above their own.
+7. Wherever color tells me who has a thing, or whose sticker it bears, the characters alone tell me
+   too.
+8. A game played with Caps Lock on goes exactly as it does with it off.
 
 ## Other rules
 - The house has the same six rooms of eight objects in every game, and the same twelve pairs, which
@@ -36,6 +34,13 @@
 - You may make two offers after each room, the last included. A refused one counts, and unused ones
   don't carry over. Repeating an offer in the same room is turned down without using one up.
 - An offer has at least one object from each side, from any room so far. Siblings never make offers.
+- On the Secrets page and your own page of the notebook, each keepsake and each half of a pair has
+  its present owner's initial, which the line below explains. A thing whose room isn't divided yet
+  has none.
+- On the swapping screen, a sticker has the initial of the sibling who put it on, whoever holds the
+  object now. A sibling's page of the notebook names them above their stickers.
+- Every page fits 80 by 24, with no name cut short or run into another.
+- A capital from A to Z does what its small letter does, everywhere. Key hints are in small letters.
 - Any key but `q` closes the rules. Opening them, or asking to quit, closes the notebook.
 - Nothing is saved, so `q` asks first during a game. In a window that's too small the game waits,
   and takes only `q` and the answer to it.
