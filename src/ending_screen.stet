@@ -105,7 +105,7 @@ fn put_secrets(edit page: Frame, ending: Ending) {
     taste_picture.put_taste(edit page, row, sibling, ending.taste(sibling), ending.piles)
   }
 
-  page.put(6, 22, "Each thing has the color of its new owner.", faint)
+  taste_picture.put_legend(edit page, 22, "Each thing")
 }
 
 // Three rooms, in three quarters of the page. The last quarter explains them.

@@ -133,7 +133,15 @@ fn kinds_with(taste: Taste, interest: Interest) -> Text {
   matching.map(kind => "{kind.symbol} {kind.name}").join(" and ")
 }
 
-test "each sibling's secrets are their own, in their new owners' colors" (
+fn held(object: Object, holders: Holders) -> Text {
+  "{object.title} {holders[Int(object)].title[..1]}"
+}
+
+fn held_pair(pair: Pair, holders: Holders) -> Text {
+  "{held(pair.first, holders)} & {held(pair.second, holders)}"
+}
+
+test "each sibling's secrets are their own, with their new owners' initials and colors" (
   house_number: u32,
   holders: Holders,
 ) {
@@ -144,14 +152,27 @@ test "each sibling's secrets are their own, in their new owners' colors" (
     kinds = "loves {kinds_with(taste, :loves)} likes {kinds_with(taste, :likes)}"
     expect words_at(page, top) == "{Sibling.all[at].title} Kinds {kinds}"
     expect words_at(page, top + 1)
-      == "Keepsakes +6 " + taste.keepsakes.map(each => each.title).join(" ")
+      == "Keepsakes +6 " + taste.keepsakes.map(each => held(each, holders)).join(" ")
 
     pairs = Pair.all.filter(pair => taste.bonuses[Int(pair)] > 0)
     expect "{words_at(page, top + 2)} {words_at(page, top + 3)}"
-      == "Pairs +8 " + pairs.map(pair => "{pair.first.title} & {pair.second.title}").join(" ")
+      == "Pairs +8 " + pairs.map(pair => held_pair(pair, holders)).join(" ")
 
     for object in taste.keepsakes {
       expect color_of(page, top + 1, object.title) == ink.style_of(holders[Int(object)]).color
+    }
+  }
+}
+
+test "any two pairs fit side by side, in full and with a gap between them" {
+  holders = [Sibling.bea; 48]
+  var ending = ending_with(7, holders)
+  for at, one in Pair.all {
+    for other in Pair.all[at + 1..] {
+      ending.tastes[0] = taste_for([], [(one, 8), (other, 8)])
+      line = page_of(ending, :secrets).text().lines()[4]
+      expect line.contains("  {held_pair(one, holders)}  ")
+      expect line.contains("  {held_pair(other, holders)}")
     }
   }
 }

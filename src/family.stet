@@ -3,11 +3,11 @@ import ./house { Object, Pile, Room }
 
 pub const sibling_count = 4
 
-pub table Sibling | title: Str {
-  you             | "You"
-  bea             | "Bea"
-  cal             | "Cal"
-  dot             | "Dot"
+pub table Sibling | title: Str | initial: Str {
+  you             | "You"      | "Y"
+  bea             | "Bea"      | "B"
+  cal             | "Cal"      | "C"
+  dot             | "Dot"      | "D"
 }
 
 pub const others: [Sibling; 3] = [:bea, :cal, :dot]

@@ -36,7 +36,7 @@ pub fn Notebook.draw(self, edit page: Frame, seen: Seen) {
   ink.put_right(edit page, ink.page_columns, 0, legend, faint)
   if @open_at == :you {
     taste_picture.put_taste(edit page, 2, :you, seen.your_taste, seen.piles)
-    page.put(6, 7, "A thing that's been taken has the color of its owner.", faint)
+    taste_picture.put_legend(edit page, 7, "A thing that's been taken")
   } else {
     put_picks(edit page, seen, @open_at)
     put_answers(edit page, seen.answers.filter(answer => answer.offer.to == @open_at))

@@ -254,11 +254,25 @@ fn Play.read_notebook(edit self) {
     _ = @send(right)
   }
 
-  own_page = @send("")
-  for object in @tastes[0].keepsakes {
+  @check_own_page(@send(""))
+  _ = @send("n")
+}
+
+// An object's name, and its owner's initial once it has an owner.
+fn Play.held(self, object: Object) -> Text {
+  owner = @owners.get(object) else return object.title
+  "{object.title} {owner.title[..1]}"
+}
+
+fn Play.check_own_page(self, frame: Frame) {
+  keepsakes = @tastes[0].keepsakes
+  expect words_at(frame, 3) == "Keepsakes +6 " + keepsakes.map(each => @held(each)).join(" ")
+  for object in keepsakes {
     style = @owners.get(object).map(owner => ink.style_of(owner)) else ink.plain
-    expect color_of(own_page, 3, object.title) == style.color
+    expect color_of(frame, 3, object.title) == style.color
   }
 
-  _ = @send("n")
+  pairs = Pair.all.filter(pair => @tastes[0].bonuses[Int(pair)] > 0)
+  expect "{words_at(frame, 4)} {words_at(frame, 5)}"
+    == "Pairs +8 " + pairs.map(pair => "{@held(pair.first)} & {@held(pair.second)}").join(" ")
 }

@@ -1,5 +1,5 @@
 import random
-import ./helpers { color_of, down, frame_after, left, right, up }
+import ./helpers { color_of, down, frame_after, left, right, up, words_at }
 import ./house
 
 // Returns the text on a terminal of this size after these keys are typed.
@@ -77,6 +77,26 @@ test "its other pages show the secrets, and every object's values and owner" {
   expect line_with(values, "guest book").starts_with("¶ guest book 2 8● 1 2")
 }
 
+test "the secrets say who has each thing by an initial, which the line below explains" {
+  var app = App.new(7)
+  frame = frame_after(edit app, "{whole_game()}{right}")
+  expect words_at(frame, 17).starts_with("Dot")
+  expect words_at(frame, 18) == "Keepsakes +6 inkwell B hall clock D"
+  expect words_at(frame, 19)
+    == "Pairs +8 left spaniel C & right spaniel C pine table D & pine chairs D"
+  expect words_at(frame, 20) == "teapot C & teacups B piano Y & sheet music D"
+  expect words_at(frame, 22) == "Each thing has its owner's initial: Y You, B Bea, C Cal, D Dot."
+}
+
+test "the longest names among the secrets are there in full" {
+  var app = App.new(4)
+  frame = frame_after(edit app, "{whole_game()}{right}")
+  expect words_at(frame, 12).starts_with("Cal")
+  expect words_at(frame, 14)
+    == "Pairs +8 left spaniel B & right spaniel B record player Y & jazz records D"
+  expect words_at(frame, 15) == "wedding photo C & photo album C projector C & holiday slides C"
+}
+
 test "r starts the next house from nothing" {
   expect screen_after("{whole_game()}r").contains("Your pile is worth 0")
   expect screen_after("{whole_game()}r{whole_room.repeat(6)}").contains("House 8")
@@ -148,6 +168,16 @@ test "the notebook has the player's own tastes, and closes without losing the lo
   expect screen_after("\rn{left}").contains("loves ♞ games")
   expect screen_after("\r12n34n") == screen_after("\r12")
   expect screen_after("\r11223344\rn") == screen_after("\r11223344\r")
+}
+
+test "on the player's own page, only a thing that's been taken has an initial" {
+  var app = App.new(7)
+  frame = frame_after(edit app, "\r{whole_room.repeat(3)}n{left}")
+  things = frame.text().lines()[2..6].join(" ")
+  expect things.contains("armchair Y") and things.contains("wedding photo C")
+  expect things.words().filter(word => word is "Y" | "B" | "C" | "D").size == 2
+  expect words_at(frame, 7)
+    == "A thing that's been taken has its owner's initial: Y You, B Bea, C Cal, D Dot."
 }
 
 test "the notebook opens at whoever picks first, and the usual keys close it" {
