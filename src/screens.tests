@@ -146,7 +146,10 @@ fn Play.check_list(self, frame: Frame, column: Int, holder: Sibling, marked: [Ob
     box = if marked.has(object) { "[x]" } else { "[ ]" }
     var line = "{box} {label(object)} {@tastes[0].values[Int(object)]}"
     if pair_with(object) is some(pair) and @tastes[0].bonuses[Int(pair)] > 0 { line += " pair +8" }
-    if @stickers.any(each => each.object == object) { line += " ●" }
+    if @stickers.first_where(each => each.object == object) is some(sticker) {
+      line += " ● {sticker.sibling.title[..1]}"
+    }
+
     expect words_at(frame, 4 + i, column + 2, 38) == line
   }
 

@@ -186,7 +186,9 @@ fn remarks(seen: Seen, object: Object) -> List<Run> {
     run(if bonus > 0 { " pair +{bonus} " } else { " ".repeat(9) }, ink.style_of(:you)),
   ]
   for sticker in seen.stickers() {
-    if sticker.object == object { runs.push(run("●", ink.style_of(sticker.sibling))) }
+    if sticker.object == object {
+      runs.push(run("● {sticker.sibling.initial}", ink.style_of(sticker.sibling)))
+    }
   }
 
   runs

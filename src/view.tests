@@ -141,6 +141,20 @@ test "a sticker in a pile has the color of the sibling who put it on" {
   expect color_of(frame_after(edit app, "\r{up_to_swaps}c"), 5, "●") == ink.style_of(:cal).color
 }
 
+test "a sticker keeps the initial of the sibling who put it on, whoever holds it" {
+  var app = App.new(7)
+  yours = frame_after(edit app, "\r{up_to_swaps}d {down} {right} \r")
+  expect words_at(yours, 21).ends_with("Accepted")
+  expect words_at(yours, 4, 6, 34).starts_with("╥ hall clock")
+  expect words_at(yours, 4, 6, 34).ends_with("● D")
+
+  beas = frame_after(edit app, "b {left} \r")
+  expect words_at(beas, 21).ends_with("Accepted") and words_at(beas, 3, 40) == "Bea would give"
+  expect words_at(beas, 4, 46).starts_with("╥ hall clock") and words_at(beas, 4).ends_with("● D")
+  expect words_at(beas, 5, 46) == "¶ guest book 2 ● B"
+  expect words_at(beas, 4, 6, 34) == "♪ brass bell 2"
+}
+
 test "a long pile is shown a page at a time" {
   keys = "\r" + "11111234\r   m".repeat(5) + "{up_to_swaps}{right}"
   expect screen_after(keys).contains("1 to 14 of 15")
