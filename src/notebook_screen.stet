@@ -46,7 +46,8 @@ pub fn Notebook.draw(self, edit page: Frame, seen: Seen) {
 }
 
 fn put_picks(edit page: Frame, seen: Seen, sibling: Sibling) {
-  page.put(1, 2, "Room     Sticker on         In a lot with                   Passed over", faint)
+  whose = "{sibling.title}'s sticker on"
+  page.put(1, 2, "Room     {whose}   In a lot with                   Passed over", faint)
   if seen.rounds.is_empty() { page.put(1, 3, "Nothing yet.", plain) }
   for i, round in seen.rounds { put_pick(edit page, 3 + i, round, sibling) }
 }

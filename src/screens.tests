@@ -234,6 +234,7 @@ fn Play.read_notebook(edit self) {
   for sibling in family.others {
     frame = @send("")
     expect ui.highlighted_text(frame).trim() == sibling.title
+    expect words_at(frame, 2, 0, 29) == "Room {sibling.title}'s sticker on"
     for row, division in @divisions {
       stickers = @stickers[3 * row..3 * row + 3]
       turn = stickers.find_where(each => each.sibling == sibling) else panic("everyone picks")
