@@ -32,29 +32,30 @@ pub type App {
 // The number of the house decides the deal.
 pub fn App.new(house_number: u32) -> App { App { house_number, game: Game.deal(house_number) } }
 
-pub fn App.press(edit self, key: Key) {
+pub fn App.press(edit self, typed: Key) {
   // No key deals new values until the game is over.
   claim old @game.phase == :over or has_same_tastes(@game, old @game)
 
   // Only the keys for a move touch the game, and nothing changes behind an overlay.
   claim if old @overlay is not none { identical(@screen, old @screen) }
-  claim identical(@game, old @game) or (old @overlay is none and makes_a_move(old @screen, key))
+  claim identical(@game, old @game) or (old @overlay is none and makes_a_move(old @screen, typed))
 
   // The rules and the way out are one key away, wherever the player is. The question before
   // quitting says for itself what each key does.
-  claim if key is :char('?') and old @overlay is not some(:rules | :leaving) {
+  claim if typed is :char('?') and old @overlay is not some(:rules | :leaving) {
     @overlay is some(:rules)
   }
 
-  claim if key is :char('q') and old @overlay is not some(:leaving) {
+  claim if typed is :char('q' | 'Q') and old @overlay is not some(:leaving) {
     if old @screen is :title | :ending(_) { @has_quit } else { @overlay is some(:leaving) }
   }
 
   // A game under way is only given up by answering y to that question.
   claim if @has_quit and not old @has_quit and old @screen is not :title | :ending(_) {
-    old @overlay is some(:leaving) and key is :char('y')
+    old @overlay is some(:leaving) and typed is :char('y' | 'Y')
   }
 
+  key = without_capital(typed)
   if edit @overlay is some(overlay) {
     match edit overlay {
       :leaving => if key is :char('y') { @has_quit = true } else { @overlay = none }
@@ -74,13 +75,29 @@ pub fn App.press(edit self, key: Key) {
   }
 }
 
+// A capital does what its small letter does, so the screens are only ever given small letters.
+fn without_capital(key: Key) -> Key {
+  if key is :char(letter) { :char(letter.lower_ascii()) } else { key }
+}
+
 spec fn makes_a_move(screen: Screen, key: Key) -> Bool {
   match screen {
     :dividing(_) => key is :enter
-    :swapping(_) => key is :enter | :char('m')
-    :ending(_) => key is :char('r')
+    :swapping(_) => key is :enter | :char('m' | 'M')
+    :ending(_) => key is :char('r' | 'R')
     :title | :picking(_) => false
   }
+}
+
+// Proves that Caps Lock makes no difference, wherever the player is. Nothing calls this.
+pub fn a_capital_acts_as_its_small_letter(edit a: App, edit b: App, capital: Char, small: Char) {
+  proved require identical(a, b)
+  proved require capital is 'A'..='Z' and Int(small) - Int('a') == Int(capital) - Int('A')
+
+  claim identical(a, b)
+
+  a.press(:char(capital))
+  b.press(:char(small))
 }
 
 // Nothing is saved, so this asks first if a game is under way.

@@ -45,6 +45,14 @@ test "Ctrl-C isn't a success" {
   expect main() == 130
 }
 
+test "Ctrl-C quits a game under way at once, with no question" {
+  run_as_written()
+  Stdin.after(1s, each("\r12", "\r11223344\r", "\r11223344\r   ", "\rn", "\r?"))
+  Stdin.after(2s, "\x03")
+  expect main() == 130 and Terminal.mode is :normal
+  expect not Stdout.out.contains("Walk out?")
+}
+
 test "the terminal is put back after SIGTERM" {
   run_as_written()  // If the signal were lost, the program would rightly keep running.
   Signals.after(1s, :term)

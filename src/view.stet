@@ -22,7 +22,7 @@ fn take_keys(edit app: App, has_space: Bool) {
   ui.intercept_keys(event => {
     // Ctrl-C, Ctrl-L and Ctrl-Z are left to the library.
     :key(key, :plain) = event else return false
-    if has_space or key is :char('q') or app.overlay is some(:leaving) { app.press(key) }
+    if has_space or key is :char('q' | 'Q') or app.overlay is some(:leaving) { app.press(key) }
     if app.has_quit { ui.quit() }
     true
   })

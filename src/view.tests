@@ -251,6 +251,62 @@ test "the notebook has room for every offer in a game" {
   expect screen.count("Accepted") + screen.count("Refused") == 12
 }
 
+test "a whole game can be played in capitals" {
+  expect bargaining("C").contains("Cal would give")
+  expect bargaining("CD").contains("Dot would give")
+  expect bargaining("CDB").contains("Bea would give")
+  expect bargaining("CDBN").contains("Passed over")
+  expect bargaining("CDBNN") == bargaining("")
+  expect bargaining("CDBNNM").contains(house.Room.kitchen.mood)
+
+  to_the_end = "CDBNNM" + "{up_to_swaps}M".repeat(5)
+  expect bargaining(to_the_end).contains("Score 42")
+  expect bargaining("{to_the_end}R{whole_room.repeat(6)}").contains("House 8")
+}
+
+// Types the keys into a session that's kept from one call to the next.
+fn type_into(edit session: ui.Session, edit app: App, keys: Str) -> Frame {
+  session.send_keys(keys)
+  session.render((edit provider) => with ui.View = edit provider { show(edit app) })
+}
+
+test "Q asks first, N stays and Y quits, in a small window too" {
+  var app = App.new(7), session = ui.Session.new(each((80, 24), (60, 20)))
+  _ = frame_after(edit app, each("\r12", "\r11223344\r", "\r11223344\r   "))
+  before = type_into(edit session, edit app, "").text()
+  expect type_into(edit session, edit app, "Q").text().contains("Walk out?")
+  expect type_into(edit session, edit app, "N").text() == before
+  expect app.overlay is none and not session.has_quit()
+
+  _ = type_into(edit session, edit app, "QY")
+  expect session.has_quit()
+}
+
+test "every capital acts as its small letter, on every screen and in a small window" {
+  set_time_limit(120s)
+  places: List<Text> = [
+    "",
+    "\r12",
+    "\r11223344\r",
+    "\r{up_to_swaps}c",
+    whole_game(),
+    "\rn",
+    "\r?",
+    "\rq",
+  ]
+  var start = App.new(7)
+  _ = frame_after(edit start, places[each(0..places.size)])
+  size = each((80, 24), (60, 20))
+  for letter in "abcdefghijklmnopqrstuvwxyz".chars {
+    var app = copy start, session = ui.Session.new(size)
+    var twin = copy start, twin_session = ui.Session.new(size)
+    expect type_into(edit session, edit app, "{letter}").runs()
+      == type_into(edit twin_session, edit twin, "{letter}".upper_ascii()).runs()
+    expect page_for(app).runs() == page_for(twin).runs()
+    expect session.has_quit() == twin_session.has_quit()
+  }
+}
+
 // Single keys seldom get past the first room, so some of these are several.
 table Move    | keys: Str {
   one         | "1"
@@ -287,7 +343,7 @@ test "no keys break a screen, or lose or double an object" (house_number: u32, s
 
 test "in a window of any size, a game is given up exactly at q and then y" (seed: u32) {
   sizes = [(80, 24), (120, 40), (79, 24), (80, 23), (20, 5), (1, 1)]
-  keys = ["q", "y", "n", "?", "1", "\r", " ", "\t", down]
+  keys = ["q", "y", "n", "Q", "Y", "N", "?", "1", "\r", " ", "\t", down]
   var app = App.new(7), session = ui.Session.new((80, 24)), rng = random.new(seed)
   _ = frame_after(edit app, whole_game()[..rng.between(1, whole_game().size - 1)])
 
@@ -297,8 +353,8 @@ test "in a window of any size, a game is given up exactly at q and then y" (seed
     session.resize(sizes[rng.below(sizes.size)])
     session.send_keys(key)
     _ = session.render((edit provider) => with ui.View = edit provider { show(edit app) })
-    expect session.has_quit() == (is_asking and key == "y")
+    expect session.has_quit() == (is_asking and key is "y" | "Y")
     if session.has_quit() { return }
-    is_asking = not is_asking and key == "q"
+    is_asking = not is_asking and key is "q" | "Q"
   }
 }
