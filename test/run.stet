@@ -1,6 +1,7 @@
 // Types into the built program, PROGRAM, on a terminal of its own, and checks what it draws.
 //
-// It plays one whole game. The screens' details are tested in src/view.tests.
+// It plays one whole game, and then again with NO_COLOR set and Caps Lock on. The screens' details
+// are tested in src/view.tests.
 import exec
 import net
 import settings
@@ -9,38 +10,60 @@ import extra/tui
 
 // Plays the program's output on `screen`, which is a terminal emulator, until that shows `text`.
 fn wait_for(terminal: net.Conn, edit screen: tui.Pane, text: Str) {
-  while not screen.frame(0).text().contains(text) {
+  while screen.is_updating() or not screen.frame(0).text().contains(text) {
     output = tasks.limit_waits(10s, () => terminal.next()) catch _ { none }
     _ = screen.push(output else panic("it didn't show {text}, but {screen.frame(0).text()}"))
   }
 }
 
-fn main() {
+// Returns the characters of the pages that show owners and stickers.
+fn play(no_color: Bool, caps_lock: Bool) -> List<Text> {
   program = settings.program("PROGRAM") else panic("PROGRAM isn't set")
   options = exec.Start {
     input: :terminal,
     output: :terminal,
     rows: 24,
     columns: 80,
+    settings: [
+      exec.EnvVar { name: "NO_COLOR", value: if no_color { "1" } else { "" } },
+      exec.EnvVar { name: "TERM", value: "xterm-256color" },
+    ],
     input_permit: exec.any_input(),
   }
 
   :started(child) = exec.start("{program} 7", options) else panic("it didn't start")
   terminal = Exec.stream(child, :input) else panic("it has no terminal")
-  var screen = tui.Pane.new(80, 24, 0)
+  var screen = tui.Pane.new(80, 24, 0), pages = List<Text>()
+  (m, n, q) = if caps_lock { ("M", "N", "Q") } else { ("m", "n", "q") }
   wait_for(terminal, edit screen, "STICKERS")
   terminal.add("\r".bytes)
   for _ in 0..6 {
     wait_for(terminal, edit screen, "They pick in this order")
     terminal.add("11223344\r   ".bytes)
     wait_for(terminal, edit screen, "2 offers left")
-    terminal.add("m".bytes)
+    wait_for(terminal, edit screen, "m move on  n notebook  ? rules  q quit")
+    pages.push(screen.frame(0).text())
+    terminal.add("{n}\x1b[D".bytes)
+    wait_for(terminal, edit screen, "D Dot.")
+    pages.push(screen.frame(0).text().lines()[..8].join("\n"))
+    terminal.add("{n}{m}".bytes)
   }
 
   wait_for(terminal, edit screen, "Score 42")
-  terminal.add("q".bytes)
+  terminal.add("\t".bytes)
+  wait_for(terminal, edit screen, "D Dot.")
+  pages.push(screen.frame(0).text())
+  terminal.add(q.bytes)
 
   // Read to the end, since it can't end while the terminal's buffer is full.
   while tasks.limit_waits(10s, () => terminal.next()) is not none {}
   if not exec.wait_for_end(child) is :exited(0) { panic("it didn't end cleanly") }
+  pages
+}
+
+fn main() {
+  usual = play(no_color: false, caps_lock: false)
+  for at, page in play(no_color: true, caps_lock: true) {
+    if page != usual[at] { panic("it showed {page} in place of {usual[at]}") }
+  }
 }
