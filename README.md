@@ -26,6 +26,10 @@ It needs a UTF-8 terminal of at least 80 by 24.
 | The ending | `←` `→` turn the pages, and `r` deals the next house |
 | Always | `?` shows the rules, and `q` quits |
 
+A capital does what its small letter does, and the game doesn't need color. An initial (Y, B, C or
+D) beside a keepsake or half of a pair says who has it now. Beside a sticker, as in `● D`, it says
+who put the sticker on.
+
 Your score is what your pile is worth to you, less 10 each time that one of the four, you included,
 envies another's pile. On average, dividing at random scores 40 to 45 with two objects in each lot,
 and 0 to 5 with lots of random sizes. Baiting each lot with what its sibling seems to love scores
@@ -56,6 +60,8 @@ These hold for any values, any division and any offer.
   question before quitting is open.
 - `?` opens the rules and `q` quits from every screen and from the notebook. During a game `q` asks
   first, and only `y` gives the game up. Ctrl-C is outside this, and quits at once.
+- A capital from `A` to `Z` does exactly what its small letter does, on every screen and in the
+  notebook, the rules and the question before quitting. So all of the above holds for capitals too.
 
 ### Where the proofs stop
 - They're about calls that return. That play never panics is only tested, with random keys.
@@ -78,7 +84,12 @@ has to name something from each side, and only what that side has.
   you, the stickers, the swaps and the notebook (src/screens.tests), and the ending's envy, score,
   secrets and values (src/ending_screen.tests).
 - Two houses with different secrets look the same on a simulated terminal (src/app.tests).
-- In a window that's too small, the game waits, and `q` still asks first (src/view.tests).
+- The initials name the right owners and stickers, and any two pairs fit side by side in full
+  (src/screens.tests, src/ending_screen.tests). The built program shows the same characters on those
+  pages with NO_COLOR set and Caps Lock on (test/run.stet).
+- In a window that's too small, the game waits, `q` still asks first, and a capital still acts as its
+  small letter (src/view.tests).
+- Ctrl-C quits a game without asking (src/main.tests).
 - The deal, including that a sibling can love any kind but yours, and shares your pairs and
   keepsakes no more than by chance. The proof of secrecy says nothing about that.
 - The tables, the keys, and the average scores above.
