@@ -2,9 +2,8 @@
 
 ## Open questions
 None. The owner has settled these:
-- The player is one of the four and divides every room, which is a fair reading of the spec. So the
-  player never picks, and gets the lot that's left. The rules on picking and accepting bind the
-  other three.
+- The player is one of the four, and divides three of the rooms. Bea, Cal and Dot divide one each.
+  The rules on picking and accepting bind those three, and the player may take any free lot.
 - The score is your pile's worth to you, less 10 for each case of envy, your own included.
 - Ctrl-C quits at once without asking, and nothing is saved.
 
@@ -14,11 +13,14 @@ None. The owner has settled these:
 3. A sibling always picks the lot that adds most to their own pile, pairs included.
 4. A sibling accepts a swap only if it leaves them better off, and a refused swap moves nothing.
 5. I can't see a sibling's values until the ending. Before it, a screen depends on them only through
-   their stickers and answers.
+   the lots that they make, their stickers and their answers.
 6. The ending says that someone envies a pile exactly when they value it above their own.
 7. Wherever color tells me who has a thing, or whose sticker it bears, the characters alone tell me
    too.
 8. A game played with Caps Lock on goes exactly as it does with it off.
+9. A sibling who divides could not have made their poorest lot add more to their pile by dividing
+   another way.
+10. I get exactly the lot that I took, and never one that somebody had already taken.
 
 ## Other rules
 - The house has the same six rooms of eight objects in every game, and the same twelve pairs, which
@@ -27,7 +29,28 @@ None. The owner has settled these:
   are worth 1 or 2. Two keepsakes, never of the loved kind, add 6 each, and four pairs add 8 each
   when both halves are in one pile. So the whole house is worth the same to everyone.
 - Every lot needs at least one object.
-- Bea, Cal and Dot pick in a different order in each room, which is shown before you divide.
+- Who divides and who picks, in order: Hall, you (Bea, Cal, Dot). Kitchen, Bea (you, Cal, Dot).
+  Parlor, you (Dot, Bea, Cal). Study, Cal (Bea, Dot, you). Bedroom, Dot (Cal, you, Bea). Attic, you
+  (Dot, Cal, Bea). Whoever divides keeps the lot that's left, and places no sticker.
+- A sibling divides by their own values and their pile on entering the room, after any swaps. Each
+  lot counts for what it alone would add, pairs included. They make the poorest add as much as
+  possible, then the second poorest, the third and the best. Lots are numbered in the order of their
+  first objects, and of ways that still tie, the one whose eight lot numbers read smallest wins.
+  There is no noticeable wait.
+- A sibling's room opens with no stickers on, and shows who divided, the picking order, each lot's
+  worth to you and the trails of stickers from earlier rooms. Your turn begins as soon as the picks
+  before it are shown, so the Kitchen opens at your turn.
+- Your turn starts with no lot chosen. The arrows skip taken lots, and wrap around. A taken lot's
+  number, or Enter with nothing chosen, changes nothing and says why. Space does nothing. Your lot
+  gets your name, and no sticker.
+- A room's things join the piles together, once every lot has its taker. In a sibling's room, your
+  pile's worth changes on the screen with the last pick. In yours, it changes when the swaps begin.
+- The notebook opens at your turn, at the divider's page, and your choice is kept. It stays shut
+  while the stickers go on.
+- After Dot's page, the notebook has one for each finished room: who divided it, each lot's objects
+  by name, who got the lots in what order, and the stickers. A sibling's row for their own room says
+  that they divided it, and names what they were left. A leftover never looks like a pick, and adds
+  nothing to a trail.
 - Between lots that would add the same, a sibling takes the one with the lowest number.
 - A sticker goes on the object in the lot that its sibling would miss most, pairs included. A tie
   goes to the one that's listed first in the room.
