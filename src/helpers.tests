@@ -34,6 +34,9 @@ pub fn any_division(room: Room, edit rng: Rng) -> Division {
   division
 }
 
+// A division as its eight lot numbers, down the room's list.
+pub fn lot_numbers(division: Division) -> Text { division.places.map(lot => "{lot + 1}").join("") }
+
 // Types the keys into the app, and returns what an 80 by 24 terminal then shows.
 pub fn frame_after(edit app: App, keys: Str) -> Frame {
   var session = ui.Session.new((80, 24))

@@ -51,6 +51,43 @@ fn first_best(numbers: [Int]) -> Int {
   numbers.find_where(each => numbers.all(other => other <= each)) else panic("there are none")
 }
 
+// Every way to make four lots that are numbered in the order of their first objects, smallest
+// first.
+fn all_ways() -> List<List<Int>> {
+  var begun: List<List<Int>> = [[0]]
+  for _ in 1..8 {
+    begun = begun.flat_map(
+      way => [0, 1, 2, 3].filter(lot => lot == 0 or way.has(lot - 1)).map(lot => way + [lot])
+    )
+  }
+
+  begun.filter(way => way.has(3))
+}
+
+const ways = all_ways()
+
+expect ways.size == 1701 and ways.is_sorted()
+
+// What each lot alone would add to the divider's pile.
+pub fn lot_gains(owners: Owners, division: Division, divider: Sibling, taste: Taste) -> List<Int> {
+  had = worth_of(owners, divider, taste)
+  [0, 1, 2, 3].map(
+    lot => worth_of(given(owners, in_lot(division, lot), divider), divider, taste) - had
+  )
+}
+
+pub fn safest_division(owners: Owners, room: Room, divider: Sibling, taste: Taste) -> Division {
+  var best: Division? = none, best_gains = List<Int>()
+  for way in ways {
+    var division = Division { room, places: [0; 8] }
+    for slot, lot in way { division.places[slot] = lot }
+    gains = lot_gains(owners, division, divider, taste).sorted()
+    if gains > best_gains { (best, best_gains) = (division, gains) }
+  }
+
+  best else panic("there are ways")
+}
+
 // Shares out a room, and returns the stickers.
 pub fn divide(edit owners: Owners, division: Division, tastes: [Taste]) -> List<Sticker> {
   var left: List<Int> = [0, 1, 2, 3], stickers = List<Sticker>()
