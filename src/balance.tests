@@ -92,7 +92,7 @@ fn likely_swap(seen: Seen) -> Offer? {
 }
 
 fn stickers_on(seen: Seen, sibling: Sibling, kind: Kind) -> Int {
-  seen.stickers().count(each => each.sibling == sibling and each.object.kind == kind)
+  seen.stickers(sibling).count(object => object.kind == kind)
 }
 
 test "a player who watches the stickers scores more, and causes less envy" {

@@ -86,6 +86,6 @@ pub fn Draft.draw(self, edit page: Frame, seen: Seen) {
 
 // The kind of each object that this sibling's sticker has gone on.
 fn sticker_trail(seen: Seen, sibling: Sibling) -> Text {
-  stickers = seen.stickers().filter(each => each.sibling == sibling)
-  if stickers.is_empty() { "?" } else { stickers.map(each => each.object.kind.symbol).join(" ") }
+  stickers = seen.stickers(sibling)
+  if stickers.is_empty() { "?" } else { stickers.map(object => object.kind.symbol).join(" ") }
 }

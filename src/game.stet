@@ -3,7 +3,7 @@ import random
 import ./ending { Ending }
 import ./family { Piles, Sibling, owner_count, picking_order, sibling_count }
 import ./house { Kind, Object, Pile, Room }
-import ./lots { Division, Lot, Sticker, is_missed_most }
+import ./lots { Division, Lot, Pick, is_missed_most }
 import ./seen { Seen }
 import ./swaps { Offer, is_swapped }
 import ./taste { Taste }
@@ -12,11 +12,11 @@ pub const offers_per_room = 2
 
 pub type Phase = dividing | divided | over
 
-// A room that has been shared out. The stickers are in the order that they went on.
-pub data Round { division: Division, stickers: [Sticker; 3], left_over: Lot }
+// A room that has been shared out. The picks are in the order that they were made.
+pub data Round { division: Division, picks: [Pick; 3], left_over: Lot }
 
 pub fn Round.lot_of(self, sibling: Sibling) -> Lot {
-  @stickers.first_where(sticker => sticker.sibling == sibling)?.lot else @left_over
+  @picks.first_where(pick => pick.sibling == sibling)?.lot else @left_over
 }
 
 pub data Answer { room: Room, offer: Offer, is_accepted: Bool }
@@ -130,7 +130,7 @@ fn Game.take_turns(self, division: Division) -> Round {
   second = @place_sticker(order[1], division, taken: [first.lot])
   third = @place_sticker(order[2], division, taken: [first.lot, second.lot])
   [left_over, ..] = lots.free_lots([first.lot, second.lot, third.lot]) else panic("no lot is left")
-  Round { division, stickers: [first, second, third], left_over }
+  Round { division, picks: [first, second, third], left_over }
 }
 
 fn hand_out(edit piles: Piles, round: Round) {
@@ -155,39 +155,40 @@ fn hand_out(edit piles: Piles, round: Round) {
   }
 }
 
-fn Game.place_sticker(self, sibling: Sibling, division: Division, taken: [Lot]) -> Sticker {
+fn Game.place_sticker(self, sibling: Sibling, division: Division, taken: [Lot]) -> Pick {
   claim result.sibling == sibling and is_best(result, division, taken, self)
 
   theirs = @tastes[Int(sibling)]
   lot = division.best_lot(taken, theirs, @pile(sibling))
-  Sticker { sibling, lot, object: division.favorite(lot, theirs, @pile(sibling)) }
+  Pick { sibling, lot, sticker: division.favorite(lot, theirs, @pile(sibling)) }
 }
 
 // The siblings pick in the room's order, each from the lots that nobody has taken yet, and each
 // is down for the lot that they picked.
 spec fn is_picked_fairly(round: Round, before: Game) -> Bool {
   order = picking_order(before.room)
-  [first, second, third] = round.stickers
+  [first, second, third] = round.picks
   (first.sibling, second.sibling, third.sibling) == (order[0], order[1], order[2])
     and is_best(first, round.division, [], before)
     and is_best(second, round.division, [first.lot], before)
     and is_best(third, round.division, [first.lot, second.lot], before)
     and not [first.lot, second.lot, third.lot].has(round.left_over)
     and round.lot_of(:you) == round.left_over
-    and every sticker in round.stickers { round.lot_of(sticker.sibling) == sticker.lot }
+    and every pick in round.picks { round.lot_of(pick.sibling) == pick.lot }
 }
 
-// The sticker is on a free lot, and no other free lot would have added more to that sibling's pile.
-// A tie goes to the lowest. It's on the object in that lot that they would miss most.
-spec fn is_best(sticker: Sticker, division: Division, taken: [Lot], before: Game) -> Bool {
-  theirs = before.tastes[Int(sticker.sibling)]
-  pile = before.piles[Int(sticker.sibling)]
-  chosen = theirs.worth(pile.union(division.contents(sticker.lot)))
-  not taken.has(sticker.lot)
-    and is_missed_most(sticker.object, division.contents(sticker.lot), theirs, pile)
+// The pick is of a free lot, and no other free lot would have added more to that sibling's pile.
+// A tie goes to the lowest. The sticker is on the object in that lot that they would miss most.
+spec fn is_best(pick: Pick, division: Division, taken: [Lot], before: Game) -> Bool {
+  theirs = before.tastes[Int(pick.sibling)]
+  pile = before.piles[Int(pick.sibling)]
+  chosen = theirs.worth(pile.union(division.contents(pick.lot)))
+  not taken.has(pick.lot)
+    and pick.sticker is some(object)
+    and is_missed_most(object, division.contents(pick.lot), theirs, pile)
     and every lot: Lot {
       instead = theirs.worth(pile.union(division.contents(lot)))
-      taken.has(lot) or instead < chosen or (instead == chosen and sticker.lot <= lot)
+      taken.has(lot) or instead < chosen or (instead == chosen and pick.lot <= lot)
     }
 }
 

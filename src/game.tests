@@ -6,7 +6,7 @@ fn Game.owner(self, object: Object) -> Sibling? { @seen().owner(object) }
 
 fn lots_picked(game: Game) -> List<(Sibling, Int)> {
   round = game.rounds.last() else panic("no room has been divided")
-  round.stickers.map(sticker => (sticker.sibling, sticker.lot))
+  round.picks.map(pick => (pick.sibling, pick.lot))
 }
 
 test "each sibling picks the best lot that's left, and the player gets the last" {
@@ -18,7 +18,7 @@ test "each sibling picks the best lot that's left, and the player gets the last"
   ])
   game.divide(in_twos(:hall))
   expect lots_picked(game) == [(:bea, 2), (:cal, 3), (:dot, 1)]
-  expect game.rounds[0].stickers.map(sticker => sticker.object)
+  expect game.rounds[0].picks.filter_map(pick => pick.sticker)
     == [:portrait, :left_spaniel, :guest_book]
   expect game.pile(:you) == Set.of([:hall_clock, :coat_stand])
   expect game.owner(:portrait) == :bea and game.owner(:teapot) is none
@@ -42,7 +42,7 @@ test "a lot that completes a pair beats one that's worth more alone" {
 
   expect game.owner(:teapot) == :dot
   game.divide(in_twos(:parlor))
-  expect game.rounds[2].stickers[0] == Sticker { sibling: :dot, lot: 3, object: :teacups }
+  expect game.rounds[2].picks[0] == Pick { sibling: :dot, lot: 3, sticker: :teacups }
 }
 
 test "a sticker goes on the half of a pair, though the lot has something that's worth more alone" {
@@ -52,7 +52,7 @@ test "a sticker goes on the half of a pair, though the lot has something that's 
   game.divide(in_twos(:hall))
   game.move_on()
   game.divide(Division { room: :kitchen, places: [0, 1, 1, 2, 2, 3, 3, 1] })
-  expect game.rounds[1].stickers[0] == Sticker { sibling: :cal, lot: 1, object: :recipe_book }
+  expect game.rounds[1].picks[0] == Pick { sibling: :cal, lot: 1, sticker: :recipe_book }
 }
 
 test "a division needs something in every lot" {

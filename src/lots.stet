@@ -12,8 +12,9 @@ pub const all_lots: [Lot; lot_count] = [0, 1, 2, 3]
 // `places` has the lot for each slot of the room, so no object can be left out or put in two.
 pub data Division { room: Room, places: [Lot; objects_per_room] }
 
-// The lot that a sibling picked, and the object in it that they wanted most.
-pub data Sticker { sibling: Sibling, lot: Lot, object: Object }
+// The lot that someone picked. Bea, Cal and Dot put a sticker on the object in it that they want
+// most, and the player doesn't.
+pub data Pick { sibling: Sibling, lot: Lot, sticker: Object? }
 
 pub fn Division.contents(self, lot: Lot) -> Pile {
   claim every object: Object {

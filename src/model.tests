@@ -5,7 +5,7 @@ import ./family { Sibling }
 import ./game { Game }
 import ./helpers { any_division }
 import ./house { Object, Pair, Room }
-import ./lots { Division, Sticker }
+import ./lots { Division, Pick }
 import ./swaps { Offer }
 import ./taste { Taste }
 
@@ -88,9 +88,9 @@ pub fn safest_division(owners: Owners, room: Room, divider: Sibling, taste: Tast
   best else panic("there are ways")
 }
 
-// Shares out a room, and returns the stickers.
-pub fn divide(edit owners: Owners, division: Division, tastes: [Taste]) -> List<Sticker> {
-  var left: List<Int> = [0, 1, 2, 3], stickers = List<Sticker>()
+// Shares out a room, and returns the picks.
+pub fn divide(edit owners: Owners, division: Division, tastes: [Taste]) -> List<Pick> {
+  var left: List<Int> = [0, 1, 2, 3], picks = List<Pick>()
   for sibling in orders[Int(division.room)] {
     taste = tastes[Int(sibling)]
     worths =
@@ -101,11 +101,11 @@ pub fn divide(edit owners: Owners, division: Division, tastes: [Taste]) -> List<
 
     all = worth_of(owners, sibling, taste)
     losses = objects.map(object => all - worth_of(given(owners, [object], :you), sibling, taste))
-    stickers.push(Sticker { sibling, lot, object: objects[first_best(losses)] })
+    picks.push(Pick { sibling, lot, sticker: objects[first_best(losses)] })
   }
 
   owners = given(owners, in_lot(division, left[0]), :you)
-  stickers
+  picks
 }
 
 pub fn some_of(owners: Owners, owner: Sibling, edit rng: Rng) -> List<Object> {
@@ -136,8 +136,8 @@ fn check_game(tastes: [Taste; 4], seed: u32) {
   for room in Room.all {
     division = any_division(room, edit rng)
     game.divide(division)
-    stickers = divide(edit owners, division, tastes)
-    expect game.seen().stickers().last_items(3) == stickers
+    picks = divide(edit owners, division, tastes)
+    expect game.rounds[Int(room)].picks[..] == picks[..]
 
     for _ in 0..2 {
       to = family.others[rng.below(3)]

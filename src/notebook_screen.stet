@@ -53,13 +53,14 @@ fn put_picks(edit page: Frame, seen: Seen, sibling: Sibling) {
 }
 
 fn put_pick(edit page: Frame, row: Int, round: Round, sibling: Sibling) {
-  turn = round.stickers.find_where(each => each.sibling == sibling) else panic("everyone picks")
-  (sticker, division) = (round.stickers[turn], round.division)
-  others = division.contents(sticker.lot).filter(object => object != sticker.object)
-  passed = lots.free_lots(round.stickers[..=turn].map(each => each.lot))
+  turn = round.picks.find_where(each => each.sibling == sibling) else panic("everyone picks")
+  (pick, division) = (round.picks[turn], round.division)
+  sticker = pick.sticker else panic("only the player picks without a sticker")
+  others = division.contents(pick.lot).filter(object => object != sticker)
+  passed = lots.free_lots(round.picks[..=turn].map(each => each.lot))
 
   page.put(1, row, division.room.title, plain)
-  page.put(10, row, ink.label(sticker.object), ink.style_of(sibling))
+  page.put(10, row, ink.label(sticker), ink.style_of(sibling))
   page.put(29, row, describe(others, 31), plain)
   page.put(61, row, passed.map(lot => "[{symbols(division.contents(lot))}]").join(" "), plain)
 }

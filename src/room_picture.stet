@@ -3,7 +3,7 @@ import extra/tui { Frame, Run, Style }
 import ./family { Sibling }
 import ./house { Object, Slot, objects_per_room }
 import ./ink { faint, plain, run }
-import ./lots { Division, Lot, Sticker, lot_count }
+import ./lots { Division, Lot, Pick, lot_count }
 import ./seen { Seen }
 
 const table_row = 3
@@ -84,13 +84,14 @@ pub fn put_taker(edit page: Frame, lot: Lot, taker: Sibling) {
   )
 }
 
-// Marks the sticker's object, both in the table and in its lot.
-pub fn put_sticker(edit page: Frame, division: Division, sticker: Sticker) {
-  style = Style { ..ink.style_of(sticker.sibling), bold: true }
-  row = table_row + 1 + sticker.object.slot()
-  page.put(5, row, "● {ink.label(sticker.object)}", style)
+// Marks the object that has the pick's sticker, both in the table and in its lot.
+pub fn put_sticker(edit page: Frame, division: Division, pick: Pick) {
+  object = pick.sticker else return
+  style = Style { ..ink.style_of(pick.sibling), bold: true }
+  row = table_row + 1 + object.slot()
+  page.put(5, row, "● {ink.label(object)}", style)
 
-  position = division.contents(sticker.lot).position(sticker.object) else panic("it's in its lot")
-  text = ink.label(sticker.object).pad_end(lot_width - 3) + "●"
-  page.put(sticker.lot * lot_width + 1, lots_row + 1 + position, text, style)
+  position = division.contents(pick.lot).position(object) else panic("it's in its lot")
+  text = ink.label(object).pad_end(lot_width - 3) + "●"
+  page.put(pick.lot * lot_width + 1, lots_row + 1 + position, text, style)
 }

@@ -9,7 +9,7 @@ import ./helpers {
   any_division, color_of, dealt_tastes, down, frame_after, left, right, up, words_at,
 }
 import ./house { Kind, Object, Pair, Room }
-import ./lots { Division, Sticker }
+import ./lots { Division, Pick }
 import ./model { Owners, given, in_lot, orders, worth_of }
 import ./swaps { Offer }
 import ./taste { Taste }
@@ -20,7 +20,7 @@ type Play {
   app: App,
   tastes: [Taste; 4],
   owners: Owners = Map(),
-  stickers: List<Sticker> = [],
+  picks: List<Pick> = [],
   divisions: List<Division> = [],
   answers: List<Answer> = [],
 }
@@ -90,7 +90,8 @@ fn Play.sort_into_lots(edit self, division: Division) {
     @check_room(frame, division, placed: slot + 1)
 
     for turn, sibling in orders[Int(division.room)] {
-      kinds = @stickers.filter(each => each.sibling == sibling).map(each => each.object.kind.symbol)
+      kinds =
+        @picks.filter(each => each.sibling == sibling).filter_map(each => each.sticker?.kind.symbol)
       trail = if kinds.is_empty() { "?" } else { kinds.join(" ") }
       expect words_at(frame, 21, 20 * turn, 20) == "{sibling.title} {trail}"
     }
@@ -99,24 +100,25 @@ fn Play.sort_into_lots(edit self, division: Division) {
 
 fn Play.watch_stickers(edit self, division: Division) {
   var after = copy @owners
-  stickers = model.divide(edit after, division, @tastes)
+  picks = model.divide(edit after, division, @tastes)
   for shown in 1..=3 {
     frame = @send("\r")
     @check_room(frame, division, placed: 8)
     expect frame.text().count("●") == 2 * shown
-    for turn, sticker in stickers[..shown] {
-      expect words_at(frame, 4 + Int(sticker.object) % 8, 5, 1) == "●"
-      at = in_lot(division, sticker.lot).find(sticker.object) else panic("it's in its lot")
-      expect words_at(frame, 13 + at, 20 * sticker.lot + 18, 1) == "●"
+    for turn, pick in picks[..shown] {
+      sticker = pick.sticker else panic("a sibling places a sticker")
+      expect words_at(frame, 4 + Int(sticker) % 8, 5, 1) == "●"
+      at = in_lot(division, pick.lot).find(sticker) else panic("it's in its lot")
+      expect words_at(frame, 13 + at, 20 * pick.lot + 18, 1) == "●"
 
       told = words_at(frame, 19 + turn)
-      expect told.starts_with(sticker.sibling.title)
-      expect told.ends_with(" the {sticker.object.title}, and takes lot {sticker.lot + 1}.")
+      expect told.starts_with(pick.sibling.title)
+      expect told.ends_with(" the {sticker.title}, and takes lot {pick.lot + 1}.")
     }
 
     for lot in 0..4 {
       taker = after.get(in_lot(division, lot)[0]) else panic("every lot is taken")
-      is_known = shown == 3 or stickers[..shown].any(each => each.lot == lot)
+      is_known = shown == 3 or picks[..shown].any(each => each.lot == lot)
       heading = words_at(frame, 12, 20 * lot + 1, 18)
       expect heading.starts_with(
         if is_known { "Lot {lot + 1}: {taker.title}" } else { "Lot {lot + 1} ─" }
@@ -126,7 +128,7 @@ fn Play.watch_stickers(edit self, division: Division) {
   }
 
   @owners = after
-  @stickers += stickers
+  @picks += picks
   @divisions.push(division)
   _ = @send("\r")
 }
@@ -146,8 +148,8 @@ fn Play.check_list(self, frame: Frame, column: Int, holder: Sibling, marked: [Ob
     box = if marked.has(object) { "[x]" } else { "[ ]" }
     var line = "{box} {label(object)} {@tastes[0].values[Int(object)]}"
     if pair_with(object) is some(pair) and @tastes[0].bonuses[Int(pair)] > 0 { line += " pair +8" }
-    if @stickers.first_where(each => each.object == object) is some(sticker) {
-      line += " ● {sticker.sibling.title[..1]}"
+    if @picks.first_where(each => each.sticker == object) is some(pick) {
+      line += " ● {pick.sibling.title[..1]}"
     }
 
     expect words_at(frame, 4 + i, column + 2, 38) == line
@@ -236,12 +238,13 @@ fn Play.read_notebook(edit self) {
     expect ui.highlighted_text(frame).trim() == sibling.title
     expect words_at(frame, 2, 0, 29) == "Room {sibling.title}'s sticker on"
     for row, division in @divisions {
-      stickers = @stickers[3 * row..3 * row + 3]
-      turn = stickers.find_where(each => each.sibling == sibling) else panic("everyone picks")
-      sticker = stickers[turn]
-      others = in_lot(division, sticker.lot).filter(each => each != sticker.object)
-      passed = [0, 1, 2, 3].filter(lot => stickers[..=turn].all(each => each.lot != lot))
-      expect words_at(frame, 3 + row, 0, 29) == "{division.room.title} {label(sticker.object)}"
+      picks = @picks[3 * row..3 * row + 3]
+      turn = picks.find_where(each => each.sibling == sibling) else panic("everyone picks")
+      pick = picks[turn]
+      sticker = pick.sticker else panic("a sibling places a sticker")
+      others = in_lot(division, pick.lot).filter(each => each != sticker)
+      passed = [0, 1, 2, 3].filter(lot => picks[..=turn].all(each => each.lot != lot))
+      expect words_at(frame, 3 + row, 0, 29) == "{division.room.title} {label(sticker)}"
       expect words_at(frame, 3 + row, 29, 32) == described(others, 31)
       expect words_at(frame, 3 + row, 61)
         == passed.map(lot => "[{symbols(in_lot(division, lot))}]").join(" ")

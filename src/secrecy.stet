@@ -81,8 +81,7 @@ pub fn a_round_tells_only_its_stickers(edit a: Game, edit b: Game, division: Div
 
 spec fn has_same_stickers(a: Round, b: Round) -> Bool {
   every turn in 0..3 {
-    a.stickers[turn].lot == b.stickers[turn].lot
-      and a.stickers[turn].object == b.stickers[turn].object
+    a.picks[turn].lot == b.picks[turn].lot and a.picks[turn].sticker == b.picks[turn].sticker
   }
 }
 

@@ -3,7 +3,6 @@
 import ./family { Piles, Sibling }
 import ./game { Answer, Round }
 import ./house { Object, Pile, Room }
-import ./lots { Sticker }
 import ./taste { Taste }
 
 pub data Seen {
@@ -19,4 +18,8 @@ pub fn Seen.pile(self, sibling: Sibling) -> read Pile { @piles[Int(sibling)] }
 
 pub fn Seen.owner(self, object: Object) -> Sibling? { family.owner(@piles, object) }
 
-pub fn Seen.stickers(self) -> List<Sticker> { @rounds.flat_map(round => round.stickers) }
+// The objects that this sibling's stickers went on, in the finished rooms.
+pub fn Seen.stickers(self, sibling: Sibling) -> List<Object> {
+  picks = @rounds.flat_map(round => round.picks).filter(pick => pick.sibling == sibling)
+  picks.filter_map(pick => pick.sticker)
+}

@@ -3,7 +3,7 @@ import extra/tui { Frame, Key, Run }
 import ./game { Round }
 import ./house { Kind }
 import ./ink { faint, run }
-import ./lots { Sticker, all_lots }
+import ./lots { Pick, all_lots }
 import ./room_picture
 import ./seen { Seen }
 
@@ -12,7 +12,7 @@ pub type Picking { before: Seen, round: Round, shown: Int = 1 } where 1 <= shown
 
 pub fn Picking.new(take before: Seen, round: Round) -> Picking { Picking { before, round } }
 
-fn Picking.is_finished(self) -> Bool { @shown == @round.stickers.size }
+fn Picking.is_finished(self) -> Bool { @shown == @round.picks.size }
 
 // Returns true when the player has seen every sticker, and goes on.
 pub fn Picking.press(edit self, key: Key) -> Bool {
@@ -30,17 +30,17 @@ pub fn Picking.draw(self, edit page: Frame) {
   }
 
   row = room_picture.end_row
-  for turn, sticker in @round.stickers[..@shown] {
-    room_picture.put_taker(edit page, sticker.lot, sticker.sibling)
-    room_picture.put_sticker(edit page, division, sticker)
-    page.put_row(1, row + turn, narration(sticker))
+  for turn, pick in @round.picks[..@shown] {
+    room_picture.put_taker(edit page, pick.lot, pick.sibling)
+    room_picture.put_sticker(edit page, division, pick)
+    page.put_row(1, row + turn, narration(pick))
   }
 
   if @is_finished() {
     room_picture.put_taker(edit page, @round.left_over, :you)
     page.put_row(1, row + 3, [ink.name(:you), run(" keep lot {@round.left_over + 1}.")])
   } else {
-    next = @round.stickers[@shown].sibling
+    next = @round.picks[@shown].sibling
     page.put(1, row + @shown, "{next.title} is still looking…", faint)
   }
 
@@ -57,12 +57,12 @@ table gesture(kind: Kind) -> Str {
   :china     => "very carefully dusts"
 }
 
-fn narration(sticker: Sticker) -> List<Run> {
-  object = sticker.object
+fn narration(pick: Pick) -> List<Run> {
+  object = pick.sticker else return [ink.name(pick.sibling), run(" take lot {pick.lot + 1}.")]
   [
-    ink.name(sticker.sibling),
+    ink.name(pick.sibling),
     run(" {gesture(object.kind)} the "),
-    run(object.title, ink.style_of(sticker.sibling)),
-    run(", and takes lot {sticker.lot + 1}."),
+    run(object.title, ink.style_of(pick.sibling)),
+    run(", and takes lot {pick.lot + 1}."),
   ]
 }

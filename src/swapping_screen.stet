@@ -185,9 +185,9 @@ fn remarks(seen: Seen, object: Object) -> List<Run> {
   var runs: List<Run> = [
     run(if bonus > 0 { " pair +{bonus} " } else { " ".repeat(9) }, ink.style_of(:you)),
   ]
-  for sticker in seen.stickers() {
-    if sticker.object == object {
-      runs.push(run("● {sticker.sibling.initial}", ink.style_of(sticker.sibling)))
+  for sibling in family.others {
+    if seen.stickers(sibling).has(object) {
+      runs.push(run("● {sibling.initial}", ink.style_of(sibling)))
     }
   }
 
