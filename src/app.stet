@@ -62,7 +62,7 @@ pub fn App.press(edit self, typed: Key) {
       _ if key is :char('q') => @leave()
       :rules => @overlay = none
       _ if key is :char('?') => @overlay = :rules
-      :notebook(notebook) => if notebook.press(key) { @overlay = none }
+      :notebook(notebook) => if notebook.press(key, @game.seen()) { @overlay = none }
     }
   } else if key is :char('q') {
     @leave()

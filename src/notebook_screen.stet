@@ -1,24 +1,31 @@
-// Everything that the player has seen each sibling choose, and the player's own tastes.
-import extra/tui { Frame, Key }
+// The player's own tastes, what they've seen each sibling choose, and each finished room in full.
+import extra/tui { Frame, Key, Run }
 import ./family { Sibling }
 import ./game { Answer, Round }
 import ./house { Kind, Pile }
 import ./ink { faint, plain, run }
-import ./lots
+import ./lots { Division, Lot, Pick }
 import ./seen { Seen }
 import ./taste_picture
 
 const answers_row = 11
 
-pub type Notebook { open_at: Sibling }
+type Topic = person(Sibling) | room(Round)
 
-pub fn Notebook.new(open_at: Sibling) -> Notebook { Notebook { open_at } }
+// What each page is about, in order.
+fn topics(seen: Seen) -> List<Topic> {
+  Sibling.all.map(sibling => Topic.person(sibling)) + seen.rounds.map(round => Topic.room(round))
+}
+
+pub type Notebook { open_at: Size }
+
+pub fn Notebook.new(sibling: Sibling) -> Notebook { Notebook { open_at: Int(sibling) } }
 
 // Returns true when the player closes it.
-pub fn Notebook.press(edit self, key: Key) -> Bool {
+pub fn Notebook.press(edit self, key: Key, seen: Seen) -> Bool {
   match key {
-    :left => @turn_page(-1)
-    :right | :tab => @turn_page(1)
+    :left => @turn_page(seen, -1)
+    :right | :tab => @turn_page(seen, 1)
     :char('n' | ' ') | :enter | :escape => return true
     else => {}
   }
@@ -26,23 +33,41 @@ pub fn Notebook.press(edit self, key: Key) -> Bool {
   false
 }
 
-fn Notebook.turn_page(edit self, step: Int) {
-  @open_at = Sibling.all[(Int(@open_at) + step).floor_mod(Sibling.all.size)]
+fn Notebook.turn_page(edit self, seen: Seen, step: Int) {
+  @open_at = (@open_at + step).floor_mod(topics(seen).size)
 }
 
 pub fn Notebook.draw(self, edit page: Frame, seen: Seen) {
-  page.put_row(1, 0, Sibling.all.map(each => ink.tab(each.title, is_open: each == @open_at)))
+  @put_tabs(edit page, topics(seen))
   legend = Kind.all.map(kind => "{kind.symbol} {kind.name}").join(" ")
   ink.put_right(edit page, ink.page_columns, 0, legend, faint)
-  if @open_at == :you {
-    taste_picture.put_taste(edit page, 2, :you, seen.your_taste, seen.piles)
-    taste_picture.put_legend(edit page, 7, "A thing that's been taken")
-  } else {
-    put_picks(edit page, seen, @open_at)
-    put_answers(edit page, seen.answers.filter(answer => answer.offer.to == @open_at))
+  match topics(seen)[@open_at] {
+    :person(:you) => {
+      taste_picture.put_taste(edit page, 2, :you, seen.your_taste, seen.piles)
+      taste_picture.put_legend(edit page, 7, "A thing that's been taken")
+    }
+    :person(sibling) => {
+      put_picks(edit page, seen, sibling)
+      put_answers(edit page, seen.answers.filter(answer => answer.offer.to == sibling))
+    }
+    :room(round) => put_room(edit page, round)
   }
 
   ink.put_keys(edit page, [("←→", "turn the page"), ("n", "close"), ("?", "rules"), ("q", "quit")])
+}
+
+// The people are in the first row, and the rooms are below them.
+fn Notebook.put_tabs(self, edit page: Frame, all: [Topic]) {
+  var people = List<Run>(), rooms = List<Run>()
+  for at, topic in all {
+    match topic {
+      :person(sibling) => people.push(ink.tab(sibling.title, is_open: at == @open_at))
+      :room(round) => rooms.push(ink.tab(round.division.room.title, is_open: at == @open_at))
+    }
+  }
+
+  page.put_row(1, 0, people)
+  page.put_row(1, 1, rooms)
 }
 
 fn put_picks(edit page: Frame, seen: Seen, sibling: Sibling) {
@@ -75,6 +100,38 @@ fn put_answers(edit page: Frame, answers: [Answer]) {
     page.put(19, row, describe(answer.offer.give, 30), plain)
     page.put(50, row, describe(answer.offer.get, 30), plain)
   }
+}
+
+const ordinals: [Str] = ["first", "second", "third"]
+
+// Lists the lots in the order that they went.
+fn put_room(edit page: Frame, round: Round) {
+  (division, divider) = (round.division, Sibling.you)
+  page.put_row(1, 3, [ink.name(divider), run(" divided the {division.room.title}.")])
+
+  var row = 5
+  for turn, pick in round.picks {
+    page.put_row(1, row, [ink.name(pick.sibling), run(" picked {ordinals[turn]}")])
+    put_lot(edit page, edit row, division, pick.lot, pick)
+  }
+
+  page.put_row(1, row, [ink.name(divider), run(" got what was left")])
+  put_lot(edit page, edit row, division, round.left_over, none)
+}
+
+// Names each object in the lot, and moves `row` past them. A leftover has no pick.
+fn put_lot(edit page: Frame, edit row: Int, division: Division, lot: Lot, pick: Pick?) {
+  page.put(26, row, "Lot {lot + 1}", ink.bold)
+  for object in division.contents(lot) {
+    page.put(34, row, ink.label(object), plain)
+    if pick is some(made) and made.sticker == object {
+      page.put(53, row, "● {made.sibling.title}'s sticker", ink.style_of(made.sibling))
+    }
+
+    row += 1
+  }
+
+  row += 1
 }
 
 // Names the objects if there's room, and otherwise gives just their kinds.

@@ -261,8 +261,38 @@ fn Play.read_notebook(edit self) {
     _ = @send(right)
   }
 
+  for at, division in copy @divisions {
+    check_room_page(@send(""), division, @picks[3 * at..3 * at + 3])
+    _ = @send(right)
+  }
+
   @check_own_page(@send(""))
   _ = @send("n")
+}
+
+fn left_over(picks: [Pick]) -> Int {
+  [0, 1, 2, 3].first_where(lot => picks.all(pick => pick.lot != lot)) else panic("one is left")
+}
+
+fn check_room_page(frame: Frame, division: Division, picks: [Pick]) {
+  divider = Sibling.you
+  var lines: List<Text> = ["{divider.title} divided the {division.room.title}.", ""]
+  for turn, how in ["picked first", "picked second", "picked third", "got what was left"] {
+    taker = picks.get(turn)?.sibling else divider
+    lot = picks.get(turn)?.lot else left_over(picks)
+    for i, object in in_lot(division, lot) {
+      start = if i == 0 { "{taker.title} {how} Lot {lot + 1} " } else { "" }
+      has_sticker = picks.any(pick => pick.sticker == object)
+      lines.push(
+        start + label(object) + if has_sticker { " ● {taker.title}'s sticker" } else { "" }
+      )
+    }
+
+    lines.push("")
+  }
+
+  expect ui.highlighted_text(frame).trim() == division.room.title
+  expect List.filled_by(lines.size, i => words_at(frame, 3 + i)) == lines
 }
 
 // An object's name, and its owner's initial once it has an owner.

@@ -178,6 +178,18 @@ test "the notebook has what a sibling picked, passed over and answered" {
   expect bargaining("c {right}{down} \rn{right}").contains("No offers yet.")
 }
 
+test "the notebook has a page for each finished room, and for no other" {
+  expect not screen_after("\rn").contains("Hall")
+  expect screen_after("\rn{right.repeat(4)}") == screen_after("\rn")
+
+  hall = bargaining("n{right.repeat(3)}")
+  expect hall == bargaining("n{left.repeat(2)}") and not hall.contains("Kitchen")
+  expect line_with(hall, "divided") == "You divided the Hall."
+  expect line_with(hall, "first") == "Bea picked first Lot 2 ♪ brass bell"
+  expect line_with(hall, "guest book") == "¶ guest book ● Bea's sticker"
+  expect line_with(hall, "portrait") == "You got what was left Lot 3 ▣ family portrait"
+}
+
 test "the notebook has the player's own tastes, and closes without losing the lots" {
   expect screen_after("\rn{left}").contains("loves ♞ games")
   expect screen_after("\r12n34n") == screen_after("\r12")
@@ -196,7 +208,7 @@ test "on the player's own page, only a thing that's been taken has an initial" {
 
 test "the notebook opens at whoever picks first, and the usual keys close it" {
   kitchen = "\r{whole_room}"
-  expect line_with(screen_after("{kitchen}n"), "Hall").starts_with("Hall ∪ left spaniel")
+  expect line_with(screen_after("{kitchen}n"), "spaniel").starts_with("Hall ∪ left spaniel")
   close = each("n", " ", "\r", "\x1b")
   expect screen_after("{kitchen}n{close}") == screen_after(kitchen)
 }
