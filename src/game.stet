@@ -19,6 +19,11 @@ pub fn Round.lot_of(self, sibling: Sibling) -> Lot {
   @picks.first_where(pick => pick.sibling == sibling)?.lot else @left_over
 }
 
+// A room whose lots are still being picked. None of its things is in a pile yet.
+pub data OpenRound { division: Division, picks: List<Pick> }
+
+pub fn OpenRound.taken(self) -> List<Lot> { @picks.map(pick => pick.lot) }
+
 pub data Answer { room: Room, offer: Offer, is_accepted: Bool }
 
 pub type Game {
