@@ -31,9 +31,10 @@ D) beside a keepsake or half of a pair says who has it now. Beside a sticker, as
 who put the sticker on.
 
 Your score is what your pile is worth to you, less 10 each time that one of the four, you included,
-envies another's pile. On average, dividing at random scores 40 to 45 with two objects in each lot,
-and 0 to 5 with lots of random sizes. Baiting each lot with what its sibling seems to love scores
-about 70. Swaps that follow the stickers add 10 or more to that.
+envies another's pile. On average, dividing and picking at random scores 24 to 29 with two objects
+in each of your lots, and 5 to 10 with lots of random sizes. Baiting each lot with what its sibling
+seems to love, and picking the lot that adds most, scores about 65. Swaps that follow the stickers
+add about 20 to that.
 
 ## What's proved
 These hold for any values, any division and any offer.

@@ -1,15 +1,23 @@
 // The state of the interface: which screen is showing, and which one a key leads to.
 import extra/tui { Key }
+import ./choosing_screen { Choice }
 import ./dividing_screen { Draft }
 import ./ending_screen { Finale }
-import ./family { Sibling, picking_order }
+import ./family { Sibling, divider, picking_order }
 import ./game { Game, has_same_tastes }
-import ./lots { Division }
+import ./lots { Division, Lot }
 import ./notebook_screen { Notebook }
+import ./seen { Seen }
 import ./stickers_screen { Picking }
 import ./swapping_screen { Bargain }
 
-pub type Screen = title | dividing(Draft) | picking(Picking) | swapping(Bargain) | ending(Finale)
+pub type Screen =
+  | title
+  | dividing(Draft)
+  | choosing(Choice)
+  | picking(Picking)
+  | swapping(Bargain)
+  | ending(Finale)
 
 // What covers the screen for a while, and takes its keys.
 pub type Overlay = notebook(Notebook) | rules | leaving
@@ -26,6 +34,7 @@ pub type App {
   claim match @screen {
     :ending(finale) => @game.phase == :over and identical(@game.ending(), some(finale.ending))
     :title | :dividing(_) => @game.phase == :dividing
+    :choosing(choice) => @game.phase is :choosing(round) and identical(round, choice.round)
     :picking(_) | :swapping(_) => @game.phase == :divided
   }
 
@@ -82,7 +91,7 @@ fn without_capital(key: Key) -> Key {
 
 spec fn makes_a_move(screen: Screen, key: Key) -> Bool {
   match screen {
-    :dividing(_) => key is :enter
+    :dividing(_) | :choosing(_) => key is :enter
     :swapping(_) => key is :enter | :char('m' | 'M')
     :ending(_) => key is :char('r' | 'R')
     :title | :picking(_) => false
@@ -109,6 +118,7 @@ fn App.leave(edit self) {
 fn App.notebook_page(self) -> Sibling? {
   match @screen {
     :dividing(_) => picking_order(@game.room)[0]
+    :choosing(choice) => if choice.is_your_turn() { divider(@game.room) } else { none }
     :swapping(bargain) => bargain.partner()
     :title | :picking(_) | :ending(_) => none
   }
@@ -118,6 +128,7 @@ fn App.press_on_screen(edit self, key: Key) {
   match edit @screen {
     :title => if key is :enter | :char(' ') { @screen = :dividing(Draft.new()) }
     :dividing(draft) => if draft.press(key, @game.room) is some(division) { @divide(division) }
+    :choosing(choice) => if choice.press(key) is some(lot) { @take_lot(lot) }
     :picking(picking) => if picking.press(key) { @screen = :swapping(Bargain.new()) }
     :swapping(bargain) => match bargain.press(key, @game.seen()) {
       none => {}
@@ -139,14 +150,26 @@ fn App.play_again(edit self) {
 fn App.divide(edit self, division: Division) {
   before = @game.seen()
   @game.divide(division)  // allow(slow-guard): it looks at eight objects
-  round = @game.rounds.last() else panic("a room has just been divided")
-  @screen = :picking(Picking.new(before, round))
+  @screen = latest_picks(@game, before)
+}
+
+fn App.take_lot(edit self, lot: Lot) {
+  before = @game.seen()
+  @game.take_lot(lot)
+  @screen = latest_picks(@game, before)
+}
+
+fn latest_picks(game: Game, take before: Seen) -> Screen {
+  round = game.rounds.last() else panic("a room has just been shared out")
+  :picking(Picking.new(before, round))
 }
 
 fn App.move_on(edit self) {
   @game.move_on()
   @screen = if @game.ending() is some(ending) {
     :ending(Finale.new(ending, @house_number))
+  } else if @game.phase is :choosing(round) {
+    :choosing(Choice.new(round))
   } else {
     :dividing(Draft.new())
   }

@@ -10,8 +10,16 @@ fn tour(edit rng: Rng) -> List<Text> {
   look_around: List<Text> = ["n", right, right, right, "n", "?", " ", "q", "n"]
   var keys: List<Text> = ["\r"]
   for room in Room.all {
-    for lot in any_division(room, edit rng).places { keys.push("{lot + 1}") }
-    keys += look_around + ["\r", " ", " ", " "]
+    if divider(room) == :you {
+      for lot in any_division(room, edit rng).places { keys.push("{lot + 1}") }
+      keys += look_around + ["\r", " ", " ", " "]
+    } else {
+      turn = picking_order(room).find(:you) else panic("the player picks")
+      keys += [" ", " ", "\r", "1", "2", "3", "4", right.repeat(rng.below(4))]
+      keys += look_around + ["\r"]
+      for _ in turn..3 { keys.push(" ") }
+    }
+
     for partner in rng.sample(["b", "c", "d"], 3) {
       keys += [
         partner,
@@ -31,12 +39,18 @@ fn tour(edit rng: Rng) -> List<Text> {
   keys
 }
 
-// Whether siblings with these tastes would have placed the same stickers and given the same
-// answers.
+// Whether siblings with these tastes would have made the same lots, placed the same stickers and
+// given the same answers.
 fn would_choose_alike(tastes: [Taste; 4], played: Game) -> Bool {
   var game = Game.new(tastes)
   for round in played.rounds {
-    game.divide(round.division)
+    if game.phase is :choosing(open) {
+      if open.taken().has(round.lot_of(:you)) { return false }
+      game.take_lot(round.lot_of(:you))
+    } else {
+      game.divide(round.division)
+    }
+
     if game.rounds.last() != round { return false }
     for answer in played.answers.filter(each => each.room == game.room) {
       if game.propose(answer.offer) != answer.is_accepted { return false }

@@ -2,9 +2,9 @@
 import random { Rng }
 import ./ending { Ending }
 import ./family { Sibling }
-import ./game { Game }
+import ./game { Game, OpenRound }
 import ./house { Kind, Room }
-import ./lots { Division }
+import ./lots { Division, Lot }
 import ./seen { Seen }
 import ./swaps { Offer }
 
@@ -16,11 +16,15 @@ type Player = random_twos | random_sizes | guessing | watching | swapping
 fn play(seed: Int, player: Player) -> Ending {
   var game = Game.deal(seed), rng = random.stream(seed, 1)
   for room in Room.all {
-    game.divide(match player {
-      :random_twos => in_random_twos(room, edit rng)
-      :random_sizes => in_random_lots(room, edit rng)
-      :guessing | :watching | :swapping => bait_and_keep(game.seen(), room, player, edit rng)
-    })
+    if game.phase is :choosing(round) {
+      game.take_lot(choose_lot(game.seen(), round, player, edit rng))
+    } else {
+      game.divide(match player {
+        :random_twos => in_random_twos(room, edit rng)
+        :random_sizes => in_random_lots(room, edit rng)
+        :guessing | :watching | :swapping => bait_and_keep(game.seen(), room, player, edit rng)
+      })
+    }
 
     while player == :swapping and likely_swap(game.seen()) is some(offer) {
       _ = game.propose(offer)
@@ -30,6 +34,15 @@ fn play(seed: Int, player: Player) -> Ending {
   }
 
   game.ending() else panic("the game didn't end")
+}
+
+// Those who divide at random pick at random too. The rest take the free lot that adds most.
+fn choose_lot(seen: Seen, round: OpenRound, player: Player, edit rng: Rng) -> Lot {
+  if player is :random_twos | :random_sizes {
+    rng.choice(lots.free_lots(round.taken())) else panic("no lot is free")
+  } else {
+    round.division.best_lot(round.taken(), seen.your_taste, seen.pile(:you))
+  }
 }
 
 fn in_random_twos(room: Room, edit rng: Rng) -> Division {
@@ -96,16 +109,20 @@ fn stickers_on(seen: Seen, sibling: Sibling, kind: Kind) -> Int {
 }
 
 test "a player who watches the stickers scores more, and causes less envy" {
+  set_time_limit(120s)
   guessing = List.filled_by(game_count, seed => play(seed, :guessing))
   watching = List.filled_by(game_count, seed => play(seed, :watching))
-  expect watching.sum(each => each.score()) >= guessing.sum(each => each.score()) + 8 * game_count
+
+  // That's 1.6 points in each of the two rooms that the player divides after seeing some stickers.
+  margin = 32 * game_count / 10
+  expect watching.sum(each => each.score()) >= guessing.sum(each => each.score()) + margin
   expect watching.sum(each => each.envy_count()) < guessing.sum(each => each.envy_count())
 }
 
 test "the average scores are those that README.md gives" {
   set_time_limit(120s)
   (player, low, high) =
-    each((Player.random_twos, 40, 45), (Player.random_sizes, 0, 5), (Player.watching, 67, 73))
+    each((Player.random_twos, 24, 29), (Player.random_sizes, 5, 10), (Player.watching, 62, 68))
   total = List.filled_by(1000, seed => play(seed, player).score()).sum()
   expect low * 1000 <= total <= high * 1000
 }
@@ -116,5 +133,5 @@ test "swaps that follow the stickers add to the score" {
     game_count,
     seed => play(seed, :swapping).score() - play(seed, :watching).score(),
   )
-  expect gains.sum() >= 10 * game_count
+  expect 17 * game_count <= gains.sum() <= 24 * game_count
 }

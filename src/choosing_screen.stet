@@ -1,7 +1,11 @@
 // Where the player picks from a sibling's lots, after watching those who pick first.
-import extra/tui { Key }
+import extra/tui { Frame, Key }
 import ./game { OpenRound }
+import ./ink { run }
 import ./lots { Lot }
+import ./room_picture
+import ./seen { Seen }
+import ./stickers_screen
 
 // `shown` counts the picks that are on the screen. It's the player's turn once they all are.
 pub type Choice {
@@ -50,4 +54,27 @@ fn Choice.choose(edit self, lot: Lot) {
   } else {
     (@chosen, @complaint) = (lot, "")
   }
+}
+
+pub fn Choice.draw(self, edit page: Frame, seen: Seen) {
+  stickers_screen.put_room(edit page, seen, @round.division, @round.picks[..@shown])
+  if not @is_your_turn() {
+    stickers_screen.put_still_looking(edit page, @round.picks, @shown)
+    ink.put_keys(edit page, [("Enter", "go on"), ("?", "rules"), ("q", "quit")])
+    return
+  }
+
+  if @chosen is some(lot) { room_picture.put_chosen(edit page, lot) }
+  hint = if @chosen is some(lot) { "Enter takes lot {lot + 1}." } else { "Choose a free lot." }
+  page.put_row(1, room_picture.end_row + @shown, [
+    run("It's your turn. ", ink.bold),
+    if @complaint.is_empty() { run(hint) } else { run(@complaint, ink.warning) },
+  ])
+  ink.put_keys(edit page, [
+    ("1-4 ←→", "choose"),
+    ("Enter", "take it"),
+    ("n", "notebook"),
+    ("?", "rules"),
+    ("q", "quit"),
+  ])
 }

@@ -1,6 +1,6 @@
 // Where the player sorts a room into lots.
 import extra/tui { Frame, Key }
-import ./family { Sibling, picking_order }
+import ./family { picking_order }
 import ./house { Room, Slot, objects_per_room }
 import ./ink { faint, run }
 import ./lots { Division, Lot, all_lots, lot_count }
@@ -68,7 +68,7 @@ pub fn Draft.draw(self, edit page: Frame, seen: Seen) {
   for turn, sibling in picking_order(seen.room) {
     page.put_row(1 + 20 * turn, row + 2, [
       ink.name(sibling),
-      run(" {sticker_trail(seen, sibling)}"),
+      run(" {ink.sticker_trail(seen, sibling)}"),
     ])
   }
 
@@ -82,10 +82,4 @@ pub fn Draft.draw(self, edit page: Frame, seen: Seen) {
     ("?", "rules"),
     ("q", "quit"),
   ])
-}
-
-// The kind of each object that this sibling's sticker has gone on.
-fn sticker_trail(seen: Seen, sibling: Sibling) -> Text {
-  stickers = seen.stickers(sibling)
-  if stickers.is_empty() { "?" } else { stickers.map(object => object.kind.symbol).join(" ") }
 }

@@ -1,4 +1,4 @@
-// The four siblings, and the order in which they pick.
+// The four siblings, who divides each room, and the order in which the rest pick.
 import ./house { Object, Pile, Room }
 
 pub const sibling_count = 4
@@ -30,12 +30,21 @@ spec fn copies(pile: Pile, object: Object) -> Int {
   if pile.has(object) { 1 } else { 0 }
 }
 
-// Each of the six orders is used once, so nobody is favored. The player always comes after these.
+pub table divider(room: Room) -> Sibling {
+  :hall    => :you
+  :kitchen => :bea
+  :parlor  => :you
+  :study   => :cal
+  :bedroom => :dot
+  :attic   => :you
+}
+
+// Whoever divided comes after these, and keeps the lot that's left.
 pub table picking_order(room: Room) -> [Sibling; 3] {
   :hall    => [:bea, :cal, :dot]
-  :kitchen => [:cal, :dot, :bea]
+  :kitchen => [:you, :cal, :dot]
   :parlor  => [:dot, :bea, :cal]
-  :study   => [:bea, :dot, :cal]
-  :bedroom => [:cal, :bea, :dot]
+  :study   => [:bea, :dot, :you]
+  :bedroom => [:cal, :you, :bea]
   :attic   => [:dot, :cal, :bea]
 }

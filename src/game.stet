@@ -1,16 +1,18 @@
 // One game, from the deal to the last room. Only this module moves objects or holds the tastes.
 import random
 import ./ending { Ending }
-import ./family { Piles, Sibling, owner_count, picking_order, sibling_count }
+import ./family { Piles, Sibling, divider, owner_count, picking_order, sibling_count }
 import ./house { Kind, Object, Pile, Room }
 import ./lots { Division, Lot, Pick, is_missed_most }
+import ./safe_division
 import ./seen { Seen }
 import ./swaps { Offer, is_swapped }
 import ./taste { Taste }
 
 pub const offers_per_room = 2
 
-pub type Phase = dividing | divided | over
+// A room begins with the player dividing it, or choosing among the lots that a sibling has made.
+pub type Phase = dividing | choosing(OpenRound) | divided | over
 
 // A room that has been shared out. The picks are in the order that they were made.
 pub data Round { division: Division, picks: [Pick; 3], left_over: Lot }
@@ -23,6 +25,14 @@ pub fn Round.lot_of(self, sibling: Sibling) -> Lot {
 pub data OpenRound { division: Division, picks: List<Pick> }
 
 pub fn OpenRound.taken(self) -> List<Lot> { @picks.map(pick => pick.lot) }
+
+fn OpenRound.next_to_pick(self) -> Sibling? { picking_order(@division.room).get(@picks.size) }
+
+fn OpenRound.close(self) -> Round {
+  [first, second, third] = @picks else panic("three have picked")
+  [left_over, ..] = lots.free_lots([first.lot, second.lot, third.lot]) else panic("no lot is left")
+  Round { division: @division, picks: [first, second, third], left_over }
+}
 
 pub data Answer { room: Room, offer: Offer, is_accepted: Bool }
 
@@ -84,6 +94,7 @@ pub fn Game.seen(self) -> Seen {
     piles: @piles,
     room: @room,
     rounds: @rounds,
+    open_round: if @phase is :choosing(round) { round } else { none },
     answers: @answers,
     offers_left: @offers_left(),
   }
@@ -113,7 +124,22 @@ pub fn Game.divide(edit self, division: Division) {
     and is_picked_fairly(round, old self)
     and is_handed_out(round, old @piles, @piles)
 
-  round = @take_turns(division)
+  @finish_room(OpenRound { division, picks: [] })
+}
+
+// The player takes one of a sibling's lots. The rest pick in turn, and the divider gets the last.
+pub fn Game.take_lot(edit self, lot: Lot) {
+  require @phase is :choosing(waiting) and not waiting.taken().has(lot)
+
+  :choosing(round) = @phase else panic("it's the player's turn")
+  @finish_room(OpenRound {
+    ..round,
+    picks: round.picks + [Pick { sibling: :you, lot, sticker: none }],
+  })
+}
+
+fn Game.finish_room(edit self, take begun: OpenRound) {
+  round = @let_siblings_pick(begun).close()
   spec before = @piles
   hand_out(edit @piles, round)
   prove every at in 0..sibling_count {
@@ -126,16 +152,13 @@ pub fn Game.divide(edit self, division: Division) {
   @phase = :divided
 }
 
-fn Game.take_turns(self, division: Division) -> Round {
-  claim result.division == division and is_picked_fairly(result, self)
-  claim gives_each_lot_once(result)
+// Goes on until it's the player's turn, or only one lot is left.
+fn Game.let_siblings_pick(self, take round: OpenRound) -> OpenRound {
+  while round.next_to_pick() is some(sibling) and sibling != :you {
+    round.picks.push(@place_sticker(sibling, round.division, round.taken()))
+  }
 
-  order = picking_order(@room)
-  first = @place_sticker(order[0], division, taken: [])
-  second = @place_sticker(order[1], division, taken: [first.lot])
-  third = @place_sticker(order[2], division, taken: [first.lot, second.lot])
-  [left_over, ..] = lots.free_lots([first.lot, second.lot, third.lot]) else panic("no lot is left")
-  Round { division, picks: [first, second, third], left_over }
+  round
 }
 
 fn hand_out(edit piles: Piles, round: Round) {
@@ -277,7 +300,16 @@ pub fn Game.move_on(edit self) {
     @phase == :dividing and Int(@room) == Int(old @room) + 1
   }
 
-  if @room.next() is some(next) { (@room, @phase) = (next, :dividing) } else { @phase = :over }
+  if @room.next() is some(next) { (@room, @phase) = (next, @opening(next)) } else { @phase = :over }
+}
+
+// A sibling makes their lots on entering the room, and those who come before the player pick.
+fn Game.opening(self, room: Room) -> Phase {
+  sibling = divider(room)
+  if sibling == :you { return :dividing }
+
+  division = safe_division.divide(room, @tastes[Int(sibling)], @pile(sibling))
+  :choosing(@let_siblings_pick(OpenRound { division, picks: [] }))
 }
 
 // This is the only way for other modules to get at a sibling's values.

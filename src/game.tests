@@ -1,4 +1,4 @@
-import ./helpers { taste_for }
+import ./helpers { share_plainly, taste_for }
 
 fn in_twos(room: Room) -> Division { Division { room, places: [0, 0, 1, 1, 2, 2, 3, 3] } }
 
@@ -35,8 +35,8 @@ test "a lot that completes a pair beats one that's worth more alone" {
   flat = taste_for([])
   dot = taste_for([(:teapot, 2), (:piano, 7)], [(:tea, 8)])
   var game = Game.new([flat, flat, flat, dot])
-  for room in [Room.hall, :kitchen] {
-    game.divide(in_twos(room))
+  for _ in [Room.hall, :kitchen] {
+    share_plainly(edit game)
     game.move_on()
   }
 
@@ -45,14 +45,24 @@ test "a lot that completes a pair beats one that's worth more alone" {
   expect game.rounds[2].picks[0] == Pick { sibling: :dot, lot: 3, sticker: :teacups }
 }
 
-test "a sticker goes on the half of a pair, though the lot has something that's worth more alone" {
+// Bea makes lot 2 of the radio, the recipe book and the mixing bowl, and the player takes lot 1.
+fn after_the_kitchen(cal: Taste) -> Game {
   flat = taste_for([])
-  cal = taste_for([(:radio, 7)], [(:baking, 8)])
-  var game = Game.new([flat, flat, cal, flat])
+  bea = taste_for(
+    [(:pine_table, 11), (:almanac, 5), (:crayon_horse, 6), (:playing_cards, 5), (:teapot, 6)],
+    [(:baking, 8)],
+  )
+  var game = Game.new([flat, bea, cal, flat])
   game.divide(in_twos(:hall))
   game.move_on()
-  game.divide(Division { room: :kitchen, places: [0, 1, 1, 2, 2, 3, 3, 1] })
-  expect game.rounds[1].picks[0] == Pick { sibling: :cal, lot: 1, sticker: :recipe_book }
+  game.take_lot(0)
+  expect game.rounds[1].division.contents(1) == Set.of([:radio, :recipe_book, :mixing_bowl])
+  game
+}
+
+test "a sticker goes on the half of a pair, though the lot has something that's worth more alone" {
+  game = after_the_kitchen(cal: taste_for([(:radio, 7)], [(:baking, 8)]))
+  expect game.rounds[1].picks[1] == Pick { sibling: :cal, lot: 1, sticker: :recipe_book }
 }
 
 test "a division needs something in every lot" {
@@ -71,15 +81,24 @@ test "six rooms end the game, with every object owned" (seed: u32) {
   loved = game.tastes.map(each => Kind.all.filter(kind => each.interest(kind) == :loves))
   expect Set.of(loved).size == 4
   for room in Room.all {
-    expect game.phase == :dividing and game.room == room
-    game.divide(in_twos(room))
+    expect game.room == room
+    expect if room is :hall | :parlor | :attic {
+      game.phase == :dividing
+    } else {
+      game.phase is :choosing(_)
+    }
+
+    share_plainly(edit game)
     expect game.ending() is none
     game.move_on()
   }
 
   expect game.ending()?.tastes == Game.deal(seed).tastes
   expect Object.all.all(object => game.owner(object) is not none)
-  expect game.piles.map(pile => pile.size) == [12, 12, 12, 12]
+  for sibling in Sibling.all {
+    expect game.pile(sibling).size
+      == game.rounds.sum(round => round.division.places.count(lot => lot == round.lot_of(sibling)))
+  }
 }
 
 // The proof of secrecy counts your own taste as known, so it can't see a deal that ties theirs to
@@ -148,17 +167,12 @@ test "an offer is to a sibling, and names something that each side has" {
 test "unused offers don't carry over" {
   var game = game_where_bea_values(kite: 3)
   game.move_on()
-  game.divide(in_twos(:kitchen))
+  game.take_lot(0)
   expect game.offers_left() == 2
 }
 
 test "a sibling won't break up a pair for something that beats only its half" {
-  flat = taste_for([])
-  cal = taste_for([], [(:baking, 8)])
-  var game = Game.new([flat, flat, cal, flat])
-  game.divide(in_twos(:hall))
-  game.move_on()
-  game.divide(Division { room: :kitchen, places: [1, 1, 0, 2, 2, 3, 3, 0] })
+  var game = after_the_kitchen(cal: taste_for([], [(:baking, 8)]))
   expect game.owner(:mixing_bowl) == :cal and game.owner(:recipe_book) == :cal
   three = Set.of(game.pile(:you).keys()[..3])
   expect not game.propose(Offer { to: :cal, give: three, get: Set.of([:mixing_bowl]) })

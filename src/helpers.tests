@@ -44,11 +44,36 @@ pub fn frame_after(edit app: App, keys: Str) -> Frame {
   session.render((edit provider) => with ui.View = edit provider { view.show(edit app) })
 }
 
+// Divides the room in twos, or takes the first lot that's free.
+pub fn share_plainly(edit played: Game) {
+  if played.phase is :choosing(round) {
+    played.take_lot(lots.free_lots(round.taken())[0])
+  } else {
+    played.divide(Division { room: played.room, places: [0, 0, 1, 1, 2, 2, 3, 3] })
+  }
+}
+
+// The keys that lead from the start of a room to its swaps, in any house. They take lot 1 in the
+// kitchen, and the last free lot in the study and the bedroom.
+pub fn room_keys(room: Room, own_lots: Str = "11223344") -> Text {
+  match room {
+    :hall | :parlor | :attic => "{own_lots}\r   "
+    :kitchen => "1\r   "
+    :study => "  1234\r "
+    :bedroom => " 1234\r  "
+  }
+}
+
+// The keys that play this many rooms from the hall on, with no offers.
+pub fn first_rooms(count: Size, own_lots: Str = "11223344") -> Text {
+  Room.all[..count].map(room => "{room_keys(room, own_lots)}m").join("")
+}
+
 // What this house deals to each of the four. Only a finished game will say.
 pub fn dealt_tastes(house_number: u32) -> [Taste; 4] {
   var played = Game.deal(house_number)
-  for room in Room.all {
-    played.divide(Division { room, places: [0, 0, 1, 1, 2, 2, 3, 3] })
+  for _ in Room.all {
+    share_plainly(edit played)
     played.move_on()
   }
 

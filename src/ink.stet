@@ -40,6 +40,12 @@ pub fn verdict(is_accepted: Bool) -> Run {
 
 pub fn label(object: Object) -> Text { "{object.kind.symbol} {object.title}" }
 
+// The kind of each object that this sibling's sticker has gone on.
+pub fn sticker_trail(seen: Seen, sibling: Sibling) -> Text {
+  stickers = seen.stickers(sibling)
+  if stickers.is_empty() { "?" } else { stickers.map(object => object.kind.symbol).join(" ") }
+}
+
 // Writes text so that it ends just before the column `end`.
 pub fn put_right(edit page: Frame, end: Int, row: Int, text: Str, style: Style) {
   page.put(end - text.char_count(), row, text, style)

@@ -2,6 +2,7 @@
 import sockets { FakeSignals }
 import system { FakeEnv, FakeLog, FakeStdin, FakeStdout }
 import unix { FakeTerminal }
+import ./helpers { first_rooms }
 
 with Env = FakeEnv.new(),
   Log = FakeLog.new(),
@@ -21,7 +22,7 @@ test "q quits, and the terminal is put back" {
 test "a house number chooses the deal" {
   run_as_written()
   Env.arguments = ["4294967295"]
-  Stdin.after(1s, "\r" + "11223344\r   m".repeat(6))
+  Stdin.after(1s, "\r" + first_rooms(6))
   Stdin.after(2s, "q")
   expect main() == 0 and Stdout.out.contains("House 4294967295")
 }
@@ -29,7 +30,7 @@ test "a house number chooses the deal" {
 test "without a number, the house is drawn at random" {
   run_as_written()
   Random.below.answer_next(4321)
-  Stdin.after(1s, "\r" + "11223344\r   m".repeat(6))
+  Stdin.after(1s, "\r" + first_rooms(6))
   Stdin.after(2s, "q")
   expect main() == 0 and Stdout.out.contains("House 4321")
 }

@@ -2,7 +2,7 @@
 // numbers from the real code.
 import random { Rng }
 import ./family { Sibling }
-import ./game { Game }
+import ./game { Game, OpenRound }
 import ./helpers { any_division }
 import ./house { Object, Pair, Room }
 import ./lots { Division, Pick }
@@ -32,12 +32,14 @@ pub fn given(owners: Owners, objects: [Object], owner: Sibling) -> Owners {
   after
 }
 
+pub const dividers: [Sibling; 6] = [:you, :bea, :you, :cal, :dot, :you]
+
 pub const orders: [[Sibling; 3]; 6] = [
   [:bea, :cal, :dot],
-  [:cal, :dot, :bea],
+  [:you, :cal, :dot],
   [:dot, :bea, :cal],
-  [:bea, :dot, :cal],
-  [:cal, :bea, :dot],
+  [:bea, :dot, :you],
+  [:cal, :you, :bea],
   [:dot, :cal, :bea],
 ]
 
@@ -88,10 +90,29 @@ pub fn safest_division(owners: Owners, room: Room, divider: Sibling, taste: Tast
   best else panic("there are ways")
 }
 
-// Shares out a room, and returns the picks.
-pub fn divide(edit owners: Owners, division: Division, tastes: [Taste]) -> List<Pick> {
+// The player divides at random.
+pub fn divide(owners: Owners, room: Room, tastes: [Taste], edit rng: Rng) -> Division {
+  divider = dividers[Int(room)]
+  if divider == :you { return any_division(room, edit rng) }
+  safest_division(owners, room, divider, tastes[Int(divider)])
+}
+
+// Shares out a room, and returns the picks. At their turn, the player takes any free lot.
+pub fn share_out(
+  edit owners: Owners,
+  division: Division,
+  tastes: [Taste],
+  edit rng: Rng,
+) -> List<Pick> {
   var left: List<Int> = [0, 1, 2, 3], picks = List<Pick>()
   for sibling in orders[Int(division.room)] {
+    if sibling == :you {
+      yours = left.remove(rng.below(left.size))
+      owners = given(owners, in_lot(division, yours), :you)
+      picks.push(Pick { sibling, lot: yours, sticker: none })
+      continue
+    }
+
     taste = tastes[Int(sibling)]
     worths =
       left.map(lot => worth_of(given(owners, in_lot(division, lot), sibling), sibling, taste))
@@ -104,7 +125,7 @@ pub fn divide(edit owners: Owners, division: Division, tastes: [Taste]) -> List<
     picks.push(Pick { sibling, lot, sticker: objects[first_best(losses)] })
   }
 
-  owners = given(owners, in_lot(division, left[0]), :you)
+  owners = given(owners, in_lot(division, left[0]), dividers[Int(division.room)])
   picks
 }
 
@@ -134,9 +155,17 @@ test "a game with dealt tastes agrees with the model" (seed: u32) {
 fn check_game(tastes: [Taste; 4], seed: u32) {
   var game = Game.new(tastes), owners: Owners = Map(), rng = random.new(seed)
   for room in Room.all {
-    division = any_division(room, edit rng)
-    game.divide(division)
-    picks = divide(edit owners, division, tastes)
+    division = divide(owners, room, tastes, edit rng)
+    expect Object.all.all(object => game.seen().owner(object) == owners.get(object))
+    picks = share_out(edit owners, division, tastes, edit rng)
+    if picks.find_where(pick => pick.sibling == :you) is some(turn) {
+      expect game.phase == :choosing(OpenRound { division, picks: picks[..turn] })
+      game.take_lot(picks[turn].lot)
+    } else {
+      game.divide(division)
+    }
+
+    expect game.rounds[Int(room)].division == division
     expect game.rounds[Int(room)].picks[..] == picks[..]
 
     for _ in 0..2 {

@@ -1,6 +1,6 @@
 // The player's own tastes, what they've seen each sibling choose, and each finished room in full.
 import extra/tui { Frame, Key, Run }
-import ./family { Sibling }
+import ./family { Sibling, divider }
 import ./game { Answer, Round }
 import ./house { Kind, Pile }
 import ./ink { faint, plain, run }
@@ -74,17 +74,37 @@ fn put_picks(edit page: Frame, seen: Seen, sibling: Sibling) {
   whose = "{sibling.title}'s sticker on"
   page.put(1, 2, "Room     {whose}   In a lot with                   Passed over", faint)
   if seen.rounds.is_empty() { page.put(1, 3, "Nothing yet.", plain) }
-  for i, round in seen.rounds { put_pick(edit page, 3 + i, round, sibling) }
+
+  var row = 3
+  for round in seen.rounds {
+    page.put(1, row, round.division.room.title, plain)
+    if divider(round.division.room) == sibling {
+      put_leftover(edit page, edit row, round)
+    } else {
+      put_pick(edit page, row, round, sibling)
+      row += 1
+    }
+  }
+}
+
+// Three names fit in a row. The page has space for one more row, and a sibling divides only once.
+fn put_leftover(edit page: Frame, edit row: Int, round: Round) {
+  page.put(10, row, "Divided it, and was left", faint)
+  names = round.division.contents(round.left_over).map(object => object.title)
+  for line in names.chunks(3) {
+    page.put(35, row, line.join(", "), plain)
+    row += 1
+  }
 }
 
 fn put_pick(edit page: Frame, row: Int, round: Round, sibling: Sibling) {
-  turn = round.picks.find_where(each => each.sibling == sibling) else panic("everyone picks")
+  turn =
+    round.picks.find_where(each => each.sibling == sibling) else panic("all but the divider pick")
   (pick, division) = (round.picks[turn], round.division)
   sticker = pick.sticker else panic("only the player picks without a sticker")
   others = division.contents(pick.lot).filter(object => object != sticker)
   passed = lots.free_lots(round.picks[..=turn].map(each => each.lot))
 
-  page.put(1, row, division.room.title, plain)
   page.put(10, row, ink.label(sticker), ink.style_of(sibling))
   page.put(29, row, describe(others, 31), plain)
   page.put(61, row, passed.map(lot => "[{symbols(division.contents(lot))}]").join(" "), plain)
@@ -106,8 +126,8 @@ const ordinals: [Str] = ["first", "second", "third"]
 
 // Lists the lots in the order that they went.
 fn put_room(edit page: Frame, round: Round) {
-  (division, divider) = (round.division, Sibling.you)
-  page.put_row(1, 3, [ink.name(divider), run(" divided the {division.room.title}.")])
+  (division, keeper) = (round.division, divider(round.division.room))
+  page.put_row(1, 3, [ink.name(keeper), run(" divided the {division.room.title}.")])
 
   var row = 5
   for turn, pick in round.picks {
@@ -115,7 +135,7 @@ fn put_room(edit page: Frame, round: Round) {
     put_lot(edit page, edit row, division, pick.lot, pick)
   }
 
-  page.put_row(1, row, [ink.name(divider), run(" got what was left")])
+  page.put_row(1, row, [ink.name(keeper), run(" got what was left")])
   put_lot(edit page, edit row, division, round.left_over, none)
 }
 

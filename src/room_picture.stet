@@ -84,6 +84,11 @@ pub fn put_taker(edit page: Frame, lot: Lot, taker: Sibling) {
   )
 }
 
+// Points at a lot that's already drawn, which the player has chosen but not yet taken.
+pub fn put_chosen(edit page: Frame, lot: Lot) {
+  page.put(lot * lot_width + 1, lots_row, " ▸ Lot {lot + 1} ◂ ", ink.heading)
+}
+
 // Marks the object that has the pick's sticker, both in the table and in its lot.
 pub fn put_sticker(edit page: Frame, division: Division, pick: Pick) {
   object = pick.sticker else return

@@ -5,12 +5,10 @@ import extra/tui { Frame }
 import ./app { App }
 import ./family { Sibling }
 import ./game { Answer }
-import ./helpers {
-  any_division, color_of, dealt_tastes, down, frame_after, left, right, up, words_at,
-}
+import ./helpers { color_of, dealt_tastes, down, frame_after, left, right, up, words_at }
 import ./house { Kind, Object, Pair, Room }
 import ./lots { Division, Pick }
-import ./model { Owners, given, in_lot, orders, worth_of }
+import ./model { Owners, dividers, given, in_lot, orders, worth_of }
 import ./swaps { Offer }
 import ./taste { Taste }
 import ./ink
@@ -31,11 +29,11 @@ test "every screen agrees with the model" (house_number: u32, seed: u32) {
   var rng = random.new(seed)
   _ = play.send("\r")
   for room in Room.all {
-    division = any_division(room, edit rng)
-    play.sort_into_lots(division)
-    play.watch_stickers(division)
+    division = model.divide(play.owners, room, play.tastes, edit rng)
+    if dividers[Int(room)] == :you { play.sort_into_lots(division) }
+    play.watch_picks(division, edit rng)
     for _ in 0..2 { play.offer_a_swap(room, edit rng) }
-    play.read_notebook()
+    play.read_notebook("bn")
     _ = play.send("m")
   }
 }
@@ -60,9 +58,9 @@ fn Play.goes_with(self, object: Object, room: Room) -> Text? {
 }
 
 // Checks the table of objects and the four lots, when the first `placed` objects are in a lot.
-fn Play.check_room(self, frame: Frame, division: Division, placed: Int) {
+fn Play.check_room(self, frame: Frame, division: Division, placed: Int, worth: Int) {
   expect ui.highlighted_text(frame).lines()[0].trim() == division.room.title
-  expect words_at(frame, 0).ends_with("Your pile is worth {@yours(@owners)}")
+  expect words_at(frame, 0).ends_with("Attic Your pile is worth {worth}")
   for slot, lot in division.places {
     object = Object.all[8 * Int(division.room) + slot]
     value = @tastes[0].values[Int(object)]
@@ -87,43 +85,43 @@ fn Play.check_room(self, frame: Frame, division: Division, placed: Int) {
 fn Play.sort_into_lots(edit self, division: Division) {
   for slot, lot in division.places {
     frame = @send("{lot + 1}")
-    @check_room(frame, division, placed: slot + 1)
+    @check_room(frame, division, placed: slot + 1, worth: @yours(@owners))
 
     for turn, sibling in orders[Int(division.room)] {
-      kinds =
-        @picks.filter(each => each.sibling == sibling).filter_map(each => each.sticker?.kind.symbol)
-      trail = if kinds.is_empty() { "?" } else { kinds.join(" ") }
-      expect words_at(frame, 21, 20 * turn, 20) == "{sibling.title} {trail}"
+      expect words_at(frame, 21, 20 * turn, 20) == "{sibling.title} {@trail(sibling)}"
     }
   }
 }
 
-fn Play.watch_stickers(edit self, division: Division) {
-  var after = copy @owners
-  picks = model.divide(edit after, division, @tastes)
-  for shown in 1..=3 {
-    frame = @send("\r")
-    @check_room(frame, division, placed: 8)
-    expect frame.text().count("●") == 2 * shown
-    for turn, pick in picks[..shown] {
-      sticker = pick.sticker else panic("a sibling places a sticker")
-      expect words_at(frame, 4 + Int(sticker) % 8, 5, 1) == "●"
-      at = in_lot(division, pick.lot).find(sticker) else panic("it's in its lot")
-      expect words_at(frame, 13 + at, 20 * pick.lot + 18, 1) == "●"
+fn Play.trail(self, sibling: Sibling) -> Text {
+  kinds =
+    @picks.filter(each => each.sibling == sibling).filter_map(each => each.sticker?.kind.symbol)
+  if kinds.is_empty() { "?" } else { kinds.join(" ") }
+}
 
-      told = words_at(frame, 19 + turn)
-      expect told.starts_with(pick.sibling.title)
-      expect told.ends_with(" the {sticker.title}, and takes lot {pick.lot + 1}.")
+fn Play.watch_picks(edit self, division: Division, edit rng: Rng) {
+  var after = copy @owners
+  picks = model.share_out(edit after, division, @tastes, edit rng)
+  divider = dividers[Int(division.room)]
+  for shown in 0..=3 {
+    if shown == 0 and divider == :you { continue }
+
+    frame = @send(if shown == 0 { "" } else { "\r" })
+    counted = if shown == 3 and divider != :you { @yours(after) } else { @yours(@owners) }
+    @check_room(frame, division, placed: 8, worth: counted)
+    check_picks(frame, division, picks[..shown])
+    if divider != :you {
+      expect words_at(frame, 1) == "{division.room.mood} {divider.title} divided this room."
+      if shown < 3 { @check_order(frame, division.room) }
     }
 
-    for lot in 0..4 {
-      taker = after.get(in_lot(division, lot)[0]) else panic("every lot is taken")
-      is_known = shown == 3 or picks[..shown].any(each => each.lot == lot)
-      heading = words_at(frame, 12, 20 * lot + 1, 18)
-      expect heading.starts_with(
-        if is_known { "Lot {lot + 1}: {taker.title}" } else { "Lot {lot + 1} ─" }
-      )
-      if shown == 3 and taker == :you { expect words_at(frame, 22) == "You keep lot {lot + 1}." }
+    if shown == 3 {
+      keeps = if divider == :you { "You keep" } else { "{divider.title} keeps" }
+      expect words_at(frame, 22) == "{keeps} lot {left_over(picks) + 1}."
+    } else if picks[shown].sibling == :you {
+      @choose(shown, picks[shown].lot)
+    } else {
+      expect words_at(frame, 19 + shown) == "{picks[shown].sibling.title} is still looking…"
     }
   }
 
@@ -131,6 +129,60 @@ fn Play.watch_stickers(edit self, division: Division) {
   @picks += picks
   @divisions.push(division)
   _ = @send("\r")
+}
+
+// Checks that these picks are shown, and no others.
+fn check_picks(frame: Frame, division: Division, picks: [Pick]) {
+  expect frame.text().count("●") == 2 * picks.count(pick => pick.sibling != :you)
+  for turn, pick in picks {
+    told = words_at(frame, 19 + turn)
+    if pick.sibling == :you {
+      expect told == "You take lot {pick.lot + 1}."
+      continue
+    }
+
+    sticker = pick.sticker else panic("a sibling places a sticker")
+    expect words_at(frame, 4 + Int(sticker) % 8, 5, 1) == "●"
+    at = in_lot(division, pick.lot).find(sticker) else panic("it's in its lot")
+    expect words_at(frame, 13 + at, 20 * pick.lot + 18, 1) == "●"
+    expect told.starts_with(pick.sibling.title)
+    expect told.ends_with(" the {sticker.title}, and takes lot {pick.lot + 1}.")
+  }
+
+  for lot in 0..4 {
+    picker = picks.first_where(each => each.lot == lot)?.sibling
+    taker = picker else dividers[Int(division.room)]
+    is_known = picks.size == 3 or picker is not none
+    heading = words_at(frame, 12, 20 * lot + 1, 18)
+    expect heading.starts_with(
+      if is_known { "Lot {lot + 1}: {taker.title}" } else { "Lot {lot + 1} ─" }
+    )
+  }
+}
+
+fn Play.check_order(self, frame: Frame, room: Room) {
+  names = orders[Int(room)].map(each => if each == :you {
+    "You"
+  } else {
+    "{each.title} ({@trail(each)})"
+  })
+
+  last = dividers[Int(room)]
+  expect words_at(frame, 22)
+    == "Picking order: {names.join(", ")}. {last.title} ({@trail(last)}) gets the last."
+}
+
+// Chooses the lot, and then reads the whole notebook, which must leave the choice as it was.
+fn Play.choose(edit self, turn: Int, lot: Int) {
+  waiting = @send("")
+  expect words_at(waiting, 19 + turn) == "It's your turn. Choose a free lot."
+  expect not waiting.text().contains("▸")
+
+  chosen = @send("{lot + 1}")
+  expect words_at(chosen, 19 + turn) == "It's your turn. Enter takes lot {lot + 1}."
+  expect words_at(chosen, 12, 20 * lot + 1, 11) == "▸ Lot {lot + 1} ◂"
+  @read_notebook("n" + left.repeat(Int(dividers[@divisions.size]) - 1))
+  expect @send("").runs() == chosen.runs()
 }
 
 // What someone has, in the order that the swapping screen lists it.
@@ -231,24 +283,13 @@ fn described(objects: [Object], width: Int) -> Text {
   forms.first_where(form => form.char_count() <= width) else panic("the kinds always fit")
 }
 
-fn Play.read_notebook(edit self) {
-  _ = @send("bn")
+fn Play.read_notebook(edit self, keys_to_beas_page: Str) {
+  _ = @send(keys_to_beas_page)
   for sibling in family.others {
     frame = @send("")
     expect ui.highlighted_text(frame).trim() == sibling.title
     expect words_at(frame, 2, 0, 29) == "Room {sibling.title}'s sticker on"
-    for row, division in @divisions {
-      picks = @picks[3 * row..3 * row + 3]
-      turn = picks.find_where(each => each.sibling == sibling) else panic("everyone picks")
-      pick = picks[turn]
-      sticker = pick.sticker else panic("a sibling places a sticker")
-      others = in_lot(division, pick.lot).filter(each => each != sticker)
-      passed = [0, 1, 2, 3].filter(lot => picks[..=turn].all(each => each.lot != lot))
-      expect words_at(frame, 3 + row, 0, 29) == "{division.room.title} {label(sticker)}"
-      expect words_at(frame, 3 + row, 29, 32) == described(others, 31)
-      expect words_at(frame, 3 + row, 61)
-        == passed.map(lot => "[{symbols(in_lot(division, lot))}]").join(" ")
-    }
+    @check_rows_of_picks(frame, sibling)
 
     answers = @answers.filter(each => each.offer.to == sibling)
     expect frame.text().count("Accepted") + frame.text().count("Refused") == answers.size
@@ -270,12 +311,38 @@ fn Play.read_notebook(edit self) {
   _ = @send("n")
 }
 
+fn Play.check_rows_of_picks(self, frame: Frame, sibling: Sibling) {
+  var row = 3
+  for at, division in @divisions {
+    picks = @picks[3 * at..3 * at + 3]
+    if picks.find_where(each => each.sibling == sibling) is some(turn) {
+      sticker = picks[turn].sticker else panic("a sibling places a sticker")
+      others = in_lot(division, picks[turn].lot).filter(each => each != sticker)
+      passed = [0, 1, 2, 3].filter(lot => picks[..=turn].all(each => each.lot != lot))
+      expect words_at(frame, row, 0, 29) == "{division.room.title} {label(sticker)}"
+      expect words_at(frame, row, 29, 32) == described(others, 31)
+      expect words_at(frame, row, 61)
+        == passed.map(lot => "[{symbols(in_lot(division, lot))}]").join(" ")
+    } else {
+      names = in_lot(division, left_over(picks)).map(each => each.title)
+      expect words_at(frame, row)
+        == "{division.room.title} Divided it, and was left {names.first_items(3).join(", ")}"
+      if names.size > 3 {
+        row += 1
+        expect words_at(frame, row) == names[3..].join(", ")
+      }
+    }
+
+    row += 1
+  }
+}
+
 fn left_over(picks: [Pick]) -> Int {
   [0, 1, 2, 3].first_where(lot => picks.all(pick => pick.lot != lot)) else panic("one is left")
 }
 
 fn check_room_page(frame: Frame, division: Division, picks: [Pick]) {
-  divider = Sibling.you
+  divider = dividers[Int(division.room)]
   var lines: List<Text> = ["{divider.title} divided the {division.room.title}.", ""]
   for turn, how in ["picked first", "picked second", "picked third", "got what was left"] {
     taker = picks.get(turn)?.sibling else divider

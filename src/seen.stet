@@ -1,7 +1,7 @@
 // All that the player may know before the ending. The screens are given this and never the game, so
 // they have no way to reach a sibling's values.
 import ./family { Piles, Sibling }
-import ./game { Answer, Round }
+import ./game { Answer, OpenRound, Round }
 import ./house { Object, Pile, Room }
 import ./taste { Taste }
 
@@ -10,6 +10,7 @@ pub data Seen {
   piles: Piles,
   room: Room,
   rounds: List<Round>,
+  open_round: OpenRound?,  // a sibling's room, while it waits for the player's pick
   answers: List<Answer>,
   offers_left: Int,
 }

@@ -1,16 +1,23 @@
 // Where the siblings put their stickers on, one at a time.
 import extra/tui { Frame, Key, Run }
+import ./family { Sibling, divider, picking_order }
 import ./game { Round }
-import ./house { Kind }
+import ./house { Kind, Room }
 import ./ink { faint, run }
-import ./lots { Pick, all_lots }
+import ./lots { Division, Pick, all_lots }
 import ./room_picture
 import ./seen { Seen }
 
-// The room has already been shared out, so this draws the game as it was `before`.
-pub type Picking { before: Seen, round: Round, shown: Int = 1 } where 1 <= shown <= 3
+const last_row = room_picture.end_row + 3
 
-pub fn Picking.new(take before: Seen, round: Round) -> Picking { Picking { before, round } }
+// The room has already been shared out, so this draws the game as it was `before`.
+pub type Picking { before: Seen, round: Round, shown: Int } where 1 <= shown <= 3
+
+// It starts at the player's own pick, or at the first sticker if the player divided.
+pub fn Picking.new(take before: Seen, round: Round) -> Picking {
+  turn = round.picks.find_where(pick => pick.sibling == :you) else 0
+  Picking { before, round, shown: turn + 1 }
+}
 
 fn Picking.is_finished(self) -> Bool { @shown == @round.picks.size }
 
@@ -22,29 +29,59 @@ pub fn Picking.press(edit self, key: Key) -> Bool {
   false
 }
 
-pub fn Picking.draw(self, edit page: Frame) {
-  division = @round.division
-  room_picture.put_objects(edit page, @before, division.places.map(lot => some(lot)), none)
-  for lot in all_lots {
-    room_picture.put_lot(edit page, @before, lot, division.contents(lot).keys())
-  }
-
-  row = room_picture.end_row
-  for turn, pick in @round.picks[..@shown] {
-    room_picture.put_taker(edit page, pick.lot, pick.sibling)
-    room_picture.put_sticker(edit page, division, pick)
-    page.put_row(1, row + turn, narration(pick))
-  }
-
+pub fn Picking.draw(self, edit page: Frame, now: Seen) {
+  keeper = divider(@round.division.room)
+  put_room(edit page, @before, @round.division, @round.picks[..@shown])
   if @is_finished() {
-    room_picture.put_taker(edit page, @round.left_over, :you)
-    page.put_row(1, row + 3, [ink.name(:you), run(" keep lot {@round.left_over + 1}.")])
+    room_picture.put_taker(edit page, @round.left_over, keeper)
+    keeps = if keeper == :you { "keep" } else { "keeps" }
+    page.put_row(1, last_row, [ink.name(keeper), run(" {keeps} lot {@round.left_over + 1}.")])
+    if keeper != :you { ink.put_progress(edit page, now) }
   } else {
-    next = @round.picks[@shown].sibling
-    page.put(1, row + @shown, "{next.title} is still looking…", faint)
+    put_still_looking(edit page, @round.picks, @shown)
   }
 
   ink.put_keys(edit page, [("Enter", "go on"), ("q", "quit")])
+}
+
+// Draws the room with these picks made, and tells of each in a row of its own.
+pub fn put_room(edit page: Frame, seen: Seen, division: Division, picks: [Pick]) {
+  room_picture.put_objects(edit page, seen, division.places.map(lot => some(lot)), none)
+  for lot in all_lots {
+    room_picture.put_lot(edit page, seen, lot, division.contents(lot).keys())
+  }
+
+  for turn, pick in picks {
+    room_picture.put_taker(edit page, pick.lot, pick.sibling)
+    room_picture.put_sticker(edit page, division, pick)
+    page.put_row(1, room_picture.end_row + turn, narration(pick))
+  }
+
+  // In their own rooms, the player saw the order and the trails while dividing.
+  if divider(division.room) != :you {
+    page.put_row(57, 1, [ink.name(divider(division.room)), run(" divided this room.")])
+    if picks.size < 3 {
+      page.put_row(1, last_row, order_with_trails(seen, division.room))
+    }
+  }
+}
+
+pub fn put_still_looking(edit page: Frame, picks: [Pick], turn: Size) {
+  page.put(1, room_picture.end_row + turn, "{picks[turn].sibling.title} is still looking…", faint)
+}
+
+fn order_with_trails(seen: Seen, room: Room) -> List<Run> {
+  pickers = picking_order(room).map(sibling => with_trail(seen, sibling))
+  [run("Picking order: ", faint)]
+    + pickers.join([run(", ", faint)])
+    + [run(".  ", faint)]
+    + with_trail(seen, divider(room))
+    + [run(" gets the last.", faint)]
+}
+
+fn with_trail(seen: Seen, sibling: Sibling) -> List<Run> {
+  if sibling == :you { return [ink.name(:you)] }
+  [ink.name(sibling), run(" ({ink.sticker_trail(seen, sibling)})")]
 }
 
 // What a sibling does only depends on the object's kind, so it gives nothing more away.

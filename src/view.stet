@@ -71,7 +71,8 @@ fn draw_screen(edit page: Frame, screen: Screen, seen: Seen) {
       ink.put_keys(edit page, [("Enter", "go in"), ("q", "quit")])
     }
     :dividing(draft) => draft.draw(edit page, seen)
-    :picking(picking) => picking.draw(edit page)
+    :choosing(choice) => choice.draw(edit page, seen)
+    :picking(picking) => picking.draw(edit page, seen)
     :swapping(bargain) => bargain.draw(edit page, seen)
     :ending(finale) => finale.draw(edit page)
   }

@@ -1,5 +1,5 @@
 import random
-import ./helpers { color_of, down, frame_after, left, right, up, words_at }
+import ./helpers { color_of, down, first_rooms, frame_after, left, right, room_keys, up, words_at }
 import ./house
 
 // Returns the text on a terminal of this size after these keys are typed.
@@ -21,7 +21,6 @@ test "a small window asks to be enlarged, and a large one centers the page" {
 }
 
 const up_to_swaps = "11223344\r   "
-const whole_room = "11223344\r   m"
 
 // Returns the words of the first line that has this text, with one space between them.
 fn line_with(screen: Str, text: Str) -> Text {
@@ -44,7 +43,7 @@ test "a room can't be handed in with an object left out or a lot empty" {
 }
 
 test "the next room shows who has the other half of a pair" {
-  screen = screen_after("\r{whole_room}{whole_room}")
+  screen = screen_after("\r{first_rooms(2)}")
   expect screen.contains("only ever allowed in here")
   expect line_with(screen, "teacups").ends_with("teapot (Cal)")
 }
@@ -59,13 +58,13 @@ test "the stickers go on one at a time, and the player's pile isn't counted earl
   expect last.contains("Lot 3: You") and last.contains("You keep lot 3.")
 }
 
-fn whole_game() -> Text { "\r" + whole_room.repeat(6) }
+fn whole_game() -> Text { "\r" + first_rooms(6) }
 
 test "the ending shows who envies whom, and the score" {
   screen = screen_after(whole_game())
   expect line_with(screen, "You envy") == "You envy Cal Bea envies nobody"
-  expect line_with(screen, "envied").starts_with("Cal 56 ") and screen.count("envied") == 1
-  expect line_with(screen, "Score") == "Score 42 52 for your pile - 10 × 1 for envy"
+  expect line_with(screen, "envied").starts_with("Cal 72 ") and screen.count("envied") == 2
+  expect line_with(screen, "Score") == "Score 32 52 for your pile - 10 × 2 for envy"
 }
 
 test "its other pages show the secrets, and every object's values and owner" {
@@ -81,9 +80,9 @@ test "the secrets say who has each thing by an initial, which the line below exp
   var app = App.new(7)
   frame = frame_after(edit app, "{whole_game()}{right}")
   expect words_at(frame, 17).starts_with("Dot")
-  expect words_at(frame, 18) == "Keepsakes +6 inkwell B hall clock D"
+  expect words_at(frame, 18) == "Keepsakes +6 inkwell Y hall clock D"
   expect words_at(frame, 19)
-    == "Pairs +8 left spaniel C & right spaniel C pine table D & pine chairs D"
+    == "Pairs +8 left spaniel C & right spaniel B pine table Y & pine chairs D"
   expect words_at(frame, 20) == "teapot C & teacups B piano Y & sheet music D"
   expect words_at(frame, 22) == "Each thing has its owner's initial: Y You, B Bea, C Cal, D Dot."
 }
@@ -93,13 +92,13 @@ test "the longest names among the secrets are there in full" {
   frame = frame_after(edit app, "{whole_game()}{right}")
   expect words_at(frame, 12).starts_with("Cal")
   expect words_at(frame, 14)
-    == "Pairs +8 left spaniel B & right spaniel B record player Y & jazz records D"
-  expect words_at(frame, 15) == "wedding photo C & photo album C projector C & holiday slides C"
+    == "Pairs +8 left spaniel B & right spaniel Y record player Y & jazz records D"
+  expect words_at(frame, 15) == "wedding photo C & photo album C projector Y & holiday slides C"
 }
 
 test "r starts the next house from nothing" {
   expect screen_after("{whole_game()}r").contains("Your pile is worth 0")
-  expect screen_after("{whole_game()}r{whole_room.repeat(6)}").contains("House 8")
+  expect screen_after("{whole_game()}r{first_rooms(6)}").contains("House 8")
 }
 
 // In this house, the player has the portrait and the print after the hall. Cal has the kite, which
@@ -156,18 +155,18 @@ test "a sticker keeps the initial of the sibling who put it on, whoever holds it
 }
 
 test "a long pile is shown a page at a time" {
-  keys = "\r" + "11111234\r   m".repeat(5) + "{up_to_swaps}{right}"
+  keys = "\r" + first_rooms(5, "11111234") + "{up_to_swaps}{right}"
   expect screen_after(keys).contains("1 to 14 of 15")
   expect screen_after(keys + up + left).contains("15 to 15 of 15")
 }
 
 test "the whole pile can be swapped for one thing on a sibling's second page" {
-  keys = "\r" + "11111234\r   m".repeat(5) + up_to_swaps + " {down}".repeat(7) + "{up}{right}{up} "
-  expect line_with(screen_after(keys), "▸").contains("▸[x] ∪ teapot")
+  keys = "\r" + first_rooms(5, "11111234") + up_to_swaps + " {down}".repeat(11) + "{up}{right}{up} "
+  expect line_with(screen_after(keys), "▸").contains("▸[x] ♞ chessmen")
 
   done = screen_after("{keys}{left}\r")
-  expect done.contains("Accepted") and done.contains("Your pile is worth 4")
-  expect line_with(done, "▸").starts_with("▸[ ] ∪ teapot") and done.contains("1 to 14 of 21")
+  expect done.contains("Accepted") and done.contains("Your pile is worth 9")
+  expect line_with(done, "▸").starts_with("▸[ ] ♞ chessmen") and done.contains("1 to 14 of 25")
 }
 
 test "the notebook has what a sibling picked, passed over and answered" {
@@ -198,7 +197,7 @@ test "the notebook has the player's own tastes, and closes without losing the lo
 
 test "on the player's own page, only a thing that's been taken has an initial" {
   var app = App.new(7)
-  frame = frame_after(edit app, "\r{whole_room.repeat(3)}n{left}")
+  frame = frame_after(edit app, "\r{first_rooms(2)}{up_to_swaps}n{left}")
   things = frame.text().lines()[2..6].join(" ")
   expect things.contains("armchair Y") and things.contains("wedding photo C")
   expect things.words().filter(word => word is "Y" | "B" | "C" | "D").size == 2
@@ -207,10 +206,11 @@ test "on the player's own page, only a thing that's been taken has an initial" {
 }
 
 test "the notebook opens at whoever picks first, and the usual keys close it" {
-  kitchen = "\r{whole_room}"
-  expect line_with(screen_after("{kitchen}n"), "spaniel").starts_with("Hall ∪ left spaniel")
+  parlor = "\r{first_rooms(2)}"
+  expect screen_after("{parlor}n").contains("Dot's sticker on")
+  expect line_with(screen_after("{parlor}n"), "clock").starts_with("Hall ╥ hall clock")
   close = each("n", " ", "\r", "\x1b")
-  expect screen_after("{kitchen}n{close}") == screen_after(kitchen)
+  expect screen_after("{parlor}n{close}") == screen_after(parlor)
 }
 
 test "the rules can be read again in the middle of a room" {
@@ -250,7 +250,7 @@ test "keys do nothing while the window is too small, and the game goes on once i
 
 test "q asks first when the window has shrunk during a game" {
   var app = App.new(7), session = ui.Session.new((80, 23))
-  _ = frame_after(edit app, "\r{whole_room}")
+  _ = frame_after(edit app, "\r{first_rooms(1)}")
   session.send_keys("q")
   frame = session.render((edit provider) => with ui.View = edit provider { show(edit app) })
   expect not session.has_quit() and frame.text().contains("Walk out?")
@@ -258,7 +258,7 @@ test "q asks first when the window has shrunk during a game" {
 
 test "the notebook has room for every offer in a game" {
   offer_twice = " {right} \r{left}{down} \r"
-  keys = "\r" + "{up_to_swaps}{offer_twice}m".repeat(5) + "{up_to_swaps}{offer_twice}n"
+  keys = "\r" + house.Room.all.map(room => room_keys(room) + offer_twice).join("m") + "n"
   screen = screen_after(keys)
   expect screen.count("Accepted") + screen.count("Refused") == 12
 }
@@ -271,9 +271,9 @@ test "a whole game can be played in capitals" {
   expect bargaining("CDBNN") == bargaining("")
   expect bargaining("CDBNNM").contains(house.Room.kitchen.mood)
 
-  to_the_end = "CDBNNM" + "{up_to_swaps}M".repeat(5)
-  expect bargaining(to_the_end).contains("Score 42")
-  expect bargaining("{to_the_end}R{whole_room.repeat(6)}").contains("House 8")
+  to_the_end = "CDBNNM" + house.Room.all[1..].map(room => "{room_keys(room)}M").join("")
+  expect bargaining(to_the_end).contains("Score 32")
+  expect bargaining("{to_the_end}R{first_rooms(6)}").contains("House 8")
 }
 
 // Types the keys into a session that's kept from one call to the next.
@@ -301,6 +301,8 @@ test "every capital acts as its small letter, on every screen and in a small win
     "\r12",
     "\r11223344\r",
     "\r{up_to_swaps}c",
+    "\r{first_rooms(1)}2",
+    "\r{first_rooms(3)}",
     whole_game(),
     "\rn",
     "\r?",

@@ -8,6 +8,16 @@ import settings
 import tasks
 import extra/tui
 
+// What each room of house 7 opens with, and the keys that lead from there to its swaps.
+const rooms: [(Str, Str)] = [
+  ("They pick in this order", "11223344\r   "),
+  ("Bea divided this room", "1\r   "),
+  ("They pick in this order", "11223344\r   "),
+  ("Cal divided this room", "  4\r "),
+  ("Dot divided this room", " 4\r  "),
+  ("They pick in this order", "11223344\r   "),
+]
+
 // Plays the program's output on `screen`, which is a terminal emulator, until that shows `text`.
 fn wait_for(terminal: net.Conn, edit screen: tui.Pane, text: Str) {
   while screen.is_updating() or not screen.frame(0).text().contains(text) {
@@ -37,9 +47,9 @@ fn play(no_color: Bool, caps_lock: Bool) -> List<Text> {
   (m, n, q) = if caps_lock { ("M", "N", "Q") } else { ("m", "n", "q") }
   wait_for(terminal, edit screen, "STICKERS")
   terminal.add("\r".bytes)
-  for _ in 0..6 {
-    wait_for(terminal, edit screen, "They pick in this order")
-    terminal.add("11223344\r   ".bytes)
+  for (opening, keys) in rooms {
+    wait_for(terminal, edit screen, opening)
+    terminal.add(keys.bytes)
     wait_for(terminal, edit screen, "2 offers left")
     wait_for(terminal, edit screen, "m move on  n notebook  ? rules  q quit")
     pages.push(screen.frame(0).text())
@@ -49,7 +59,7 @@ fn play(no_color: Bool, caps_lock: Bool) -> List<Text> {
     terminal.add("{n}{m}".bytes)
   }
 
-  wait_for(terminal, edit screen, "Score 42")
+  wait_for(terminal, edit screen, "Score 32")
   terminal.add("\t".bytes)
   wait_for(terminal, edit screen, "D Dot.")
   pages.push(screen.frame(0).text())
