@@ -23,20 +23,26 @@ const rules: [(Str, [Str])] = [
   (
     "Divide",
     [
-      "Room by room, you sort the things into four",
-      "lots. Bea, Cal and Dot each put a sticker on",
+      "You sort three of the rooms into four lots.",
+      "Bea, Cal and Dot sort one each, and make the",
+      "poorest lot as good for them as they can.",
+    ],
+  ),
+  (
+    "Pick",
+    [
+      "The other three pick in turn. A sibling takes",
       "the lot that adds most to their own pile.",
-      "You keep the lot that's left.",
+      "The divider keeps the lot that's left.",
     ],
   ),
   (
     "Watch",
     [
       "Each secretly loves one kind of thing, likes",
-      "two more, and has two keepsakes. They also",
-      "treasure four pairs, worth more together.",
-      "A sticker goes on the thing in the lot that",
-      "they want most.",
+      "two more, has two keepsakes, and treasures",
+      "four pairs, worth more together. A sticker",
+      "goes on what they want most in their pick.",
     ],
   ),
   (
@@ -51,10 +57,10 @@ const rules: [(Str, [Str])] = [
 
 pub fn draw(edit page: Frame) {
   page.put(1, 1, " STICKERS ON THE FURNITURE ", ink.heading)
-  page.put(1, 3, "The house is sold. You're the eldest, so the dividing falls to you.", plain)
+  page.put(1, 2, "The house is sold, and the four of you take turns at dividing its rooms.", plain)
   for row, line in house_picture { page.put(1, 5 + row, line, plain) }
 
-  var row = 5
+  var row = 4
   for (heading, lines) in rules {
     page.put_row(33 - heading.size, row, [run(heading, bold)])
     for line in lines {

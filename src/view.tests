@@ -11,8 +11,9 @@ fn screen_after(keys: Str, size: (Int, Int) = (80, 24)) -> Text {
 }
 
 test "the first screen has the rules" {
-  expect screen_after("").contains("You keep the lot that's left.")
+  expect screen_after("").contains("The divider keeps the lot that's left.")
   expect screen_after("").contains("less 10 each time anyone envies a pile.")
+  expect screen_after("").contains("The other three pick in turn. A sibling takes")
 }
 
 test "a small window asks to be enlarged, and a large one centers the page" {
@@ -214,12 +215,12 @@ test "the notebook opens at whoever picks first, and the usual keys close it" {
 }
 
 test "the rules can be read again in the middle of a room" {
-  expect screen_after("\r12?").contains("You keep the lot that's left.")
+  expect screen_after("\r12?").contains("The divider keeps the lot that's left.")
   expect screen_after("\r12?3") == screen_after("\r12")
 }
 
 test "the rules can be read from the notebook" {
-  expect screen_after("\r12n?").contains("You keep the lot that's left.")
+  expect screen_after("\r12n?").contains("The divider keeps the lot that's left.")
   expect screen_after("\r12n?\r") == screen_after("\r12")
 }
 
