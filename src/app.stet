@@ -4,7 +4,7 @@ import ./choosing_screen { Choice }
 import ./dividing_screen { Draft }
 import ./ending_screen { Finale }
 import ./family { Sibling, divider, picking_order }
-import ./game { Game, has_same_tastes }
+import ./game { Game, has_same_tastes, has_taken }
 import ./lots { Division, Lot }
 import ./notebook_screen { Notebook }
 import ./seen { Seen }
@@ -48,6 +48,19 @@ pub fn App.press(edit self, typed: Key) {
   // Only the keys for a move touch the game, and nothing changes behind an overlay.
   claim if old @overlay is not none { identical(@screen, old @screen) }
   claim identical(@game, old @game) or (old @overlay is none and makes_a_move(old @screen, typed))
+
+  // At the player's turn, Enter gives them the lot that they've chosen. Until they have chosen one,
+  // no key takes any.
+  claim if old @screen is :choosing(choice) {
+    if choice.is_your_turn()
+        and choice.chosen is some(lot)
+        and typed is :enter
+        and old @overlay is none {
+      has_taken(lot, old @game, @game)
+    } else {
+      identical(@game, old @game)
+    }
+  }
 
   // The rules and the way out are one key away, wherever the player is. The question before
   // quitting says for itself what each key does.

@@ -4,7 +4,7 @@ import ./ending { Ending }
 import ./family { Piles, Sibling, divider, owner_count, picking_order, sibling_count }
 import ./house { Kind, Object, Pile, Room }
 import ./lots { Division, Lot, Pick, is_missed_most }
-import ./safe_division
+import ./safe_division { is_safest }
 import ./seen { Seen }
 import ./swaps { Offer, is_swapped }
 import ./taste { Taste }
@@ -29,12 +29,22 @@ pub fn OpenRound.taken(self) -> List<Lot> { @picks.map(pick => pick.lot) }
 fn OpenRound.next_to_pick(self) -> Sibling? { picking_order(@division.room).get(@picks.size) }
 
 fn OpenRound.close(self) -> Round {
+  proved require every turn, pick in @picks {
+    picking_order(@division.room).get(turn) == pick.sibling
+      and every earlier in 0..turn { @picks[earlier].lot != pick.lot }
+  }
+
+  claim result.division == @division and result.picks[..] == @picks[..]
+  claim gives_each_lot_once(result) and gives_what_was_picked(result)
+
   [first, second, third] = @picks else panic("three have picked")
   [left_over, ..] = lots.free_lots([first.lot, second.lot, third.lot]) else panic("no lot is left")
   Round { division: @division, picks: [first, second, third], left_over }
 }
 
 pub data Answer { room: Room, offer: Offer, is_accepted: Bool }
+
+type Tastes = [Taste; sibling_count]
 
 pub type Game {
   tastes: [Taste; sibling_count],
@@ -53,6 +63,10 @@ pub type Game {
     made = @answers.count(answer => answer.room == room)
     made <= if is_divided(room, @room, @phase) { 2 } else { 0 }
   }
+  // The player divides only their own rooms. Any other waits at the player's turn, with the lots
+  // that its divider finds safest.
+  claim if @phase is :dividing { divider(@room) == :you }
+  claim if @phase is :choosing(round) { waits_for_you(round, @room, @tastes, @piles) }
   // Private values never change.
   claim every method { @tastes == old @tastes }
   // Whatever the player does, no other sibling's pile loses worth in their own eyes.
@@ -121,7 +135,7 @@ pub fn Game.divide(edit self, division: Division) {
   claim identical(@answers, old @answers) and adds_one(old @rounds, @rounds)
   claim @rounds.last() is some(round)
     and round.division == division
-    and is_picked_fairly(round, old self)
+    and is_picked_fairly(round, @tastes, old @piles)
     and is_handed_out(round, old @piles, @piles)
 
   @finish_room(OpenRound { division, picks: [] })
@@ -131,6 +145,17 @@ pub fn Game.divide(edit self, division: Division) {
 pub fn Game.take_lot(edit self, lot: Lot) {
   require @phase is :choosing(waiting) and not waiting.taken().has(lot)
 
+  claim @phase == :divided and @room == old @room
+  claim @offers_left() == 2
+  claim identical(@answers, old @answers) and adds_one(old @rounds, @rounds)
+  claim old @phase is :choosing(begun)
+    and @rounds.last() is some(finished)
+    and carries_on(begun, finished.division, finished.picks)
+    and finished.lot_of(:you) == lot
+    and is_picked_fairly(finished, @tastes, old @piles)
+    and is_handed_out(finished, old @piles, @piles)
+  claim has_taken(lot, old self, self)
+
   :choosing(round) = @phase else panic("it's the player's turn")
   @finish_room(OpenRound {
     ..round,
@@ -138,7 +163,18 @@ pub fn Game.take_lot(edit self, lot: Lot) {
   })
 }
 
-fn Game.finish_room(edit self, take begun: OpenRound) {
+fn Game.finish_room(edit self, begun: OpenRound) {
+  proved require @phase is :dividing | :choosing(_) and begun.division.room == @room
+  proved require are_fair(begun.picks, begun.division, @tastes, @piles)
+
+  claim @phase == :divided and @room == old @room
+  claim @offers_left() == 2
+  claim identical(@answers, old @answers) and adds_one(old @rounds, @rounds)
+  claim @rounds.last() is some(round)
+    and carries_on(begun, round.division, round.picks)
+    and is_picked_fairly(round, @tastes, old @piles)
+    and is_handed_out(round, old @piles, @piles)
+
   round = @let_siblings_pick(begun).close()
   spec before = @piles
   hand_out(edit @piles, round)
@@ -153,8 +189,20 @@ fn Game.finish_room(edit self, take begun: OpenRound) {
 }
 
 // Goes on until it's the player's turn, or only one lot is left.
-fn Game.let_siblings_pick(self, take round: OpenRound) -> OpenRound {
+fn Game.let_siblings_pick(self, begun: OpenRound) -> OpenRound {
+  proved require are_fair(begun.picks, begun.division, @tastes, @piles)
+
+  claim carries_on(begun, result.division, result.picks)
+  claim are_fair(result.picks, result.division, @tastes, @piles)
+  claim result.next_to_pick() is none | some(:you)
+  claim every turn in begun.picks.size..result.picks.size { result.picks[turn].sibling != :you }
+
+  var round = copy begun
   while round.next_to_pick() is some(sibling) and sibling != :you {
+    invariant carries_on(begun, round.division, round.picks)
+    invariant are_fair(round.picks, round.division, @tastes, @piles)
+    invariant every turn in begun.picks.size..round.picks.size { round.picks[turn].sibling != :you }
+
     round.picks.push(@place_sticker(sibling, round.division, round.taken()))
   }
 
@@ -184,32 +232,85 @@ fn hand_out(edit piles: Piles, round: Round) {
 }
 
 fn Game.place_sticker(self, sibling: Sibling, division: Division, taken: [Lot]) -> Pick {
-  claim result.sibling == sibling and is_best(result, division, taken, self)
+  claim result.sibling == sibling and is_best(result, division, taken, @tastes, @piles)
 
   theirs = @tastes[Int(sibling)]
   lot = division.best_lot(taken, theirs, @pile(sibling))
   Pick { sibling, lot, sticker: division.favorite(lot, theirs, @pile(sibling)) }
 }
 
-// The siblings pick in the room's order, each from the lots that nobody has taken yet, and each
-// is down for the lot that they picked.
-spec fn is_picked_fairly(round: Round, before: Game) -> Bool {
-  order = picking_order(before.room)
+// The player's pile has gained the things in this lot and no others, and nobody had taken it.
+pub spec fn has_taken(lot: Lot, before: Game, after: Game) -> Bool {
+  before.phase is :choosing(round)
+    and every pick in round.picks { pick.lot != lot }
+    and every object: Object {
+      is_in_lot = object.room() == before.room and round.division.places[object.slot()] == lot
+      after.pile(:you).has(object) == (before.pile(:you).has(object) or is_in_lot)
+    }
+}
+
+spec fn waits_for_you(round: OpenRound, room: Room, tastes: Tastes, piles: Piles) -> Bool {
+  round.division.room == room
+    and is_safest(round.division, tastes[Int(divider(room))], piles[Int(divider(room))])
+    and are_fair(round.picks, round.division, tastes, piles)
+    and round.next_to_pick() == :you
+}
+
+// The lots are the same, and so are the picks that had been made.
+spec fn carries_on(begun: OpenRound, division: Division, picks: [Pick]) -> Bool {
+  division == begun.division
+    and begun.picks.size <= picks.size
+    and every turn, pick in begun.picks { picks[turn] == pick }
+}
+
+spec fn is_picked_fairly(round: Round, tastes: Tastes, piles: Piles) -> Bool {
+  are_fair(round.picks, round.division, tastes, piles) and gives_what_was_picked(round)
+}
+
+// Each of the three is down for the lot that they picked, and the divider for the fourth.
+spec fn gives_what_was_picked(round: Round) -> Bool {
   [first, second, third] = round.picks
-  (first.sibling, second.sibling, third.sibling) == (order[0], order[1], order[2])
-    and is_best(first, round.division, [], before)
-    and is_best(second, round.division, [first.lot], before)
-    and is_best(third, round.division, [first.lot, second.lot], before)
-    and not [first.lot, second.lot, third.lot].has(round.left_over)
-    and round.lot_of(:you) == round.left_over
+  not [first.lot, second.lot, third.lot].has(round.left_over)
+    and round.lot_of(divider(round.division.room)) == round.left_over
     and every pick in round.picks { round.lot_of(pick.sibling) == pick.lot }
+}
+
+// The picks so far are in the room's order, each from the lots that nobody has taken yet.
+spec fn are_fair(picks: [Pick], division: Division, tastes: Tastes, piles: Piles) -> Bool {
+  picks.size <= 3
+    and every turn, pick in picks { pick.sibling == picking_order(division.room)[turn] }
+    and (picks.size < 1 or is_fair(picks[0], division, [], tastes, piles))
+    and (picks.size < 2 or is_fair(picks[1], division, [picks[0].lot], tastes, piles))
+    and (picks.size < 3 or is_fair(picks[2], division, [picks[0].lot, picks[1].lot], tastes, piles))
+}
+
+// The player may take any free lot, and places no sticker.
+spec fn is_fair(
+  pick: Pick,
+  division: Division,
+  taken: [Lot],
+  tastes: Tastes,
+  piles: Piles,
+) -> Bool {
+  not taken.has(pick.lot)
+    and if pick.sibling == :you {
+      pick.sticker is none
+    } else {
+      is_best(pick, division, taken, tastes, piles)
+    }
 }
 
 // The pick is of a free lot, and no other free lot would have added more to that sibling's pile.
 // A tie goes to the lowest. The sticker is on the object in that lot that they would miss most.
-spec fn is_best(pick: Pick, division: Division, taken: [Lot], before: Game) -> Bool {
-  theirs = before.tastes[Int(pick.sibling)]
-  pile = before.piles[Int(pick.sibling)]
+spec fn is_best(
+  pick: Pick,
+  division: Division,
+  taken: [Lot],
+  tastes: Tastes,
+  piles: Piles,
+) -> Bool {
+  theirs = tastes[Int(pick.sibling)]
+  pile = piles[Int(pick.sibling)]
   chosen = theirs.worth(pile.union(division.contents(pick.lot)))
   not taken.has(pick.lot)
     and pick.sticker is some(object)
@@ -297,7 +398,7 @@ pub fn Game.move_on(edit self) {
   claim if old @room == :attic {
     @phase == :over
   } else {
-    @phase == :dividing and Int(@room) == Int(old @room) + 1
+    @phase is :dividing | :choosing(_) and Int(@room) == Int(old @room) + 1
   }
 
   if @room.next() is some(next) { (@room, @phase) = (next, @opening(next)) } else { @phase = :over }
@@ -305,6 +406,12 @@ pub fn Game.move_on(edit self) {
 
 // A sibling makes their lots on entering the room, and those who come before the player pick.
 fn Game.opening(self, room: Room) -> Phase {
+  claim if divider(room) == :you {
+    result is :dividing
+  } else {
+    result is :choosing(round) and waits_for_you(round, room, @tastes, @piles)
+  }
+
   sibling = divider(room)
   if sibling == :you { return :dividing }
 

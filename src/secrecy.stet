@@ -1,12 +1,12 @@
 // Proves that a sibling's values stay hidden until the ending. Nothing calls this code.
 //
 // Take two houses that deal the player the same taste, and the others anything at all. They start
-// out alike, they stay alike while the same keys bring the same stickers and answers, and houses
-// that are alike are drawn the same.
+// out alike, they stay alike while the same keys bring the same lots, stickers and answers, and
+// houses that are alike are drawn the same.
 import extra/tui { Key }
 import ./app { App }
-import ./game { Game, Round, differ_only_in_secrets }
-import ./lots { Division }
+import ./game { Game, differ_only_in_secrets }
+import ./lots { Division, Lot, Pick }
 import ./seen { Seen }
 import ./swaps { Offer }
 import ./view
@@ -48,6 +48,7 @@ pub fn houses_stay_alike(edit a: App, edit b: App, key: Key) {
   spec is_hidden = a.game.phase != :over and has_same_clues(a.game.seen(), b.game.seen())
   prove if is_hidden and was is :title | :picking(_) { are_alike(a, b) }
   prove if is_hidden and was is :dividing(_) { are_alike(a, b) }
+  prove if is_hidden and was is :choosing(_) { are_alike(a, b) }
   prove if is_hidden and was is :swapping(_) {
     identical(a.game.answers.last(), b.game.answers.last())
   }
@@ -61,17 +62,19 @@ pub fn houses_stay_alike(edit a: App, edit b: App, key: Key) {
 spec fn has_same_clues(a: Seen, b: Seen) -> Bool {
   identical(a.your_taste, b.your_taste)
     and identical(a.rounds, b.rounds)
+    and identical(a.open_round, b.open_round)
     and identical(a.answers, b.answers)
 }
 
-// The proof above takes whole rounds and answers as clues. These two show that a round tells only
-// where the stickers went, and an answer only yes or no, so a new field can't carry a secret along.
+// The proof above takes whole rounds and answers as clues. These four show that a round tells only
+// what the lots are and where the stickers went, and an answer only yes or no, so a new field can't
+// carry a secret along.
 pub fn a_round_tells_only_its_stickers(edit a: Game, edit b: Game, division: Division) {
   proved require differ_only_in_secrets(a, b)
 
   claim if a.rounds.last() is some(one)
       and b.rounds.last() is some(other)
-      and has_same_stickers(one, other) {
+      and has_same_stickers(one.picks, other.picks) {
     identical(one, other)
   }
 
@@ -79,10 +82,36 @@ pub fn a_round_tells_only_its_stickers(edit a: Game, edit b: Game, division: Div
   b.divide(division)
 }
 
-spec fn has_same_stickers(a: Round, b: Round) -> Bool {
-  every turn in 0..3 {
-    a.picks[turn].lot == b.picks[turn].lot and a.picks[turn].sticker == b.picks[turn].sticker
+pub fn a_siblings_room_opens_with_only_lots_and_stickers(edit a: Game, edit b: Game) {
+  proved require differ_only_in_secrets(a, b)
+
+  claim if a.phase is :choosing(one)
+      and b.phase is :choosing(other)
+      and one.division.places == other.division.places
+      and has_same_stickers(one.picks, other.picks) {
+    identical(one, other)
   }
+
+  a.move_on()
+  b.move_on()
+}
+
+pub fn a_siblings_room_ends_with_only_stickers(edit a: Game, edit b: Game, lot: Lot) {
+  proved require differ_only_in_secrets(a, b)
+
+  claim if a.rounds.last() is some(one)
+      and b.rounds.last() is some(other)
+      and has_same_stickers(one.picks, other.picks) {
+    identical(one, other)
+  }
+
+  a.take_lot(lot)
+  b.take_lot(lot)
+}
+
+spec fn has_same_stickers(a: [Pick], b: [Pick]) -> Bool {
+  a.size == b.size
+    and every turn, pick in a { pick.lot == b[turn].lot and pick.sticker == b[turn].sticker }
 }
 
 // Returns whether the two siblings gave the same answer.
