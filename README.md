@@ -1,9 +1,10 @@
 # Stickers on the Furniture
 
 A dividing game for the terminal. You and three siblings are clearing the family house. Room by
-room you sort the things into four lots, they each put a sticker on one, and you keep what's left.
-Their values are secret, so watch what they pick, bait the next room's lots, and offer swaps. The
-ending shows what everyone treasured, and who envies whose pile.
+room, one of you sorts the things into four lots, the other three each pick one, and the divider
+keeps what's left. Your siblings' values are secret, so watch where their stickers go and what lots
+they make, bait your own lots, and offer swaps. The ending shows what everyone treasured, and who
+envies whose pile.
 
     ╭ Lot 1: Dot       ╮╭ Lot 2: Bea       ╮╭ Lot 3: You       ╮╭ Lot 4: Cal       ╮
     │╥ hall clock     ●││♪ brass bell      ││▣ family portrait ││♞ box kite        │
@@ -18,11 +19,25 @@ It needs a UTF-8 terminal of at least 80 by 24.
     tmp/main        # a random deal
     tmp/main 7      # house 7, which is always the same deal
 
+| Room | Divides | Pick in this order |
+|-|-|-|
+| Hall | You | Bea, Cal, Dot |
+| Kitchen | Bea | You, Cal, Dot |
+| Parlor | You | Dot, Bea, Cal |
+| Study | Cal | Bea, Dot, You |
+| Bedroom | Dot | Cal, You, Bea |
+| Attic | You | Dot, Cal, Bea |
+
+A sibling who divides knows that they'll get the leftovers, so they play safe. They make the poorest
+lot add as much as it can to their own pile, then the second poorest, the third and the best. So a
+thing that's alone in a lot is often one that they treasure.
+
 | When | Keys |
 |-|-|
 | Dividing | `1` to `4` put an object in a lot. `↑` `↓` choose an object, and `←` `→` change its lot. `Enter` calls the others in |
+| Picking | `Enter` or `Space` shows the next sticker. At your turn, `1` to `4` or `←` `→` choose a free lot, and `Enter` takes it |
 | Swapping | Arrows move, `Space` marks an object, and `b` `c` `d` choose a sibling. `Enter` makes the offer, and `m` moves on |
-| Either | `n` opens the notebook, which has every pick and answer so far, and your own tastes |
+| Dividing, swapping or at your turn | `n` opens the notebook, and `←` `→` turn its pages. It has your own tastes, each sibling's picks and answers, and each finished room in full |
 | The ending | `←` `→` turn the pages, and `r` deals the next house |
 | Always | `?` shows the rules, and `q` quits |
 
@@ -39,26 +54,32 @@ add about 20 to that.
 ## What's proved
 These hold for any values, any division and any offer.
 - A pile is worth the values of its objects, plus the bonus of each pair that's there in full.
-- Once its room is divided, an object has exactly one owner, and at the ending every object has one.
+- An object has no owner until every lot in its room has its taker, and exactly one from then on. At
+  the ending every object has one.
 - No move or key changes anyone's values while a game is under way.
 - Each sibling in turn picks the free lot that adds most to their pile, or the lowest in a tie, and
-  gets exactly that lot. You get the one that's left. Their sticker goes on an object in their lot
-  that they would miss at least as much as any other.
+  gets exactly that lot. The divider gets the one that's left. A sibling's sticker goes on an object
+  in their lot that they would miss at least as much as any other.
+- A sibling who divides leaves no lot empty, and no other way to make four lots has a poorest one
+  that would add more to their pile, as it stands on entering the room. Those are the lots that are
+  shared out.
+- At your turn, `Enter` adds exactly the lot that you've chosen to your pile. It's never one that
+  somebody had taken, and it gets no sticker. While no lot is chosen, no key takes one.
 - A sibling accepts a swap exactly when it makes their pile worth more to them. Then the objects
   that were named change hands, and no others. No swap empties a pile, and a refused one moves
   nothing.
 - Each room starts with two offers, and every offer uses one, refused or not. No move changes or
   drops an earlier sticker or answer.
 - No move makes Bea's, Cal's or Dot's pile worth less to its owner.
-- Before the ending, a page depends on the others' values only through their stickers and answers.
-  Take two houses that deal you the same taste, and press the same keys in both. For as long as the
-  stickers and answers agree, so does every character and color (src/secrecy.stet).
+- Before the ending, a page depends on the others' values only through the lots that they make, their
+  stickers and their answers. Take two houses that deal you the same taste, and press the same keys
+  in both. For as long as those three agree, so does every character and color (src/secrecy.stet).
 - The ending comes exactly when you move on from the last room, and has this game's values and piles.
 - Someone counts as envying a pile exactly when it's worth more to them than their own, and the
   score is your pile less 10 for each such case.
-- Only `Enter` when dividing, `Enter` or `m` when swapping, and `r` at the ending change the game.
-  No key changes the game or your unfinished lots or offer while the notebook, the rules or the
-  question before quitting is open.
+- Only `Enter` when dividing or at your turn, `Enter` or `m` when swapping, and `r` at the ending
+  change the game. No key changes the game or your unfinished lots, choice or offer while the
+  notebook, the rules or the question before quitting is open.
 - `?` opens the rules and `q` quits from every screen and from the notebook. During a game `q` asks
   first, and only `y` gives the game up. Ctrl-C is outside this, and quits at once.
 - A capital from `A` to `Z` does exactly what its small letter does, on every screen and in the
@@ -66,21 +87,27 @@ These hold for any values, any division and any offer.
 
 ### Where the proofs stop
 - They're about calls that return. That play never panics is only tested, with random keys.
-- They take the tables as given: which room an object is in, the pairs and the picking orders.
+- They take the tables as given: which room an object is in, the pairs, who divides and the
+  picking orders.
 - They don't say that a screen shows the right things, or that a key makes the move that you meant.
 - Those about keys begin once a key has reached the app. Passing it there, and closing the program
   when the app has quit, are only tested.
 - The proof of secrecy ends at the 80 by 24 page. It leaves out the code that passes keys in and
-  puts the page on the terminal, and how long that takes. It counts a room's three stickers as known
-  at once, so showing them one at a time is only tested. Your own taste is a fair clue too, since
-  nobody else loves the kind that you do.
+  puts the page on the terminal, and how long that takes. It counts stickers as known as soon as
+  they're decided, so showing them one at a time is only tested. Your own taste is a fair clue too,
+  since nobody else loves the kind that you do.
 
 ### Checked on every call
-A move has to come at the right time, no lot may be empty, a room allows two offers, and an offer
-has to name something from each side, and only what that side has.
+A move has to come at the right time, none of your lots may be empty, a lot that you take has to be
+free, a room allows two offers, and an offer has to name something from each side, and only what
+that side has.
 
 ### Only tested
 - Whole games, stickers included, agree with a plain model (src/model.tests).
+- How a sibling chooses among ways whose poorest lots tie, and numbers the lots
+  (src/safe_division.tests).
+- Your turn starts with no lot chosen, the keys choose only free lots, and hurrying through the
+  stickers chooses none (src/choosing_screen.tests, src/turns.tests).
 - What the screens say agrees with that model: the picking order, the trails, each lot's worth to
   you, the stickers, the swaps and the notebook (src/screens.tests), and the ending's envy, score,
   secrets and values (src/ending_screen.tests).
@@ -96,6 +123,7 @@ has to name something from each side, and only what that side has.
 - The tables, the keys, and the average scores above.
 
 ## The code
-src/game.stet has the rules, with house, family, taste, lots, swaps and ending beside it. src/app.stet
-leads from one `*_screen` module to the next, and src/view.stet draws them. Until the ending, a
-screen is given only what the player has seen (src/seen.stet), and never the game itself.
+src/game.stet has the rules, with house, family, taste, lots, safe_division, swaps and ending beside
+it. src/app.stet leads from one `*_screen` module to the next, and src/view.stet draws them. Until
+the ending, a screen is given only what the player has seen (src/seen.stet), and never the game
+itself.
