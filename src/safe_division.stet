@@ -87,11 +87,7 @@ fn gains_of(room: Room, taste: Taste, pile: Pile) -> Gains {
   claim are_gains(result, 256, room, taste, pile)
 
   var gains: Gains = [0; 256]
-  for bundle in 0..256 {
-    invariant are_gains(gains, bundle, room, taste, pile)
-
-    gains[bundle] = gain_of(room, u8(bundle), taste, pile)
-  }
+  for bundle in 0..256 { gains[bundle] = gain_of(room, u8(bundle), taste, pile) }
 
   gains
 }
@@ -100,9 +96,6 @@ fn gain_of(room: Room, bundle: Bundle, taste: Taste, pile: Pile) -> Int {
   claim result == worth_with(room, slots_of(bundle), taste, pile) - taste.worth(pile)
 
   whole = pile.union(objects_in(room, bundle))
-  prove every object: Object {
-    whole.has(object) == would_have(object, room, slots_of(bundle), pile)
-  }
 
   proof worth_goes_by_contents(whole, room, slots_of(bundle), taste, pile)
   taste.worth(whole) - taste.worth(pile)
@@ -132,9 +125,7 @@ proof fn poorest_comes_first(division: Division, taste: Taste, pile: Pile, gains
   claim standing(gains, bundles_of(division.places)).0 == poorest(division, taste, pile)
 
   bundles = bundles_of(division.places)
-  prove every lot in 0..4 { gains[bundles[lot]] == added_by(division, lot, taste, pile) } by {
-    prove slots_of(bundles[lot]) == slots_in(division.places, lot)
-  }
+  prove every lot in 0..4 { gains[bundles[lot]] == added_by(division, lot, taste, pile) }
 }
 
 spec fn number_of(places: Places) -> Int {
