@@ -1,4 +1,6 @@
 // How Bea, Cal and Dot divide a room. They know that they'll get the leftovers, so they play safe.
+part proofs/safe_division
+
 import ./house { Object, Pair, Pile, Room, Slot, objects_per_room }
 import ./lots { Division, Lot, lot_count }
 import ./taste { Taste }
@@ -101,12 +103,6 @@ fn gain_of(room: Room, bundle: Bundle, taste: Taste, pile: Pile) -> Int {
   taste.worth(whole) - taste.worth(pile)
 }
 
-proof fn worth_goes_by_contents(whole: Pile, room: Room, slots: Slots, taste: Taste, pile: Pile) {
-  require every object: Object { whole.has(object) == would_have(object, room, slots, pile) }
-
-  claim taste.worth(whole) == worth_with(room, slots, taste, pile)
-}
-
 // The first `count` entries are right.
 spec fn are_gains(gains: Gains, count: Int, room: Room, taste: Taste, pile: Pile) -> Bool {
   every bundle: Bundle {
@@ -117,24 +113,6 @@ spec fn are_gains(gains: Gains, count: Int, room: Room, taste: Taste, pile: Pile
 
 spec fn fills_every_lot(places: Places) -> Bool {
   places.has(0) and places.has(1) and places.has(2) and places.has(3)
-}
-
-proof fn poorest_comes_first(division: Division, taste: Taste, pile: Pile, gains: Gains) {
-  require are_gains(gains, 256, division.room, taste, pile)
-
-  claim standing(gains, bundles_of(division.places)).0 == poorest(division, taste, pile)
-
-  bundles = bundles_of(division.places)
-  prove every lot in 0..4 { gains[bundles[lot]] == added_by(division, lot, taste, pile) }
-}
-
-spec fn number_of(places: Places) -> Int {
-  [a, b, c, d, e, f, g, h] = places
-  16384 * a + 4096 * b + 1024 * c + 256 * d + 64 * e + 16 * f + 4 * g + h
-}
-
-proof fn every_way_has_a_number(places: Places) {
-  claim 0 <= number_of(places) < way_count and way(number_of(places)) == places
 }
 
 // Tries every way, from the smallest number up, and keeps the first of any that tie. That also
