@@ -168,7 +168,7 @@ fn App.divide(edit self, division: Division) {
 
 fn App.take_lot(edit self, lot: Lot) {
   before = @game.seen()
-  @game.take_lot(lot)
+  @game.take_lot(lot)  // allow(slow-guard): at most two lots are taken
   @screen = latest_picks(@game, before)
 }
 
