@@ -86,7 +86,7 @@ spec fn would_have(object: Object, room: Room, slots: Slots, pile: Pile) -> Bool
 }
 
 fn gains_of(room: Room, taste: Taste, pile: Pile) -> Gains {
-  claim are_gains(result, 256, room, taste, pile)
+  claim are_gains(result, room, taste, pile)
 
   var gains: Gains = [0; 256]
   for bundle in 0..256 { gains[bundle] = gain_of(room, u8(bundle), taste, pile) }
@@ -103,11 +103,9 @@ fn gain_of(room: Room, bundle: Bundle, taste: Taste, pile: Pile) -> Int {
   taste.worth(whole) - taste.worth(pile)
 }
 
-// The first `count` entries are right.
-spec fn are_gains(gains: Gains, count: Int, room: Room, taste: Taste, pile: Pile) -> Bool {
+spec fn are_gains(gains: Gains, room: Room, taste: Taste, pile: Pile) -> Bool {
   every bundle: Bundle {
-    bundle >= count
-      or gains[bundle] == worth_with(room, slots_of(bundle), taste, pile) - taste.worth(pile)
+    gains[bundle] == worth_with(room, slots_of(bundle), taste, pile) - taste.worth(pile)
   }
 }
 

@@ -8,7 +8,7 @@ proof fn worth_goes_by_contents(whole: Pile, room: Room, slots: Slots, taste: Ta
 }
 
 proof fn poorest_comes_first(division: Division, taste: Taste, pile: Pile, gains: Gains) {
-  require are_gains(gains, 256, division.room, taste, pile)
+  require are_gains(gains, division.room, taste, pile)
 
   claim standing(gains, bundles_of(division.places)).0 == poorest(division, taste, pile)
 
