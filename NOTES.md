@@ -1,7 +1,13 @@
 # Notes
 
 ## Open questions
-None. The owner has settled these:
+- Should a sibling be held to lots or a pick that a later swap has made worse for them? After `u`, a
+  room is meant to be as you left it. But a swap can give a sibling half of a pair whose other half
+  is in that room, or take it away, and then the old lots can break rule 9, or an old pick rule 3.
+  For now those rules win, in just those cases: the sibling divides or picks again, and the screen
+  says so. If the room should stay regardless, both rules need "as their pile was at the time".
+
+The owner has settled these:
 - The player is one of the four, and divides three of the rooms. Bea, Cal and Dot divide one each.
   The rules on picking and accepting bind those three, and the player may take any free lot.
 - The score is your pile's worth to you, less 10 for each case of envy, your own included.
@@ -21,6 +27,9 @@ None. The owner has settled these:
 9. A sibling who divides could not have made their poorest lot add more to their pile by dividing
    another way.
 10. I get exactly the lot that I took, and never one that somebody had already taken.
+11. Going back never gives me an extra offer, and never undoes a swap.
+12. `u` and then `m`, with nothing between, leaves the game and the screen's lots, stickers and
+    choice exactly as they were.
 
 ## Other rules
 - The house has the same six rooms of eight objects in every game, and the same twelve pairs, which
@@ -37,9 +46,9 @@ None. The owner has settled these:
   possible, then the second poorest, the third and the best. Lots are numbered in the order of their
   first objects, and of ways that still tie, the one whose eight lot numbers read smallest wins.
   There is no noticeable wait.
-- A sibling's room opens with no stickers on, and shows who divided, the picking order, each lot's
-  worth to you and the trails of stickers from earlier rooms. Your turn begins as soon as the picks
-  before it are shown, so the Kitchen opens at your turn.
+- A sibling's room first opens with no stickers on, and shows who divided, the picking order, each
+  lot's worth to you and the trails of stickers from earlier rooms. Your turn begins as soon as the
+  picks before it are shown, so the Kitchen opens at your turn.
 - Your turn starts with no lot chosen. The arrows skip taken lots, and wrap around. A taken lot's
   number, or Enter with nothing chosen, changes nothing and says why. Space does nothing. Your lot
   gets your name, and no sticker.
@@ -56,6 +65,20 @@ None. The owner has settled these:
   goes to the one that's listed first in the room.
 - You may make two offers after each room, the last included. A refused one counts, and unused ones
   don't carry over. Repeating an offer in the same room is turned down without using one up.
+- `u` goes back to the swaps that you just left, from when `m` brings you into a room until you call
+  the others in or take a lot. Just there, the hints show `u back`. On any other screen it changes
+  nothing, not even a message. The notebook, the rules and the question before quitting treat it as
+  any other letter.
+- The swaps are as you left them: the sibling, the marks, the cursor, the message and the offers that
+  were left. `m` then returns to the room as you left it: your lots and cursor, or a sibling's lots,
+  the stickers shown so far and your choice. Worths to you, and who has what, are up to date.
+- After more swaps, a sibling's lots stay as long as no other way has a poorest lot that would add
+  more to their pile. A sticker that you've seen stays as long as its lot is free at that sibling's
+  turn, and no free lot would add more. That outranks the rules above on ties, and on which object
+  gets the sticker. A pick that you haven't seen is made by those rules, from the pile as it is now.
+- If the lots can't stay, the sibling divides again, and the room starts over. If a sticker can't,
+  its sibling picks again, and that's shown at once. Your choice is kept unless that lot is now
+  taken. Either way, a line above the room says who did it, until you take a lot.
 - An offer has at least one object from each side, from any room so far. Siblings never make offers.
 - On the Secrets page and your own page of the notebook, each keepsake and each half of a pair has
   its present owner's initial, which the line below explains. A thing whose room isn't divided yet
