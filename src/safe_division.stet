@@ -31,6 +31,16 @@ pub fn divide(room: Room, taste: Taste, pile: Pile) -> Division {
   Division { room, places: safest_way(gains) }
 }
 
+// Whether a sibling can stand by lots that they made before their pile changed. Only the poorest
+// lot counts, so `divide` might now break the tie another way.
+pub fn is_still_safest(division: Division, taste: Taste, pile: Pile) -> Bool {
+  claim result == is_safest(division, taste, pile)
+
+  gains = gains_of(division.room, taste, pile)
+  best = standing(gains, bundles_of(safest_way(gains)))
+  not division.has_empty_lot() and standing(gains, bundles_of(division.places)).0 == best.0
+}
+
 // No lot is empty, and no other way to divide the room has a poorest lot that would add more.
 pub spec fn is_safest(division: Division, taste: Taste, pile: Pile) -> Bool {
   not division.has_empty_lot() and every places: Places {

@@ -21,6 +21,18 @@ test "a pair is kept in one lot if that lifts the poorest" {
   expect lot_numbers(divide(:kitchen, taste, Set())) == "12341243"
 }
 
+test "lots can stay after a swap, unless another way now has a better poorest lot" {
+  in_twos = Division { room: :study, places: [0, 0, 1, 1, 2, 2, 3, 3] }
+  chess = taste_for([], [(:chess, 8)])
+  expect divide(:study, chess, Set.of([:chessboard])) != in_twos
+  expect is_still_safest(in_twos, chess, Set.of([:chessboard]))
+
+  // With two lots that need only one thing each, the other two can have three.
+  more = taste_for([], [(:chess, 8), (:recital, 8)])
+  expect is_still_safest(in_twos, more, Set())
+  expect not is_still_safest(in_twos, more, Set.of([:chessboard, :piano]))
+}
+
 // Any numbers at all, so that ties and things that are worth nothing come up.
 test "a division agrees with the model" (room: Room, taste: Taste, held: List<Object>) {
   check_division(room, taste, held)
