@@ -4,7 +4,7 @@ import ./ending { Ending }
 import ./family { Piles, Sibling, divider, owner_count, picking_order, sibling_count }
 import ./house { Kind, Object, Pile, Room }
 import ./lots { Division, Lot, Pick, is_missed_most }
-import ./safe_division { is_safest }
+import ./safe_division { is_safest, is_still_safest }
 import ./seen { Seen }
 import ./swaps { Offer, is_swapped }
 import ./taste { Taste }
@@ -175,7 +175,7 @@ fn Game.finish_room(edit self, begun: OpenRound) {
     and is_picked_fairly(round, @tastes, old @piles)
     and is_handed_out(round, old @piles, @piles)
 
-  round = @let_siblings_pick(begun).close()
+  round = @let_siblings_pick(begun, []).close()
   spec before = @piles
   hand_out(edit @piles, round)
   prove every at in 0..sibling_count {
@@ -188,8 +188,9 @@ fn Game.finish_room(edit self, begun: OpenRound) {
   @phase = :divided
 }
 
-// Goes on until it's the player's turn, or only one lot is left.
-fn Game.let_siblings_pick(self, begun: OpenRound) -> OpenRound {
+// Goes on until it's the player's turn, or only one lot is left. `shown` has the picks that the
+// player saw before going back, which their siblings stand by if they can.
+fn Game.let_siblings_pick(self, begun: OpenRound, shown: [Pick]) -> OpenRound {
   proved require are_fair(begun.picks, begun.division, @tastes, @piles)
 
   claim carries_on(begun, result.division, result.picks)
@@ -203,10 +204,23 @@ fn Game.let_siblings_pick(self, begun: OpenRound) -> OpenRound {
     invariant are_fair(round.picks, round.division, @tastes, @piles)
     invariant every turn in begun.picks.size..round.picks.size { round.picks[turn].sibling != :you }
 
-    round.picks.push(@place_sticker(sibling, round.division, round.taken()))
+    if shown.get(round.picks.size) is some(pick)
+        and @can_stay(pick, round.division, round.taken()) {
+      round.picks.push(pick)
+    } else {
+      round.picks.push(@place_sticker(sibling, round.division, round.taken()))
+    }
   }
 
   round
+}
+
+// Whether the lot is still free, and no other free lot would add more to that sibling's pile.
+fn Game.can_stay(self, pick: Pick, division: Division, taken: [Lot]) -> Bool {
+  (theirs, pile) = (@tastes[Int(pick.sibling)], @pile(pick.sibling))
+  best = division.best_lot(taken, theirs, pile)
+  not taken.has(pick.lot)
+    and theirs.gain(pile, division.contents(pick.lot)) == theirs.gain(pile, division.contents(best))
 }
 
 fn hand_out(edit piles: Piles, round: Round) {
@@ -389,8 +403,9 @@ pub fn Game.propose(edit self, offer: Offer) -> Bool {
   is_accepted
 }
 
-// Goes to the next room, or ends the game after the last.
-pub fn Game.move_on(edit self) {
+// Goes to the next room, or ends the game after the last. If the player has come back from a
+// sibling's room, `shown` has its lots and the picks that they saw there.
+pub fn Game.move_on(edit self, shown: OpenRound? = none) {
   require @phase == :divided
 
   claim identical(@piles, old @piles)
@@ -401,11 +416,28 @@ pub fn Game.move_on(edit self) {
     @phase is :dividing | :choosing(_) and Int(@room) == Int(old @room) + 1
   }
 
-  if @room.next() is some(next) { (@room, @phase) = (next, @opening(next)) } else { @phase = :over }
+  if @room.next() is some(next) {
+    (@room, @phase) = (next, @opening(next, shown))
+  } else {
+    @phase = :over
+  }
 }
 
-// A sibling makes their lots on entering the room, and those who come before the player pick.
-fn Game.opening(self, room: Room) -> Phase {
+// Returns to the swaps after the room before this one.
+pub fn Game.go_back(edit self) {
+  require @phase is :dividing | :choosing(_) and @room != :hall
+
+  claim @phase == :divided and Int(@room) == Int(old @room) - 1
+  claim identical(@piles, old @piles)
+  claim identical(@rounds, old @rounds) and identical(@answers, old @answers)
+
+  @room = @room.previous() else panic("only the hall has no room before it")
+  @phase = :divided
+}
+
+// A sibling makes their lots on entering the room, and those who come before the player pick. Lots
+// that the player has seen stay, unless a swap since then has given the divider a safer way.
+fn Game.opening(self, room: Room, shown: OpenRound?) -> Phase {
   claim if divider(room) == :you {
     result is :dividing
   } else {
@@ -415,8 +447,14 @@ fn Game.opening(self, room: Room) -> Phase {
   sibling = divider(room)
   if sibling == :you { return :dividing }
 
-  division = safe_division.divide(room, @tastes[Int(sibling)], @pile(sibling))
-  :choosing(@let_siblings_pick(OpenRound { division, picks: [] }))
+  (theirs, pile) = (@tastes[Int(sibling)], @pile(sibling))
+  earlier = if shown is some(round) and is_still_safest(round.division, theirs, pile) {
+    round
+  } else {
+    OpenRound { division: safe_division.divide(room, theirs, pile), picks: [] }
+  }
+
+  :choosing(@let_siblings_pick(OpenRound { ..earlier, picks: [] }, earlier.picks))
 }
 
 // This is the only way for other modules to get at a sibling's values.

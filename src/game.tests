@@ -1,4 +1,4 @@
-import ./helpers { share_plainly, taste_for }
+import ./helpers { lot_numbers, share_plainly, taste_for }
 
 fn in_twos(room: Room) -> Division { Division { room, places: [0, 0, 1, 1, 2, 2, 3, 3] } }
 
@@ -177,4 +177,79 @@ test "a sibling won't break up a pair for something that beats only its half" {
   three = Set.of(game.pile(:you).keys()[..3])
   expect not game.propose(Offer { to: :cal, give: three, get: Set.of([:mixing_bowl]) })
   expect game.propose(Offer { to: :cal, give: three, get: Set.of([:brass_bell]) })
+}
+
+test "going back brings back only the offers that were left, and the swaps stand" {
+  var game = game_where_bea_values(kite: 4)
+  expect game.propose(Offer { to: :bea, give: Set.of([:box_kite]), get: Set.of([:coat_stand]) })
+  game.move_on()
+  game.go_back()
+  expect game.room == :hall and game.phase == :divided
+  expect game.offers_left() == 1 and game.owner(:coat_stand) == :you
+}
+
+// The player has seen this many stickers in the study, where Bea and Dot pick first, and gone back.
+// Then they give the piano to a sibling, and return. Its other half is the sheet music.
+fn study_after_giving_the_piano(
+  to: Sibling,
+  taste: Taste,
+  stickers: Size,
+) -> (OpenRound, OpenRound) {
+  var tastes = [taste_for([]), taste_for([]), taste_for([]), taste_for([])]
+  tastes[Int(to)] = taste
+  var game = Game.new(tastes)
+  for _ in [Room.hall, :kitchen] {
+    share_plainly(edit game)
+    game.move_on()
+  }
+
+  game.divide(Division { room: :parlor, places: [0, 3, 0, 0, 1, 1, 2, 2] })
+  game.move_on()
+  before = game.seen().open_round else panic("Cal has divided the study")
+  game.go_back()
+
+  get = Set.of(game.pile(to).keys()[..1])
+  expect game.propose(Offer { to, give: Set.of([:piano]), get })
+  game.move_on(OpenRound { ..before, picks: before.picks[..stickers] })
+  (before, game.seen().open_round else panic("Cal has divided the study"))
+}
+
+fn stickers_in(round: OpenRound) -> List<Object> { round.picks.filter_map(pick => pick.sticker) }
+
+test "a sticker that was seen stays while its lot is as good as any, and an unseen one doesn't" {
+  // The sheet music is in lot 2, which now ties with Bea's lot 3.
+  bea = taste_for([(:piano, 2), (:projector, 9)], [(:recital, 8)])
+  stickers = each(0..3)
+  (before, after) = study_after_giving_the_piano(:bea, bea, stickers)
+  expect stickers_in(before) == [:projector, :desk] and after.division == before.division
+  expect stickers_in(after) == [if stickers > 0 { Object.projector } else { :sheet_music }, :desk]
+}
+
+test "a sticker that was seen stays on its object, though another would now be missed more" {
+  bea = taste_for([(:piano, 2), (:diaries, 3)], [(:recital, 8)])
+  (before, after) = study_after_giving_the_piano(:bea, bea, stickers: 1)
+  expect stickers_in(before) == [:diaries, :desk] and after == before
+}
+
+test "a sibling picks again if a swap has made another lot add more, and the next may stay" {
+  bea = taste_for([(:piano, 2), (:projector, 8)], [(:recital, 8)])
+  (before, after) = study_after_giving_the_piano(:bea, bea, stickers: 2)
+  expect stickers_in(before) == [:projector, :desk] and after.division == before.division
+  expect stickers_in(after) == [:sheet_music, :desk]
+}
+
+test "a sibling whose lot has gone to an earlier picker picks again" {
+  bea = taste_for([(:piano, 2)], [(:recital, 8)])
+  (before, after) = study_after_giving_the_piano(:bea, bea, stickers: 2)
+  expect stickers_in(before) == [:desk, :sheet_music]
+  expect stickers_in(after) == [:sheet_music, :desk]
+}
+
+test "a sibling divides again only if a swap has given them a better poorest lot" {
+  (before, after) = study_after_giving_the_piano(:cal, taste_for([(:piano, 2)], [(:recital, 8)]), 2)
+  expect after == before
+
+  cal = taste_for([(:piano, 2), (:desk, 9)], [(:recital, 8)])
+  (first, second) = study_after_giving_the_piano(:cal, cal, stickers: 2)
+  expect lot_numbers(first.division) == "12223344" and lot_numbers(second.division) == "12322444"
 }

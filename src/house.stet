@@ -121,3 +121,5 @@ pub fn Room.object(self, slot: Slot) -> Object { Object.all[Int(self) * objects_
 pub fn Room.objects(self) -> List<Object> { Object.all.filter(object => object.room() == self) }
 
 pub fn Room.next(self) -> Room? { Room.all.get(Int(self) + 1) }
+
+pub fn Room.previous(self) -> Room? { Room.all.get(Int(self) - 1) }

@@ -97,15 +97,28 @@ pub fn divide(owners: Owners, room: Room, tastes: [Taste], edit rng: Rng) -> Div
   safest_division(owners, room, divider, tastes[Int(divider)])
 }
 
-// Shares out a room, and returns the picks. At their turn, the player takes any free lot.
+// What's left of a sibling's room after more swaps. It starts over if there's now a safer way.
+fn revisit(owners: Owners, shown: OpenRound, tastes: [Taste]) -> OpenRound {
+  room = shown.division.room
+  divider = dividers[Int(room)]
+  taste = tastes[Int(divider)]
+  safest = safest_division(owners, room, divider, taste)
+  before = lot_gains(owners, shown.division, divider, taste).sorted()[0]
+  is_beaten = lot_gains(owners, safest, divider, taste).all(gain => gain > before)
+  if is_beaten { OpenRound { division: safest, picks: [] } } else { shown }
+}
+
+// Shares out a room, and returns the picks. At their turn, the player takes any free lot. A pick
+// that was `shown` before they went back stays, if it's still as good as any.
 pub fn share_out(
   edit owners: Owners,
   division: Division,
   tastes: [Taste],
   edit rng: Rng,
+  shown: [Pick] = [],
 ) -> List<Pick> {
   var left: List<Int> = [0, 1, 2, 3], picks = List<Pick>()
-  for sibling in orders[Int(division.room)] {
+  for turn, sibling in orders[Int(division.room)] {
     if sibling == :you {
       yours = left.remove(rng.below(left.size))
       owners = given(owners, in_lot(division, yours), :you)
@@ -116,6 +129,14 @@ pub fn share_out(
     taste = tastes[Int(sibling)]
     worths =
       left.map(lot => worth_of(given(owners, in_lot(division, lot), sibling), sibling, taste))
+    if shown.get(turn) is some(pick)
+        and left.find(pick.lot) is some(at)
+        and worths[at] == worths.max() {
+      owners = given(owners, in_lot(division, left.remove(at)), sibling)
+      picks.push(pick)
+      continue
+    }
+
     lot = left.remove(first_best(worths))
     objects = in_lot(division, lot)
     owners = given(owners, objects, sibling)
@@ -152,12 +173,27 @@ test "a game with dealt tastes agrees with the model" (seed: u32) {
   )
 }
 
+// Moves on, watches any number of the stickers, and goes back. Returns what was seen of a sibling's
+// room.
+fn look_ahead(edit game: Game, shown: OpenRound?, edit rng: Rng) -> OpenRound? {
+  before = copy game
+  game.move_on(shown)
+  open = game.seen().open_round
+  game.go_back()
+  expect game == before
+
+  round = try open
+  OpenRound { ..round, picks: round.picks[..rng.below(round.picks.size + 1)] }
+}
+
 fn check_game(tastes: [Taste; 4], seed: u32) {
   var game = Game.new(tastes), owners: Owners = Map(), rng = random.new(seed)
+  var shown: OpenRound? = none
   for room in Room.all {
-    division = divide(owners, room, tastes, edit rng)
+    kept = shown.map(round => revisit(owners, round, tastes))
+    division = kept?.division else divide(owners, room, tastes, edit rng)
     expect Object.all.all(object => game.seen().owner(object) == owners.get(object))
-    picks = share_out(edit owners, division, tastes, edit rng)
+    picks = share_out(edit owners, division, tastes, edit rng, kept?.picks else [])
     if picks.find_where(pick => pick.sibling == :you) is some(turn) {
       expect game.phase == :choosing(OpenRound { division, picks: picks[..turn] })
       game.take_lot(picks[turn].lot)
@@ -168,7 +204,10 @@ fn check_game(tastes: [Taste; 4], seed: u32) {
     expect game.rounds[Int(room)].division == division
     expect game.rounds[Int(room)].picks[..] == picks[..]
 
+    shown = none
     for _ in 0..2 {
+      if room != :attic and rng.below(3) == 0 { shown = look_ahead(edit game, shown, edit rng) }
+
       to = family.others[rng.below(3)]
       give = some_of(owners, :you, edit rng)
       get = some_of(owners, to, edit rng)
@@ -180,7 +219,7 @@ fn check_game(tastes: [Taste; 4], seed: u32) {
 
     seen = game.seen()
     expect Object.all.all(object => seen.owner(object) == owners.get(object))
-    game.move_on()
+    game.move_on(shown)
   }
 
   ending = game.ending() else panic("the game didn't end")
