@@ -26,6 +26,9 @@ pub type App {
   pub readonly house_number: u32,
   pub readonly game: Game,
   pub readonly screen: Screen = :title,
+  // The screen that the player has left and may return to: the last swaps while a room is waiting
+  // to be shared out, or that room once they've gone back from it.
+  pub readonly set_aside: Screen? = none,
   pub readonly overlay: Overlay? = none,
   pub readonly has_quit: Bool = false,
 }
@@ -92,6 +95,8 @@ pub fn App.press(edit self, typed: Key) {
     @overlay = :rules
   } else if key is :char('n') and @notebook_page() is some(sibling) {
     @overlay = :notebook(Notebook.new(sibling))
+  } else if key is :char('u') {
+    @go_back()
   } else {
     @press_on_screen(key)
   }
@@ -104,7 +109,7 @@ fn without_capital(key: Key) -> Key {
 
 spec fn makes_a_move(screen: Screen, key: Key) -> Bool {
   match screen {
-    :dividing(_) | :choosing(_) => key is :enter
+    :dividing(_) | :choosing(_) => key is :enter | :char('u' | 'U')
     :swapping(_) => key is :enter | :char('m' | 'M')
     :ending(_) => key is :char('r' | 'R')
     :title | :picking(_) => false
@@ -163,13 +168,13 @@ fn App.play_again(edit self) {
 fn App.divide(edit self, division: Division) {
   before = @game.seen()
   @game.divide(division)  // allow(slow-guard): it looks at eight objects
-  @screen = latest_picks(@game, before)
+  (@screen, @set_aside) = (latest_picks(@game, before), none)
 }
 
 fn App.take_lot(edit self, lot: Lot) {
   before = @game.seen()
   @game.take_lot(lot)  // allow(slow-guard): at most two lots are taken
-  @screen = latest_picks(@game, before)
+  (@screen, @set_aside) = (latest_picks(@game, before), none)
 }
 
 fn latest_picks(game: Game, take before: Seen) -> Screen {
@@ -178,12 +183,27 @@ fn latest_picks(game: Game, take before: Seen) -> Screen {
 }
 
 fn App.move_on(edit self) {
-  @game.move_on()
-  @screen = if @game.ending() is some(ending) {
-    :ending(Finale.new(ending, @house_number))
-  } else if @game.phase is :choosing(round) {
-    :choosing(Choice.new(round))
+  @game.move_on(if @set_aside is some(:choosing(choice)) { choice.so_far() } else { none })
+  if @game.ending() is some(ending) {
+    @screen = :ending(Finale.new(ending, @house_number))
   } else {
-    :dividing(Draft.new())
+    (@screen, @set_aside) = (room_screen(@game, @set_aside), @screen)
   }
+}
+
+// `left` is the room's screen as the player left it, if they've been in before.
+fn room_screen(game: Game, left: Screen?) -> Screen {
+  if game.phase is :choosing(round) {
+    :choosing(
+      if left is some(:choosing(choice)) { choice.resumed(round) } else { Choice.new(round) }
+    )
+  } else {
+    :dividing(if left is some(:dividing(draft)) { draft } else { Draft.new() })
+  }
+}
+
+fn App.go_back(edit self) {
+  some(:swapping(bargain)) = @set_aside else return
+  @game.go_back()
+  (@screen, @set_aside) = (:swapping(bargain), @screen)
 }

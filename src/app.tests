@@ -34,6 +34,7 @@ fn tour(edit rng: Rng) -> List<Text> {
     }
 
     keys += look_around + ["m"]
+    if room != :attic { keys += ["u", "m"] }
   }
 
   keys

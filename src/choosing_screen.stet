@@ -19,6 +19,19 @@ pub fn Choice.new(take round: OpenRound) -> Choice { Choice { round } }
 
 pub fn Choice.is_your_turn(self) -> Bool { @shown == @round.picks.size }
 
+// The lots, and just the picks that the player has seen.
+pub fn Choice.so_far(self) -> OpenRound { OpenRound { ..@round, picks: @round.picks[..@shown] } }
+
+// The screen to come back to, given the room as it now stands. A swap may have made a sibling
+// divide or pick again.
+pub fn Choice.resumed(self, take round: OpenRound) -> Choice {
+  if round.division != @round.division { return Choice.new(round) }
+  if round.picks[..@shown] == @round.picks[..@shown] { return Choice { ..self, round } }
+
+  is_taken = round.picks.any(pick => pick.lot == @chosen)
+  Choice { round, shown: @shown, chosen: if is_taken { none } else { @chosen } }
+}
+
 // Returns the lot once the player takes it.
 pub fn Choice.press(edit self, key: Key) -> Lot? {
   if not @is_your_turn() {
@@ -60,7 +73,7 @@ pub fn Choice.draw(self, edit page: Frame, seen: Seen) {
   stickers_screen.put_room(edit page, seen, @round.division, @round.picks[..@shown])
   if not @is_your_turn() {
     stickers_screen.put_still_looking(edit page, @round.picks, @shown)
-    ink.put_keys(edit page, [("Enter", "go on"), ("?", "rules"), ("q", "quit")])
+    ink.put_keys(edit page, [("Enter", "go on"), ("u", "back"), ("?", "rules"), ("q", "quit")])
     return
   }
 
@@ -73,6 +86,7 @@ pub fn Choice.draw(self, edit page: Frame, seen: Seen) {
   ink.put_keys(edit page, [
     ("1-4 ←→", "choose"),
     ("Enter", "take it"),
+    ("u", "back"),
     ("n", "notebook"),
     ("?", "rules"),
     ("q", "quit"),

@@ -74,12 +74,7 @@ pub fn Draft.draw(self, edit page: Frame, seen: Seen) {
 
   page.put_row(61, row + 2, [ink.name(:you), run(" get the last", faint)])
   page.put(1, row + 3, @complaint, ink.warning)
-  ink.put_keys(edit page, [
-    ("1-4", "lot"),
-    ("↑↓←→", "move"),
-    ("Enter", "call them in"),
-    ("n", "notebook"),
-    ("?", "rules"),
-    ("q", "quit"),
-  ])
+  var keys: List<(Str, Str)> = [("1-4", "lot"), ("↑↓←→", "move"), ("Enter", "call them in")]
+  if seen.room != :hall { keys.push(("u", "back")) }
+  ink.put_keys(edit page, keys + [("n", "notebook"), ("?", "rules"), ("q", "quit")])
 }

@@ -2,6 +2,7 @@ import random { Rng }
 import extra/term_ui as ui
 import extra/tui { Color, Frame }
 import ./app { App }
+import ./family { Sibling }
 import ./game { Game }
 import ./house { Object, Pair, Room, object_count, pair_count }
 import ./lots { Division }
@@ -93,4 +94,26 @@ pub fn words_at(frame: Frame, row: Int, column: Int = 0, width: Int = 80) -> Tex
 // The color of this text in a row, or none if it isn't there.
 pub fn color_of(frame: Frame, row: Int, text: Str) -> Color? {
   frame.runs()[row].first_where(run => run.text.contains(text))?.style.color
+}
+
+pub fn house_after(house_number: u32, keys: Str) -> App {
+  var app = App.new(house_number)
+  _ = frame_after(edit app, "\r{keys}")
+  app
+}
+
+pub fn text_after(edit app: App, keys: Str) -> Text { frame_after(edit app, keys).text() }
+
+pub fn rows(frame: Frame, first: Int, count: Size) -> List<Text> {
+  List.filled_by(count, i => words_at(frame, first + i))
+}
+
+pub fn lots_on_offer(app: App) -> Division {
+  app.game.seen().open_round?.division else panic("no sibling has divided this room")
+}
+
+// The keys that mark an object on the swapping screen, from the top of its owner's list.
+pub fn marking(app: App, owner: Sibling, object: Object) -> Text {
+  listed = app.game.piles[Int(owner)].keys().sorted_by(each => (Int(each.kind), Int(each)))
+  down.repeat(listed.find(object) else panic("it isn't theirs")) + " "
 }

@@ -28,6 +28,9 @@ pub fn Bargain.partner(self) -> Sibling { @offer.to }
 
 // Returns what the player has decided, if the key was for more than this screen.
 pub fn Bargain.press(edit self, key: Key, seen: Seen) -> Decision? {
+  // The message stays, so that the screen is just the same if the player comes back.
+  if key is :char('m') { return :move_on }
+
   @message.clear()
   match key {
     :up => @move_cursor(seen, -1)
@@ -39,7 +42,6 @@ pub fn Bargain.press(edit self, key: Key, seen: Seen) -> Decision? {
     :char('d') => @turn_to(:dot)
     :char(' ') => @toggle(seen)
     :enter => return @hand_in(seen)
-    :char('m') => return :move_on
     else => {}
   }
 

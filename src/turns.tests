@@ -1,28 +1,11 @@
 // The owner's cases for taking turns at dividing, played by their keys.
-import extra/tui { Frame }
 import ./app { App }
 import ./family { Sibling }
 import ./helpers {
-  dealt_tastes, down, first_rooms, frame_after, left, lot_numbers, right, room_keys, words_at,
+  dealt_tastes, first_rooms, frame_after, house_after, left, lot_numbers, lots_on_offer, marking,
+  right, room_keys, rows, text_after, words_at,
 }
-import ./house { Object, Room }
 import ./lots { Division, all_lots }
-
-fn house_after(house_number: u32, keys: Str) -> App {
-  var app = App.new(house_number)
-  _ = frame_after(edit app, "\r{keys}")
-  app
-}
-
-fn text_after(edit app: App, keys: Str) -> Text { frame_after(edit app, keys).text() }
-
-fn rows(frame: Frame, first: Int, count: Size) -> List<Text> {
-  List.filled_by(count, i => words_at(frame, first + i))
-}
-
-fn lots_on_offer(app: App) -> Division {
-  app.game.seen().open_round?.division else panic("no sibling has divided this room")
-}
 
 // What each lot would add to a sibling's pile.
 fn gains(app: App, division: Division, sibling: Sibling) -> List<Int> {
@@ -147,12 +130,6 @@ test "the second poorest lot decides between ways whose poorest lots tie" {
 
   smaller = Division { room: :bedroom, places: [0, 1, 2, 0, 1, 1, 3, 3] }
   expect gains(app, smaller, :dot).sorted()[..2] == [7, 7]
-}
-
-// The keys that mark an object on the swapping screen, from the top of its owner's list.
-fn marking(app: App, owner: Sibling, object: Object) -> Text {
-  listed = app.game.piles[Int(owner)].keys().sorted_by(each => (Int(each.kind), Int(each)))
-  down.repeat(listed.find(object) else panic("it isn't theirs")) + " "
 }
 
 test "a sibling divides by their pile as it stands after the swaps" {

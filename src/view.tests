@@ -339,6 +339,7 @@ table Move    | keys: Str {
   cal         | "c"
   dot         | "d"
   move_on     | "m"
+  back        | "u"
   notebook    | "n"
   rules       | "?"
   again       | "r"

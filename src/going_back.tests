@@ -1,0 +1,134 @@
+// The owner's cases for going back after moving on, played by their keys.
+import ./app { App }
+import ./family { Sibling }
+import ./helpers {
+  first_rooms, frame_after, house_after, left, lot_numbers, lots_on_offer, marking, right,
+  room_keys, rows, text_after, words_at,
+}
+import ./house { Object }
+
+// Offers one thing for another on a screen with no marks, and returns what's then said.
+fn offer(edit app: App, to: Sibling, give: Object, get: Object) -> Text {
+  keys = "{to.name[..1]}{left}{marking(app, :you, give)}{right}{marking(app, to, get)}\r"
+  words_at(frame_after(edit app, keys), 21)
+}
+
+test "a swap can be made after a look at the kitchen, which stays as it was" {
+  var app = house_after(7, first_rooms(1))
+  swaps = text_after(edit app, "1u")
+  expect app.game.room == :hall
+  expect swaps.contains("2 offers left") and swaps.contains("Your pile is worth 3")
+  expect offer(edit app, :dot, :portrait, :coat_stand).ends_with("Accepted")
+
+  kitchen = text_after(edit app, "m")
+  expect lot_numbers(lots_on_offer(app)) == "11231144"
+  expect kitchen.contains("▸ Lot 1 ◂") and kitchen.contains("Your pile is worth 5")
+
+  done = frame_after(edit app, "\r  ")
+  expect words_at(done, 19) == "You take lot 1."
+  expect words_at(done, 20).starts_with("Cal") and words_at(done, 20).ends_with("takes lot 4.")
+  expect words_at(done, 21).starts_with("Dot") and words_at(done, 21).ends_with("takes lot 2.")
+
+  next = text_after(edit app, "\r")
+  expect next.contains("Your pile is worth 20") and next.contains("2 offers left")
+}
+
+test "the swaps are as they were left, and earlier offers still count" {
+  var app = house_after(7, room_keys(:hall))
+  expect offer(edit app, :cal, :harbor_print, :box_kite).ends_with("Refused")
+  before = frame_after(edit app, "")
+  expect frame_after(edit app, "mu").runs() == before.runs()
+  expect before.text().contains("Cal would give") and before.text().count("[x]") == 2
+  expect before.text().contains("1 offer left")
+
+  again = text_after(edit app, "\r")
+  expect again.contains("already made that offer") and again.contains("1 offer left")
+  expect text_after(edit app, " {helpers.down} \r").contains("Refused")
+  expect app.game.answers[1].offer.get == Set.of([:left_spaniel])
+  expect text_after(edit app, "mu").contains("0 offers left")
+  expect text_after(edit app, "\r").contains("heard enough offers")
+}
+
+test "the player's unfinished lots and cursor wait for them, and u goes back only one room" {
+  var app = house_after(7, first_rooms(2))
+  swaps = text_after(edit app, "112u")
+  expect app.game.room == :kitchen
+  expect swaps.contains("time to haggle") and swaps.contains("Your pile is worth 18")
+  expect text_after(edit app, "u") == swaps
+  expect offer(edit app, :dot, :radio, :hall_clock).ends_with("Accepted")
+
+  parlor = frame_after(edit app, "m")
+  expect words_at(parlor, 0).ends_with("Your pile is worth 21")
+  expect List.filled_by(4, slot => words_at(parlor, 4 + slot, 0, 26))
+    == ["1 ╥ armchair", "1 ♪ piano", "2 ♪ record player", "▸ · ¶ atlas"]
+  expect text_after(edit app, "23344\r  ").contains("You keep lot 1.")
+  expect text_after(edit app, "\r").contains("Your pile is worth 26")
+}
+
+test "the stickers shown so far stay on, and the notebook has none of them" {
+  var app = house_after(7, first_rooms(3))
+  study = frame_after(edit app, " ")
+  swaps = text_after(edit app, "U")
+  expect app.game.room == :parlor
+  expect swaps.contains("time to haggle") and swaps.contains("Your pile is worth 23")
+
+  notebook = frame_after(edit app, "n")
+  expect words_at(notebook, 1) == "Hall Kitchen Parlor" and not notebook.text().contains("diaries")
+  expect app.game.seen().stickers(:bea).size == 2
+
+  expect frame_after(edit app, "nm").runs() == study.runs()
+  expect lot_numbers(lots_on_offer(app)) == "11122324"
+  expect rows(study, 19, 2)
+    == ["Bea gets lost in the war diaries, and takes lot 2.", "Dot is still looking…"]
+}
+
+test "anywhere else u changes nothing, not even a message, and no hint offers it" {
+  places: List<Text> = [
+    "",
+    "\r12",
+    "\r12\r",
+    "\r{first_rooms(1)}1\r",
+    "\r{first_rooms(1)}{room_keys(:kitchen)}\r",
+    "\r{first_rooms(2)}11223344\r",
+    "\r{first_rooms(2)}u\r",
+    "\r{first_rooms(6)}",
+    "\r{first_rooms(6)}r",
+  ]
+  var app = App.new(7)
+  before = frame_after(edit app, places[each(0..places.size)])
+  game = copy app.game
+  expect frame_after(edit app, "u").runs() == before.runs() and app.game == game
+  expect not before.text().contains("u back")
+}
+
+test "wherever u works the hints show it, and still fit" {
+  (keys, hints) = each(
+    (first_rooms(1), "1-4 ←→ choose Enter take it u back n notebook ? rules q quit"),
+    (first_rooms(2), "1-4 lot ↑↓←→ move Enter call them in u back n notebook ? rules q quit"),
+    (
+      first_rooms(2) + "1\r",
+      "1-4 lot ↑↓←→ move Enter call them in u back n notebook ? rules q quit",
+    ),
+    (first_rooms(3), "Enter go on u back ? rules q quit"),
+  )
+  var app = house_after(7, keys)
+  expect words_at(frame_after(edit app, ""), 23) == hints
+  expect text_after(edit app, "u").contains("time to haggle")
+}
+
+test "u only closes the rules or stays, and going back and forth keeps the choice" {
+  var app = house_after(7, first_rooms(1))
+  chosen = text_after(edit app, "4")
+  expect chosen.contains("▸ Lot 4 ◂")
+  for keys in ["?u", "qu", "nun", "umumum"] { expect text_after(edit app, keys) == chosen }
+
+  expect text_after(edit app, "\r").contains("You take lot 4.")
+}
+
+test "a room that's been shared out leaves nothing behind for the next" {
+  var app = house_after(7, first_rooms(2) + "12um223344\r   mum" + room_keys(:study) + "m")
+  var plain = house_after(7, first_rooms(2) + "12223344\r   m" + room_keys(:study) + "m")
+  expect text_after(edit app, "") == text_after(edit plain, "")
+  expect text_after(edit app, "{room_keys(:bedroom)}m")
+    == text_after(edit plain, "{room_keys(:bedroom)}m")
+}
