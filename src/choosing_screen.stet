@@ -1,5 +1,6 @@
 // Where the player picks from a sibling's lots, after watching those who pick first.
 import extra/tui { Frame, Key }
+import ./family { divider }
 import ./game { OpenRound }
 import ./ink { run }
 import ./lots { Lot }
@@ -13,6 +14,7 @@ pub type Choice {
   shown: Size = 0,
   pub readonly chosen: Lot? = none,
   complaint: Text = "",
+  news: Text = "",  // what a swap has changed here since the player went back
 }
 
 pub fn Choice.new(take round: OpenRound) -> Choice { Choice { round } }
@@ -25,11 +27,22 @@ pub fn Choice.so_far(self) -> OpenRound { OpenRound { ..@round, picks: @round.pi
 // The screen to come back to, given the room as it now stands. A swap may have made a sibling
 // divide or pick again.
 pub fn Choice.resumed(self, take round: OpenRound) -> Choice {
-  if round.division != @round.division { return Choice.new(round) }
-  if round.picks[..@shown] == @round.picks[..@shown] { return Choice { ..self, round } }
+  if round.division != @round.division {
+    name = divider(round.division.room).title
+    return Choice { round, news: "Since you swapped, {name} has divided this room again." }
+  }
 
+  changed = round.picks[..@shown].filter(pick => not @round.picks.has(pick))
+  if changed.is_empty() { return Choice { ..self, round } }
+
+  names = changed.map(pick => pick.sibling.title).join(" and ")
   is_taken = round.picks.any(pick => pick.lot == @chosen)
-  Choice { round, shown: @shown, chosen: if is_taken { none } else { @chosen } }
+  Choice {
+    round,
+    shown: @shown,
+    chosen: if is_taken { none } else { @chosen },
+    news: "Since you swapped, {names} {if changed.size == 1 { "has" } else { "have" }} picked again.",
+  }
 }
 
 // Returns the lot once the player takes it.
@@ -71,6 +84,7 @@ fn Choice.choose(edit self, lot: Lot) {
 
 pub fn Choice.draw(self, edit page: Frame, seen: Seen) {
   stickers_screen.put_room(edit page, seen, @round.division, @round.picks[..@shown])
+  page.put(2, 2, @news, ink.warning)
   if not @is_your_turn() {
     stickers_screen.put_still_looking(edit page, @round.picks, @shown)
     ink.put_keys(edit page, [("Enter", "go on"), ("u", "back"), ("?", "rules"), ("q", "quit")])

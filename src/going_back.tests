@@ -132,3 +132,57 @@ test "a room that's been shared out leaves nothing behind for the next" {
   expect text_after(edit app, "{room_keys(:bedroom)}m")
     == text_after(edit plain, "{room_keys(:bedroom)}m")
 }
+
+// The rest are about swaps that change what the study's things are worth to a sibling.
+
+test "a sibling who now has a safer way divides again, and the room starts over" {
+  var app = house_after(30, first_rooms(3) + "  1")
+  expect lot_numbers(lots_on_offer(app)) == "12213433"
+  expect text_after(edit app, "").contains("▸ Lot 1 ◂")
+  _ = frame_after(edit app, "u")
+  expect offer(edit app, :cal, :armchair, :almanac).ends_with("Accepted")
+
+  study = frame_after(edit app, "m")
+  expect lot_numbers(lots_on_offer(app)) == "12133433"
+  expect words_at(study, 2) == "Since you swapped, Cal has divided this room again."
+  expect words_at(study, 19) == "Bea is still looking…"
+  expect frame_after(edit app, "um").runs() == study.runs()
+  expect words_at(frame_after(edit app, "  "), 21) == "It's your turn. Choose a free lot."
+  expect words_at(frame_after(edit app, "2\r"), 2) == ""
+}
+
+test "a sibling who now prefers another lot picks again, and the choice stays if it's still free" {
+  (chosen, hint) = each((1, "Choose a free lot."), (2, "Enter takes lot 2."))
+  var app = house_after(39, first_rooms(3))
+  before = frame_after(edit app, "  {chosen}3")
+  expect words_at(before, 21) == "It's your turn. Bea has already taken lot 3."
+  _ = frame_after(edit app, "u")
+  expect offer(edit app, :bea, :armchair, :chessboard).ends_with("Accepted")
+
+  study = frame_after(edit app, "m")
+  expect words_at(study, 2) == "Since you swapped, Bea has picked again."
+  expect rows(study, 19, 3) == [
+    "Bea runs a hand over the footstool, and takes lot 1.",
+    words_at(before, 20),
+    "It's your turn. {hint}",
+  ]
+  expect frame_after(edit app, "um").runs() == study.runs()
+  expect text_after(edit app, "\r").contains("You take lot") == (chosen == 2)
+}
+
+test "only the picks that the player had seen are said to have changed" {
+  (stickers, news) = each(
+    (0, ""),
+    (1, "Since you swapped, Bea has picked again."),
+    (2, "Since you swapped, Bea and Dot have picked again."),
+  )
+  var app = house_after(36, first_rooms(3) + " ".repeat(stickers) + "u")
+  expect offer(edit app, :bea, :guest_book, :armchair).ends_with("Accepted")
+
+  study = frame_after(edit app, "m")
+  expect words_at(study, 2) == news and study.text().count("●") == 2 * stickers
+  expect rows(frame_after(edit app, "  "), 19, 2) == [
+    "Bea runs a hand over the writing desk, and takes lot 1.",
+    "Dot gets lost in the encyclopedia, and takes lot 2.",
+  ]
+}

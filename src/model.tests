@@ -98,7 +98,7 @@ pub fn divide(owners: Owners, room: Room, tastes: [Taste], edit rng: Rng) -> Div
 }
 
 // What's left of a sibling's room after more swaps. It starts over if there's now a safer way.
-fn revisit(owners: Owners, shown: OpenRound, tastes: [Taste]) -> OpenRound {
+pub fn revisit(owners: Owners, shown: OpenRound, tastes: [Taste]) -> OpenRound {
   room = shown.division.room
   divider = dividers[Int(room)]
   taste = tastes[Int(divider)]

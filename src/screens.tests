@@ -4,7 +4,7 @@ import extra/term_ui as ui
 import extra/tui { Frame }
 import ./app { App }
 import ./family { Sibling }
-import ./game { Answer }
+import ./game { Answer, OpenRound }
 import ./helpers { color_of, dealt_tastes, down, frame_after, left, right, up, words_at }
 import ./house { Kind, Object, Pair, Room }
 import ./lots { Division, Pick }
@@ -21,6 +21,7 @@ type Play {
   picks: List<Pick> = [],
   divisions: List<Division> = [],
   answers: List<Answer> = [],
+  ahead: OpenRound? = none,  // a sibling's room that the player has gone back from
 }
 
 test "every screen agrees with the model" (house_number: u32, seed: u32) {
@@ -29,16 +30,35 @@ test "every screen agrees with the model" (house_number: u32, seed: u32) {
   var rng = random.new(seed)
   _ = play.send("\r")
   for room in Room.all {
-    division = model.divide(play.owners, room, play.tastes, edit rng)
+    division = if play.ahead.take() is some(shown) {
+      model.revisit(play.owners, shown, play.tastes).division
+    } else {
+      model.divide(play.owners, room, play.tastes, edit rng)
+    }
+
     if dividers[Int(room)] == :you { play.sort_into_lots(division) }
     play.watch_picks(division, edit rng)
-    for _ in 0..2 { play.offer_a_swap(room, edit rng) }
+    look_at = rng.below(3)
+    for made in 0..2 {
+      if made == look_at and room.next() is some(next) { play.look_ahead(next, edit rng) }
+      play.offer_a_swap(room, edit rng)
+    }
+
     play.read_notebook("bn")
     _ = play.send("m")
   }
 }
 
 fn Play.send(edit self, keys: Str) -> Frame { frame_after(edit @app, keys) }
+
+// Moves on and comes straight back. A sibling has made their lots by then.
+fn Play.look_ahead(edit self, next: Room, edit rng: Rng) {
+  before = @send("")
+  expect @send("mu").runs() == before.runs()
+  if dividers[Int(next)] != :you {
+    @ahead = OpenRound { division: model.divide(@owners, next, @tastes, edit rng), picks: [] }
+  }
+}
 
 fn Play.yours(self, owners: Owners) -> Int { worth_of(owners, :you, @tastes[0]) }
 
