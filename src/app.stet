@@ -4,7 +4,7 @@ import ./choosing_screen { Choice }
 import ./dividing_screen { Draft }
 import ./ending_screen { Finale }
 import ./family { Sibling, divider, picking_order }
-import ./game { Game, has_same_tastes, has_taken }
+import ./game { Game, has_reopened, has_same_tastes, has_taken, is_begun_after, is_fresh_from }
 import ./lots { Division, Lot }
 import ./notebook_screen { Notebook }
 import ./seen { Seen }
@@ -36,10 +36,22 @@ pub type App {
   // it's this game's.
   claim match @screen {
     :ending(finale) => @game.phase == :over and identical(@game.ending(), some(finale.ending))
-    :title | :dividing(_) => @game.phase == :dividing
+    :title => @game.phase == :dividing and @game.room == :hall
+    :dividing(_) => @game.phase == :dividing
     :choosing(choice) => @game.phase is :choosing(round) and identical(round, choice.round)
     :picking(_) | :swapping(_) => @game.phase == :divided
   }
+  // A pick that the player hasn't seen is never left over from before a swap.
+  claim if @screen is :choosing(choice) { is_fresh_from(choice.shown, @game) }
+  // There are swaps to go back to exactly where `u` should work.
+  claim (@set_aside is some(:swapping(_))) == can_go_back(@screen, @game)
+  claim if @set_aside is some(:choosing(left)) {
+    @screen is :swapping(_) and is_begun_after(@game.room, left.round.division, left.round.picks)
+  }
+
+spec fn can_go_back(screen: Screen, game: Game) -> Bool {
+  screen is :dividing(_) | :choosing(_) and game.room != :hall
+}
 
 // The number of the house decides the deal.
 pub fn App.new(house_number: u32) -> App { App { house_number, game: Game.deal(house_number) } }
@@ -49,7 +61,10 @@ pub fn App.press(edit self, typed: Key) {
   claim old @game.phase == :over or has_same_tastes(@game, old @game)
 
   // Only the keys for a move touch the game, and nothing changes behind an overlay.
-  claim if old @overlay is not none { identical(@screen, old @screen) }
+  claim if old @overlay is not none {
+    identical(@screen, old @screen) and identical(@set_aside, old @set_aside)
+  }
+
   claim identical(@game, old @game) or (old @overlay is none and makes_a_move(old @screen, typed))
 
   // At the player's turn, Enter gives them the lot that they've chosen. Until they have chosen one,
@@ -61,7 +76,32 @@ pub fn App.press(edit self, typed: Key) {
         and old @overlay is none {
       has_taken(lot, old @game, @game)
     } else {
-      identical(@game, old @game)
+      identical(@game, old @game) or typed is :char('u' | 'U')
+    }
+  }
+
+  // `u` leads to the swaps after the room before, or else it does nothing at all.
+  claim if typed is :char('u' | 'U') and old @overlay is none {
+    if can_go_back(old @screen, old @game) {
+      @screen is :swapping(_) and Int(@game.room) == Int(old @game.room) - 1
+    } else {
+      identical(self, old self)
+    }
+  }
+
+  // Going back and forth undoes no pick or swap, and strikes no offer from the record.
+  claim if typed is :char('u' | 'U' | 'm' | 'M') {
+    identical(@game.piles, old @game.piles)
+      and identical(@game.rounds, old @game.rounds)
+      and identical(@game.answers, old @game.answers)
+  }
+
+  // A room waits through any swaps, and `m` returns to it.
+  claim if old @screen is :swapping(_) and old @set_aside is some(:choosing(left)) {
+    if @screen is :swapping(_) {
+      identical(@set_aside, old @set_aside)
+    } else {
+      has_reopened(left.round.division, left.round.picks[..left.shown], @game)
     }
   }
 
@@ -127,6 +167,49 @@ pub fn a_capital_acts_as_its_small_letter(edit a: App, edit b: App, capital: Cha
   b.press(:char(small))
 }
 
+// Proves that `u` and then `m` change nothing at all. Nothing calls this.
+pub fn going_back_and_on_again_changes_nothing(edit app: App) {
+  proved require app.overlay is none and can_go_back(app.screen, app.game)
+
+  claim identical(app, old app)
+
+  spec before = app
+  app.press(:char('u'))
+  prove identical(app.set_aside, some(before.screen))
+    and identical(some(app.screen), before.set_aside)
+  prove app.overlay is none and has_same_tastes(app.game, before.game)
+  app.press(:char('m'))
+  prove identical(app.set_aside, before.set_aside) and app.game.room == before.game.room
+  prove has_same_tastes(app.game, before.game) and identical(app.game.piles, before.game.piles)
+  prove if before.screen is :choosing(left) {
+    has_reopened(left.round.division, left.round.picks[..left.shown], app.game)
+  }
+
+  prove identical(app.game.phase, before.game.phase) by {
+    if before.screen is :choosing(left) {
+      game.a_room_reopens_the_same(before.game, app.game, left.round, left.shown)
+    }
+  }
+
+  prove identical(app.game, before.game)
+  prove if before.screen is :dividing(_) { identical(app.screen, before.screen) }
+  prove if before.screen is :choosing(left) {
+    app.screen is :choosing(choice) and identical(choice, left)
+  }
+
+  prove identical(app.screen, before.screen)
+}
+
+// Proves that `u` makes up for a stray `m`, with the very same offers left. Nothing calls this.
+pub fn the_swaps_are_as_they_were_left(edit app: App) {
+  proved require app.overlay is none and app.screen is :swapping(_) and app.game.room != :attic
+
+  claim identical(app.game, old app.game) and identical(app.screen, old app.screen)
+
+  app.press(:char('m'))
+  app.press(:char('u'))
+}
+
 // Nothing is saved, so this asks first if a game is under way.
 fn App.leave(edit self) {
   if @screen is :title | :ending(_) { @has_quit = true } else { @overlay = :leaving }
@@ -183,6 +266,8 @@ fn latest_picks(game: Game, take before: Seen) -> Screen {
 }
 
 fn App.move_on(edit self) {
+  proved require @screen is :swapping(_)
+
   @game.move_on(if @set_aside is some(:choosing(choice)) { choice.so_far() } else { none })
   if @game.ending() is some(ending) {
     @screen = :ending(Finale.new(ending, @house_number))

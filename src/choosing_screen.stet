@@ -11,11 +11,12 @@ import ./stickers_screen
 // `shown` counts the picks that are on the screen. It's the player's turn once they all are.
 pub type Choice {
   pub readonly round: OpenRound,
-  shown: Size = 0,
+  pub readonly shown: Size = 0,
   pub readonly chosen: Lot? = none,
   complaint: Text = "",
   news: Text = "",  // what a swap has changed here since the player went back
 }
+  claim @shown <= @round.picks.size
 
 pub fn Choice.new(take round: OpenRound) -> Choice { Choice { round } }
 
@@ -27,6 +28,10 @@ pub fn Choice.so_far(self) -> OpenRound { OpenRound { ..@round, picks: @round.pi
 // The screen to come back to, given the room as it now stands. A swap may have made a sibling
 // divide or pick again.
 pub fn Choice.resumed(self, take round: OpenRound) -> Choice {
+  claim identical(result.round, round)
+  claim result.shown == if round.division == @round.division { @shown } else { 0 }
+  claim if identical(round, @round) { identical(result, self) }
+
   if round.division != @round.division {
     name = divider(round.division.room).title
     return Choice { round, news: "Since you swapped, {name} has divided this room again." }

@@ -1,4 +1,6 @@
 // One game, from the deal to the last room. Only this module moves objects or holds the tastes.
+part proofs/game
+
 import random
 import ./ending { Ending }
 import ./family { Piles, Sibling, divider, owner_count, picking_order, sibling_count }
@@ -136,7 +138,9 @@ pub fn Game.divide(edit self, division: Division) {
   claim @rounds.last() is some(round)
     and round.division == division
     and is_picked_fairly(round, @tastes, old @piles)
+    and are_made_from(0, round.picks, [], division, @tastes, old @piles)
     and is_handed_out(round, old @piles, @piles)
+    and identical(@piles, piles_after(round, old @piles))
 
   @finish_room(OpenRound { division, picks: [] })
 }
@@ -153,7 +157,9 @@ pub fn Game.take_lot(edit self, lot: Lot) {
     and carries_on(begun, finished.division, finished.picks)
     and finished.lot_of(:you) == lot
     and is_picked_fairly(finished, @tastes, old @piles)
+    and are_made_from(begun.picks.size + 1, finished.picks, [], begun.division, @tastes, old @piles)
     and is_handed_out(finished, old @piles, @piles)
+    and identical(@piles, piles_after(finished, old @piles))
   claim has_taken(lot, old self, self)
 
   :choosing(round) = @phase else panic("it's the player's turn")
@@ -173,11 +179,13 @@ fn Game.finish_room(edit self, begun: OpenRound) {
   claim @rounds.last() is some(round)
     and carries_on(begun, round.division, round.picks)
     and is_picked_fairly(round, @tastes, old @piles)
+    and are_made_from(begun.picks.size, round.picks, [], begun.division, @tastes, old @piles)
     and is_handed_out(round, old @piles, @piles)
+    and identical(@piles, piles_after(round, old @piles))
 
   round = @let_siblings_pick(begun, []).close()
   spec before = @piles
-  hand_out(edit @piles, round)
+  @piles = piles_after(round, @piles)
   prove every at in 0..sibling_count {
     @tastes[at].worth(@piles[at]) >= @tastes[at].worth(before[at])
   } by {
@@ -192,9 +200,11 @@ fn Game.finish_room(edit self, begun: OpenRound) {
 // player saw before going back, which their siblings stand by if they can.
 fn Game.let_siblings_pick(self, begun: OpenRound, shown: [Pick]) -> OpenRound {
   proved require are_fair(begun.picks, begun.division, @tastes, @piles)
+  proved require are_stickers(shown, begun.division)
 
   claim carries_on(begun, result.division, result.picks)
   claim are_fair(result.picks, result.division, @tastes, @piles)
+  claim are_made_from(begun.picks.size, result.picks, shown, result.division, @tastes, @piles)
   claim result.next_to_pick() is none | some(:you)
   claim every turn in begun.picks.size..result.picks.size { result.picks[turn].sibling != :you }
 
@@ -202,25 +212,40 @@ fn Game.let_siblings_pick(self, begun: OpenRound, shown: [Pick]) -> OpenRound {
   while round.next_to_pick() is some(sibling) and sibling != :you {
     invariant carries_on(begun, round.division, round.picks)
     invariant are_fair(round.picks, round.division, @tastes, @piles)
+    invariant are_made_from(begun.picks.size, round.picks, shown, round.division, @tastes, @piles)
     invariant every turn in begun.picks.size..round.picks.size { round.picks[turn].sibling != :you }
 
-    if shown.get(round.picks.size) is some(pick)
-        and @can_stay(pick, round.division, round.taken()) {
-      round.picks.push(pick)
-    } else {
-      round.picks.push(@place_sticker(sibling, round.division, round.taken()))
-    }
+    round.picks.push(@pick_for(sibling, shown.get(round.picks.size), round.division, round.taken()))
   }
 
   round
 }
 
+fn Game.pick_for(self, sibling: Sibling, shown: Pick?, division: Division, taken: [Lot]) -> Pick {
+  proved require if shown is some(pick) { pick.sibling == sibling and has_sticker(pick, division) }
+
+  claim result.sibling == sibling and is_made(result, shown, division, taken, @tastes, @piles)
+  claim adds_most(result, division, taken, @tastes, @piles) and has_sticker(result, division)
+
+  if shown is some(pick) and @can_stay(pick, division, taken) { return pick }
+  @place_sticker(sibling, division, taken)
+}
+
 // Whether the lot is still free, and no other free lot would add more to that sibling's pile.
 fn Game.can_stay(self, pick: Pick, division: Division, taken: [Lot]) -> Bool {
+  claim result == adds_most(pick, division, taken, @tastes, @piles)
+
   (theirs, pile) = (@tastes[Int(pick.sibling)], @pile(pick.sibling))
   best = division.best_lot(taken, theirs, pile)
   not taken.has(pick.lot)
     and theirs.gain(pile, division.contents(pick.lot)) == theirs.gain(pile, division.contents(best))
+}
+
+// Even the order of a pile follows from the round alone, so it can't give a secret away.
+fn piles_after(round: Round, piles: Piles) -> Piles {
+  var after = copy piles
+  hand_out(edit after, round)
+  after
 }
 
 fn hand_out(edit piles: Piles, round: Round) {
@@ -247,6 +272,7 @@ fn hand_out(edit piles: Piles, round: Round) {
 
 fn Game.place_sticker(self, sibling: Sibling, division: Division, taken: [Lot]) -> Pick {
   claim result.sibling == sibling and is_best(result, division, taken, @tastes, @piles)
+  claim adds_most(result, division, taken, @tastes, @piles) and has_sticker(result, division)
 
   theirs = @tastes[Int(sibling)]
   lot = division.best_lot(taken, theirs, @pile(sibling))
@@ -310,7 +336,91 @@ spec fn is_fair(
     and if pick.sibling == :you {
       pick.sticker is none
     } else {
-      is_best(pick, division, taken, tastes, piles)
+      adds_most(pick, division, taken, tastes, piles) and has_sticker(pick, division)
+    }
+}
+
+// The pick is of a free lot, and no other free lot would add more to that sibling's pile.
+spec fn adds_most(
+  pick: Pick,
+  division: Division,
+  taken: [Lot],
+  tastes: Tastes,
+  piles: Piles,
+) -> Bool {
+  theirs = tastes[Int(pick.sibling)]
+  pile = piles[Int(pick.sibling)]
+  chosen = theirs.worth(pile.union(division.contents(pick.lot)))
+  not taken.has(pick.lot) and every lot: Lot {
+    taken.has(lot) or theirs.worth(pile.union(division.contents(lot))) <= chosen
+  }
+}
+
+spec fn has_sticker(pick: Pick, division: Division) -> Bool {
+  pick.sticker is some(object)
+    and object.room() == division.room
+    and division.places[object.slot()] == pick.lot
+}
+
+// The picks are the first of the room's, and each has a sticker in its own lot.
+pub spec fn are_stickers(picks: [Pick], division: Division) -> Bool {
+  picks.size <= 3 and every turn, pick in picks {
+    pick.sibling == picking_order(division.room)[turn] and has_sticker(pick, division)
+  }
+}
+
+// The picks from the turn `first` on are made as below, given those that had been `shown`.
+spec fn are_made_from(
+  first: Int,
+  picks: [Pick],
+  shown: [Pick],
+  division: Division,
+  tastes: Tastes,
+  piles: Piles,
+) -> Bool {
+  (first > 0 or picks.size < 1 or is_made(picks[0], shown.get(0), division, [], tastes, piles))
+    and (first > 1
+      or picks.size < 2
+      or is_made(picks[1], shown.get(1), division, [picks[0].lot], tastes, piles))
+    and (first > 2
+      or picks.size < 3
+      or is_made(picks[2], shown.get(2), division, [picks[0].lot, picks[1].lot], tastes, piles))
+}
+
+// A sibling stands by a pick that the player has seen if it still adds most, and else picks afresh.
+spec fn is_made(
+  pick: Pick,
+  shown: Pick?,
+  division: Division,
+  taken: [Lot],
+  tastes: Tastes,
+  piles: Piles,
+) -> Bool {
+  opaque
+  if shown is some(earlier) and adds_most(earlier, division, taken, tastes, piles) {
+    pick == earlier
+  } else {
+    is_best(pick, division, taken, tastes, piles)
+  }
+}
+
+// In a sibling's room, the picks from the turn `first` on owe nothing to an earlier visit.
+pub spec fn is_fresh_from(first: Int, game: Game) -> Bool {
+  opaque
+  game.phase is :choosing(round)
+    and are_made_from(first, round.picks, [], round.division, game.tastes, game.piles)
+}
+
+// These lots and picks are still there, except where the rules on dividing and picking forbid it.
+pub spec fn has_reopened(division: Division, shown: [Pick], game: Game) -> Bool {
+  opaque
+  at = Int(divider(game.room))
+  game.phase is :choosing(round)
+    and if is_safest(division, game.tastes[at], game.piles[at]) {
+      round.division == division
+        and are_made_from(0, round.picks, shown, division, game.tastes, game.piles)
+    } else {
+      is_fresh_from(0, game)
     }
 }
 
@@ -323,6 +433,7 @@ spec fn is_best(
   tastes: Tastes,
   piles: Piles,
 ) -> Bool {
+  opaque
   theirs = tastes[Int(pick.sibling)]
   pile = piles[Int(pick.sibling)]
   chosen = theirs.worth(pile.union(division.contents(pick.lot)))
@@ -407,6 +518,7 @@ pub fn Game.propose(edit self, offer: Offer) -> Bool {
 // sibling's room, `shown` has its lots and the picks that they saw there.
 pub fn Game.move_on(edit self, shown: OpenRound? = none) {
   require @phase == :divided
+  proved require if shown is some(round) { is_begun_after(@room, round.division, round.picks) }
 
   claim identical(@piles, old @piles)
   claim identical(@rounds, old @rounds) and identical(@answers, old @answers)
@@ -416,11 +528,27 @@ pub fn Game.move_on(edit self, shown: OpenRound? = none) {
     @phase is :dividing | :choosing(_) and Int(@room) == Int(old @room) + 1
   }
 
+  claim if shown is some(round) { has_reopened(round.division, round.picks, self) }
+  claim if @phase is :choosing(opened) {
+    if shown is some(round) and round.division == opened.division {
+      is_fresh_from(round.picks.size, self)
+    } else {
+      is_fresh_from(0, self)
+    }
+  }
+
   if @room.next() is some(next) {
     (@room, @phase) = (next, @opening(next, shown))
   } else {
     @phase = :over
   }
+}
+
+// The lots and picks are from a sibling's room, which comes next after this one.
+pub spec fn is_begun_after(room: Room, division: Division, picks: [Pick]) -> Bool {
+  Int(division.room) == Int(room) + 1
+    and divider(division.room) != :you
+    and are_stickers(picks, division)
 }
 
 // Returns to the swaps after the room before this one.
@@ -438,10 +566,24 @@ pub fn Game.go_back(edit self) {
 // A sibling makes their lots on entering the room, and those who come before the player pick. Lots
 // that the player has seen stay, unless a swap since then has given the divider a safer way.
 fn Game.opening(self, room: Room, shown: OpenRound?) -> Phase {
+  proved require if shown is some(round) {
+    round.division.room == room and are_stickers(round.picks, round.division)
+  }
+
   claim if divider(room) == :you {
     result is :dividing
   } else {
     result is :choosing(round) and waits_for_you(round, room, @tastes, @piles)
+  }
+
+  spec at = Int(divider(room))
+  claim if result is :choosing(round) {
+    if shown is some(left) and is_safest(left.division, @tastes[at], @piles[at]) {
+      round.division == left.division
+        and are_made_from(0, round.picks, left.picks, round.division, @tastes, @piles)
+    } else {
+      are_made_from(0, round.picks, [], round.division, @tastes, @piles)
+    }
   }
 
   sibling = divider(room)

@@ -56,7 +56,8 @@ pub fn Division.favorite(self, lot: Lot, taste: Taste, pile: Pile) -> Object {
   contents = @contents(lot)
   whole = pile.union(contents)
   objects = contents.keys()
-  objects.min_by(object => worth_without(object, whole, taste)) else panic("a lot is never empty")
+  objects.min_by(object => (worth_without(object, whole, taste), Int(object)))
+    else panic("a lot is never empty")
 }
 
 fn worth_without(object: Object, pile: Pile, taste: Taste) -> Int {
@@ -66,9 +67,11 @@ fn worth_without(object: Object, pile: Pile, taste: Taste) -> Int {
 }
 
 // The object is in the lot, and losing any other one from it would leave the pile worth no less.
+// A tie goes to the one that's listed first.
 pub spec fn is_missed_most(chosen: Object, lot: Pile, taste: Taste, pile: Pile) -> Bool {
   whole = pile.union(lot)
   lot.has(chosen) and every other in lot.keys() {
-    worth_without(other, whole, taste) >= worth_without(chosen, whole, taste)
+    (rest, instead) = (worth_without(chosen, whole, taste), worth_without(other, whole, taste))
+    instead > rest or (instead == rest and Int(chosen) <= Int(other))
   }
 }

@@ -37,6 +37,12 @@ pub fn is_still_safest(division: Division, taste: Taste, pile: Pile) -> Bool {
   claim result == is_safest(division, taste, pile)
 
   gains = gains_of(division.room, taste, pile)
+  prove every places: Places {
+    standing(gains, bundles_of(places)).0 == poorest(Division { ..division, places }, taste, pile)
+  } by {
+    poorest_comes_first(Division { ..division, places }, taste, pile, gains)
+  }
+
   best = standing(gains, bundles_of(safest_way(gains)))
   not division.has_empty_lot() and standing(gains, bundles_of(division.places)).0 == best.0
 }

@@ -5,7 +5,7 @@
 // houses that are alike are drawn the same.
 import extra/tui { Key }
 import ./app { App }
-import ./game { Game, differ_only_in_secrets }
+import ./game { Game, OpenRound, differ_only_in_secrets, is_begun_after }
 import ./lots { Division, Lot, Pick }
 import ./seen { Seen }
 import ./swaps { Offer }
@@ -15,6 +15,7 @@ import ./view
 spec fn are_alike(a: App, b: App) -> Bool {
   differ_only_in_secrets(a.game, b.game)
     and identical(a.screen, b.screen)
+    and identical(a.set_aside, b.set_aside)
     and identical(a.overlay, b.overlay)
     and a.has_quit == b.has_quit
 }
@@ -39,6 +40,56 @@ pub fn houses_stay_alike(edit a: App, edit b: App, key: Key) {
     are_alike(a, b)
   }
 
+  // Each of these just presses the key in both houses. As one, they're too much for the prover.
+  match a.screen {
+    :swapping(_) if key is :char('m' | 'M') => press_to_move_on(edit a, edit b, key)
+    :swapping(_) => press_while_swapping(edit a, edit b, key)
+    else => press_elsewhere(edit a, edit b, key)
+  }
+}
+
+fn press_while_swapping(edit a: App, edit b: App, key: Key) {
+  proved require are_alike(a, b) and a.screen is :swapping(_) and key is not :char('m' | 'M')
+
+  claim if a.game.phase != :over and has_same_clues(a.game.seen(), b.game.seen()) {
+    are_alike(a, b)
+  }
+
+  prove identical(a.game.seen(), b.game.seen())
+  a.press(key)
+  b.press(key)
+
+  spec is_hidden = a.game.phase != :over and has_same_clues(a.game.seen(), b.game.seen())
+  prove if is_hidden and key is not :enter { are_alike(a, b) }
+  prove if is_hidden { identical(a.game.answers.last(), b.game.answers.last()) }
+  prove if is_hidden { identical(a.screen, b.screen) }
+  prove if is_hidden { identical(a.game.piles, b.game.piles) }
+}
+
+fn press_to_move_on(edit a: App, edit b: App, key: Key) {
+  proved require are_alike(a, b) and a.screen is :swapping(_) and key is :char('m' | 'M')
+
+  claim if a.game.phase != :over and has_same_clues(a.game.seen(), b.game.seen()) {
+    are_alike(a, b)
+  }
+
+  a.press(key)
+  b.press(key)
+
+  spec is_hidden = a.game.phase != :over and has_same_clues(a.game.seen(), b.game.seen())
+  prove if is_hidden { a.game.room == b.game.room }
+  prove if is_hidden { a.game.phase == b.game.phase }
+  prove if is_hidden { identical(a.set_aside, b.set_aside) }
+  prove if is_hidden { identical(a.screen, b.screen) }
+}
+
+fn press_elsewhere(edit a: App, edit b: App, key: Key) {
+  proved require are_alike(a, b) and a.screen is not :swapping(_)
+
+  claim if a.game.phase != :over and has_same_clues(a.game.seen(), b.game.seen()) {
+    are_alike(a, b)
+  }
+
   prove identical(a.game.seen(), b.game.seen())
   spec was = a.screen
   a.press(key)
@@ -47,15 +98,13 @@ pub fn houses_stay_alike(edit a: App, edit b: App, key: Key) {
   // The proof is quicker and steadier when it takes one kind of screen at a time.
   spec is_hidden = a.game.phase != :over and has_same_clues(a.game.seen(), b.game.seen())
   prove if is_hidden and was is :title | :picking(_) { are_alike(a, b) }
+  prove if is_hidden and key is :char('u' | 'U') { are_alike(a, b) }
+  prove if is_hidden and was is :dividing(_) and key is :enter { identical(a.screen, b.screen) }
+  prove if is_hidden and was is :dividing(_) and key is not :enter { identical(a.screen, b.screen) }
   prove if is_hidden and was is :dividing(_) { are_alike(a, b) }
+  prove if is_hidden and was is :choosing(_) and key is :enter { identical(a.screen, b.screen) }
+  prove if is_hidden and was is :choosing(_) and key is not :enter { identical(a.screen, b.screen) }
   prove if is_hidden and was is :choosing(_) { are_alike(a, b) }
-  prove if is_hidden and was is :swapping(_) {
-    identical(a.game.answers.last(), b.game.answers.last())
-  }
-
-  prove if is_hidden and was is :swapping(_) { identical(a.screen, b.screen) }
-  prove if is_hidden and was is :swapping(_) { identical(a.game.piles, b.game.piles) }
-  prove if is_hidden and was is :swapping(_) { are_alike(a, b) }
   prove if is_hidden and was is :ending(_) { are_alike(a, b) }
 }
 
@@ -82,8 +131,13 @@ pub fn a_round_tells_only_its_stickers(edit a: Game, edit b: Game, division: Div
   b.divide(division)
 }
 
-pub fn a_siblings_room_opens_with_only_lots_and_stickers(edit a: Game, edit b: Game) {
+pub fn a_siblings_room_opens_with_only_lots_and_stickers(
+  edit a: Game,
+  edit b: Game,
+  shown: OpenRound?,
+) {
   proved require differ_only_in_secrets(a, b)
+  proved require if shown is some(round) { is_begun_after(a.room, round.division, round.picks) }
 
   claim if a.phase is :choosing(one)
       and b.phase is :choosing(other)
@@ -92,8 +146,8 @@ pub fn a_siblings_room_opens_with_only_lots_and_stickers(edit a: Game, edit b: G
     identical(one, other)
   }
 
-  a.move_on()
-  b.move_on()
+  a.move_on(shown)
+  b.move_on(shown)
 }
 
 pub fn a_siblings_room_ends_with_only_stickers(edit a: Game, edit b: Game, lot: Lot) {
