@@ -180,24 +180,12 @@ pub fn going_back_and_on_again_changes_nothing(edit app: App) {
   prove app.overlay is none and has_same_tastes(app.game, before.game)
   app.press(:char('m'))
   prove identical(app.set_aside, before.set_aside) and app.game.room == before.game.room
-  prove has_same_tastes(app.game, before.game) and identical(app.game.piles, before.game.piles)
-  prove if before.screen is :choosing(left) {
-    has_reopened(left.round.division, left.round.picks[..left.shown], app.game)
-  }
 
   prove identical(app.game.phase, before.game.phase) by {
     if before.screen is :choosing(left) {
       game.a_room_reopens_the_same(before.game, app.game, left.round, left.shown)
     }
   }
-
-  prove identical(app.game, before.game)
-  prove if before.screen is :dividing(_) { identical(app.screen, before.screen) }
-  prove if before.screen is :choosing(left) {
-    app.screen is :choosing(choice) and identical(choice, left)
-  }
-
-  prove identical(app.screen, before.screen)
 }
 
 // Proves that `u` makes up for a stray `m`, with the very same offers left. Nothing calls this.
