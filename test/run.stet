@@ -1,7 +1,7 @@
 // Types into the built program, PROGRAM, on a terminal of its own, and checks what it draws.
 //
-// It plays one whole game, and then again with NO_COLOR set and Caps Lock on. The screens' details
-// are tested in src/view.tests.
+// It plays one whole game, going back once from each room but the hall, and then plays again with
+// NO_COLOR set and Caps Lock on. The screens' details are tested in src/view.tests.
 import exec
 import net
 import settings
@@ -44,11 +44,18 @@ fn play(no_color: Bool, caps_lock: Bool) -> List<Text> {
   :started(child) = exec.start("{program} 7", options) else panic("it didn't start")
   terminal = Exec.stream(child, :input) else panic("it has no terminal")
   var screen = tui.Pane.new(80, 24, 0), pages = List<Text>()
-  (m, n, q) = if caps_lock { ("M", "N", "Q") } else { ("m", "n", "q") }
+  (m, n, q, u) = if caps_lock { ("M", "N", "Q", "U") } else { ("m", "n", "q", "u") }
   wait_for(terminal, edit screen, "STICKERS")
   terminal.add("\r".bytes)
-  for (opening, keys) in rooms {
+  for room, (opening, keys) in rooms {
     wait_for(terminal, edit screen, opening)
+    if room > 0 {
+      terminal.add(u.bytes)
+      wait_for(terminal, edit screen, "time to haggle")
+      terminal.add(m.bytes)
+      wait_for(terminal, edit screen, "u back")
+    }
+
     terminal.add(keys.bytes)
     wait_for(terminal, edit screen, "2 offers left")
     wait_for(terminal, edit screen, "m move on  n notebook  ? rules  q quit")
