@@ -37,9 +37,15 @@ thing that's alone in a lot is often one that they treasure.
 | Dividing | `1` to `4` put an object in a lot. `↑` `↓` choose an object, and `←` `→` change its lot. `Enter` calls the others in |
 | Picking | `Enter` or `Space` shows the next sticker. At your turn, `1` to `4` or `←` `→` choose a free lot, and `Enter` takes it |
 | Swapping | Arrows move, `Space` marks an object, and `b` `c` `d` choose a sibling. `Enter` makes the offer, and `m` moves on |
+| After moving on | `u` goes back to the swaps that you just left, until you call the others in or take a lot. `m` then returns to the room as you left it |
 | Dividing, swapping or at your turn | `n` opens the notebook, and `←` `→` turn its pages. It has your own tastes, each sibling's picks and answers, and each finished room in full |
 | The ending | `←` `→` turn the pages, and `r` deals the next house |
 | Always | `?` shows the rules, and `q` quits |
+
+Going back gives you just the offers that you had left, and swaps stand. A new swap can change what
+the next room's things are worth to a sibling, by giving or taking half of a pair. If their lots are
+then no longer the safest, or their pick no longer adds most, they divide or pick again, and the
+screen says so.
 
 A capital does what its small letter does, and the game doesn't need color. An initial (Y, B, C or
 D) beside a keepsake or half of a pair says who has it now. Beside a sticker, as in `● D`, it says
@@ -57,11 +63,12 @@ These hold for any values, any division and any offer.
 - An object has no owner until every lot in its room has its taker, and exactly one from then on. At
   the ending every object has one.
 - No move or key changes anyone's values while a game is under way.
-- Each sibling in turn picks the free lot that adds most to their pile, or the lowest in a tie, and
-  gets exactly that lot. The divider gets the one that's left. A sibling's sticker goes on an object
-  in their lot that they would miss at least as much as any other.
+- Each sibling in turn picks a free lot that adds most to their pile, as it stands after all the
+  swaps, and gets exactly that lot. The divider gets the one that's left. A tie goes to the lowest
+  lot, and the sticker goes on the object in it that they would miss most, or the first listed in a
+  tie. Only a sticker that you saw before going back is let off those last two rules.
 - A sibling who divides leaves no lot empty, and no other way to make four lots has a poorest one
-  that would add more to their pile, as it stands on entering the room. Those are the lots that are
+  that would add more to their pile, as it stands after all the swaps. Those are the lots that are
   shared out.
 - At your turn, `Enter` adds exactly the lot that you've chosen to your pile. It's never one that
   somebody had taken, and it gets no sticker. While no lot is chosen, no key takes one.
@@ -70,6 +77,14 @@ These hold for any values, any division and any offer.
   nothing.
 - Each room starts with two offers, and every offer uses one, refused or not. No move changes or
   drops an earlier sticker or answer.
+- `u` leads to the swaps after the room before, from any room but the Hall, until you call the others
+  in or take a lot. On any other screen it changes nothing. Neither `u` nor `m` moves an object or
+  changes the record of offers, and no room ever has more than two.
+- `u` and then `m` leaves the game and the screen exactly as they were. So does `m` and then `u`,
+  except after the Attic.
+- After more swaps, a sibling's lots stay exactly when no other way has a better poorest lot. If they
+  stay, so does each sticker that you've seen, as long as its lot is free at that sibling's turn and
+  adds most.
 - No move makes Bea's, Cal's or Dot's pile worth less to its owner.
 - Before the ending, a page depends on the others' values only through the lots that they make, their
   stickers and their answers. Take two houses that deal you the same taste, and press the same keys
@@ -77,9 +92,9 @@ These hold for any values, any division and any offer.
 - The ending comes exactly when you move on from the last room, and has this game's values and piles.
 - Someone counts as envying a pile exactly when it's worth more to them than their own, and the
   score is your pile less 10 for each such case.
-- Only `Enter` when dividing or at your turn, `Enter` or `m` when swapping, and `r` at the ending
-  change the game. No key changes the game or your unfinished lots, choice or offer while the
-  notebook, the rules or the question before quitting is open.
+- Only `Enter` when dividing or at your turn, `Enter` or `m` when swapping, `u` where it goes back,
+  and `r` at the ending change the game. No key changes the game or your unfinished lots, choice or
+  offer while the notebook, the rules or the question before quitting is open.
 - `?` opens the rules and `q` quits from every screen and from the notebook. During a game `q` asks
   first, and only `y` gives the game up. Ctrl-C is outside this, and quits at once.
 - A capital from `A` to `Z` does exactly what its small letter does, on every screen and in the
@@ -108,6 +123,8 @@ that side has.
   (src/safe_division.tests).
 - Your turn starts with no lot chosen, the keys choose only free lots, and hurrying through the
   stickers chooses none (src/choosing_screen.tests, src/turns.tests).
+- After more swaps, your unfinished lots, cursor and choice are kept, and the screen says who has
+  divided or picked again. The hints show `u back` just where it works (src/going_back.tests).
 - What the screens say agrees with that model: the picking order, the trails, each lot's worth to
   you, the stickers, the swaps and the notebook (src/screens.tests), and the ending's envy, score,
   secrets and values (src/ending_screen.tests).
