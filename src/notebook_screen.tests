@@ -1,4 +1,3 @@
-import arrays
 import ./game { Game }
 import ./house { Room }
 
@@ -9,7 +8,8 @@ test "the longest leftover is named in full" {
   for lot in 0..3 { division.places[objects[lot].slot()] = lot }
 
   var page = Frame.new((80, 24)), row = 0
-  picks = arrays.map([0, 1, 2], lot => Pick { sibling: :you, lot, sticker: none })
+  first = Pick { sibling: :you, lot: 0, sticker: none }
+  picks = [first, Pick { ..first, lot: 1 }, Pick { ..first, lot: 2 }]
   put_leftover(edit page, edit row, Round { division, picks, left_over: 3 })
   expect row == 2 and objects[3..].all(object => page.text().contains(object.title))
 }
