@@ -58,64 +58,82 @@ seems to love, and picking the lot that adds most, scores about 65. Swaps that f
 add about 20 to that.
 
 ## What's proved
-These hold for any values, any division and any offer.
+These hold for any values, any division and any offer. Here "a sibling" means Bea, Cal or Dot.
+
+Objects and values
 - A pile is worth the values of its objects, plus the bonus of each pair that's there in full.
-- An object has no owner until every lot in its room has its taker, and exactly one from then on. At
-  the ending every object has one.
+- An object has no owner until its room is shared out, and exactly one from then on. At the ending
+  every object has one.
 - No move or key changes anyone's values while a game is under way.
-- Each sibling in turn picks a free lot that adds most to their pile, as it stands after all the
-  swaps, and gets exactly that lot. The divider gets the one that's left. A tie goes to the lowest
-  lot, and the sticker goes on the object in it that they would miss most, or the first listed in a
-  tie. Only a sticker that you saw before going back is let off those last two rules.
-- A sibling who divides leaves no lot empty, and no other way to make four lots has a poorest one
-  that would add more to their pile, as it stands after all the swaps. Those are the lots that are
-  shared out.
-- At your turn, `Enter` adds exactly the lot that you've chosen to your pile. It's never one that
-  somebody had taken, and it gets no sticker. While no lot is chosen, no key takes one.
+- No move makes a sibling's pile worth less to them.
+
+Dividing and picking, with each pile as it stands after all the swaps so far
+- A sibling who divides leaves no lot empty, and makes the poorest lot add as much to their own pile
+  as it can. Those are the lots that are shared out.
+- Each sibling in turn picks a free lot that adds most to their pile, and gets exactly that lot. The
+  divider gets the one that's left.
+- Between lots that tie, a sibling picks the lowest number. Their sticker goes on the object in that
+  lot that they would miss most, or the first listed in a tie. A sticker that you saw before going
+  back can be an exception to both.
+- At your turn, `Enter` adds exactly the lot that you've chosen to your pile, and it gets no sticker.
+  While no lot is chosen, no key takes one.
+- Once a room is shared out, no move changes the record of its lots and stickers.
+
+Swapping
 - A sibling accepts a swap exactly when it makes their pile worth more to them. Then the objects
-  that were named change hands, and no others. No swap empties a pile, and a refused one moves
-  nothing.
-- Each room starts with two offers, and every offer uses one, refused or not. No move changes or
-  drops an earlier sticker or answer.
+  that were named change hands, and no others. A refused swap moves nothing.
+- Each room starts with two offers. Every offer that a sibling answers uses one, accepted or refused,
+  and no move changes or drops that answer.
+
+Going back
 - `u` leads to the swaps after the room before, from any room but the Hall, until you call the others
-  in or take a lot. On any other screen it changes nothing. Neither `u` nor `m` moves an object or
-  changes the record of offers, and no room ever has more than two.
-- `u` and then `m` leaves the game and the screen exactly as they were. So does `m` and then `u`,
-  except after the Attic.
-- After more swaps, a sibling's lots stay exactly when no other way has a better poorest lot. If they
-  stay, so does each sticker that you've seen, as long as its lot is free at that sibling's turn and
-  adds most.
-- No move makes Bea's, Cal's or Dot's pile worth less to its owner.
-- Before the ending, a page depends on the others' values only through the lots that they make, their
-  stickers and their answers. Take two houses that deal you the same taste, and press the same keys
-  in both. For as long as those three agree, so does every character and color (src/secrecy.stet).
+  in or take a lot. On any other screen it changes nothing.
+- Neither `u` nor `m` moves an object, or changes the record of offers.
+- Going back with `u` and then straight on with `m` leaves the game and the screen exactly as they
+  were. So does `m` and then `u`, except after the Attic.
+- If you swap in between, a sibling's lots stay unless they could now make the poorest lot add more.
+  If the lots stay, so does each sticker that you've seen, as long as its lot is still free at that
+  sibling's turn, and still adds most.
+
+Secrets and the ending
+- Until the ending, a page gives away nothing of the siblings' values beyond the lots that they make,
+  their stickers and their answers. Take two houses that deal you the same values, and press the same
+  keys in both. For as long as the lots, stickers and answers agree, so does every character and
+  color (src/secrecy.stet).
 - The ending comes exactly when you move on from the last room, and has this game's values and piles.
 - Someone counts as envying a pile exactly when it's worth more to them than their own, and the
   score is your pile less 10 for each such case.
-- Only `Enter` when dividing or at your turn, `Enter` or `m` when swapping, `u` where it goes back,
-  and `r` at the ending change the game. No key changes the game or your unfinished lots, choice or
-  offer while the notebook, the rules or the question before quitting is open.
-- `?` opens the rules and `q` quits from every screen and from the notebook. During a game `q` asks
-  first, and only `y` gives the game up. Ctrl-C is outside this, and quits at once.
-- A capital from `A` to `Z` does exactly what its small letter does, on every screen and in the
-  notebook, the rules and the question before quitting. So all of the above holds for capitals too.
+
+Keys
+- Only these change the game: `Enter` when dividing, swapping or at your turn, `m` when swapping, `u`
+  where it goes back, and `r` at the ending.
+- While the notebook, the rules or the question before quitting is open, no key changes the game or
+  your unfinished lots, choice or offer.
+- From every screen and from the notebook, `?` opens the rules, and `q` quits or, during a game, asks
+  first. No answer but `y` gives the game up. That `y` does quit is only tested.
+- A capital from `A` to `Z` does exactly what its small letter does, everywhere.
 
 ### Where the proofs stop
-- They're about calls that return. That play never panics is only tested, with random keys.
+- They don't rule out a crash. That play never crashes is only tested, with random keys.
 - They take the tables as given: which room an object is in, the pairs, who divides and the
   picking orders.
 - They don't say that a screen shows the right things, or that a key makes the move that you meant.
-- Those about keys begin once a key has reached the app. Passing it there, and closing the program
-  when the app has quit, are only tested.
-- The proof of secrecy ends at the 80 by 24 page. It leaves out the code that passes keys in and
-  puts the page on the terminal, and how long that takes. It counts stickers as known as soon as
-  they're decided, so showing them one at a time is only tested. Your own taste is a fair clue too,
-  since nobody else loves the kind that you do.
+  For instance, it's only tested that your lots are handed in as you sorted them, and your offer as
+  you marked it.
+- They leave out the code that reads the keyboard, puts the page on the terminal and closes the
+  program. So they don't cover Ctrl-C, which quits at once, or a window that's too small.
+- The proof of secrecy counts a sticker as known as soon as it's decided, so showing them one at a
+  time is only tested. It says nothing of how long a key takes. Your own values are a clue too, since
+  nobody else loves the kind that you do.
 
 ### Checked on every call
-A move has to come at the right time, none of your lots may be empty, a lot that you take has to be
-free, a room allows two offers, and an offer has to name something from each side, and only what
-that side has.
+A move that broke one of these rules would stop the program with an error. The screens turn such
+moves down first, but that's only tested.
+- A move comes at the right time.
+- None of your lots is empty.
+- You never take a lot that somebody has already taken.
+- No room has more than two offers, however often you go back.
+- An offer names something from each side, and only what that side has. So no swap empties a pile.
 
 ### Only tested
 - Whole games, stickers included, agree with a plain model (src/model.tests).
@@ -123,6 +141,7 @@ that side has.
   (src/safe_division.tests).
 - Your turn starts with no lot chosen, the keys choose only free lots, and hurrying through the
   stickers chooses none (src/choosing_screen.tests, src/turns.tests).
+- Repeating an offer in the same room is turned down, and doesn't use one up (src/view.tests).
 - After more swaps, your unfinished lots, cursor and choice are kept, and the screen says who has
   divided or picked again. The hints show `u back` just where it works (src/going_back.tests).
 - What the screens say agrees with that model: the picking order, the trails, each lot's worth to
