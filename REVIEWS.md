@@ -34,3 +34,35 @@ by `11223344`, take lot 1 in the Kitchen, and make no offers.
    the family portrait, the playing cards and the pine table for the guest book. Her page records
    your side as `▣♞╥`, so you can't look up which things she refused. Neither README.md nor NOTES.md
    mentions this.
+
+## 2027-01-07, a second review, at 87c7455
+No bug found. The code is the same as above, and the four points there still stand.
+
+### What I tried
+I looked where the first review didn't, on the built program, in a pseudo-terminal and in tmux.
+- Lopsided games in houses 1000 to 1199, each reached by `r` and checked against a separate model.
+  They had lots of five, piles of up to 31, lists that run to a second page, whole piles offered at
+  once, and twelve offers to one sibling. Of 2,255 offers, 214 were exact ties, and all of those were
+  refused. Ties in envy didn't count as envy. The swap lists, the notebook's pages for siblings and
+  rooms, and the owners on the ending's pages all agreed, with no name cut short.
+- Changing the Study twice, by `u`, a swap and `m`, and then the same again. Of 478 such games in
+  houses 0 to 389, the second swap changed the room again in 158, often back to how it began. The
+  lots and stickers agreed with the model each time.
+- Ctrl-Z and `fg`, with a resize or `bg` in between. Ctrl-L. Keypad, function and modified keys as
+  several terminals send them, and arrows that arrive in two parts. Other values of TERM and LANG,
+  windows of 0 by 0 and 1,000 by 1,000, and a pipe for input or output.
+
+### For the owner to decide
+1. **An offer can give away a marked thing that isn't on the screen.** A list of more than 14 things
+   has pages, and nothing names or counts the marks on another page. In house 21, divide your own
+   rooms by `11223344`, take lot 1 in the other three, and make no offers. After the Attic, press `↑`,
+   Space, `↓`, Space, `→` and Space. The screen shows just the pine table marked, for Bea's fiddle.
+   Enter gives her the wash jug as well, for good. The only sign is the forecast, "from 67 to 57",
+   where the marks in view would make it 59.
+2. **"Any key" leaves out keys with Ctrl, and Shift with Tab or an arrow.** NOTES.md says that any key
+   but `q` closes the rules, and the question before quitting says "any other key to stay". Ctrl-A,
+   Shift-Tab and Shift-`↑` leave both open. Nothing is lost, and a plain key still works.
+3. **On a slow link, an arrow can change the sibling and clear their marks.** If its bytes arrive
+   80 ms apart (40 ms is fine), `↓` is read as the capital `B`. In house 7 after the Hall, press `c`,
+   `→` and Space, and then send Esc, a pause and `[B`. Bea's pile replaces Cal's, and the box kite is
+   no longer marked. No offer is used.
