@@ -30,6 +30,7 @@ The owner has settled these:
 11. Going back never gives me an extra offer, and never undoes a swap.
 12. `u` and then `m`, with nothing between, leaves the game and the screen's lots, stickers and
     choice exactly as they were.
+13. Everything in an offer is either marked on the screen or counted there.
 
 ## Other rules
 - The house has the same six rooms of eight objects in every game, and the same twelve pairs, which
@@ -80,6 +81,8 @@ The owner has settled these:
   its sibling picks again, and that's shown at once. Your choice is kept unless that lot is now
   taken. Either way, a line above the room says who did it, until you take a lot.
 - An offer has at least one object from each side, from any room so far. Siblings never make offers.
+- A list of more than 14 things has pages. Beside its page count, on either side, it says in bold
+  red how many things are marked on its other pages, if any are.
 - On the Secrets page and your own page of the notebook, each keepsake and each half of a pair has
   its present owner's initial, which the line below explains. A thing whose room isn't divided yet
   has none.

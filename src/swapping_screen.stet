@@ -161,7 +161,8 @@ fn Bargain.put_list(self, edit page: Frame, seen: Seen, side: Side) {
   objects = @listed(seen, side)
   cursor = @cursors[Int(side)]
   first = cursor / list_height * list_height
-  for i, object in objects[first..].first_items(list_height) {
+  in_view = objects[first..].first_items(list_height)
+  for i, object in in_view {
     is_selected = side == @side and first + i == cursor
     page.put_row(
       left,
@@ -176,8 +177,20 @@ fn Bargain.put_list(self, edit page: Frame, seen: Seen, side: Side) {
   }
 
   if objects.size > list_height {
-    last = min(first + list_height, objects.size)
-    page.put(left + 5, list_row + list_height, "{first + 1} to {last} of {objects.size}", faint)
+    page_count = "{first + 1} to {first + in_view.size} of {objects.size}"
+    marks_elsewhere = @marked(side).count(object => not in_view.has(object))
+    put_footer(edit page, left, page_count, marks_elsewhere)
+  }
+}
+
+// With marks to tell of, the footer can take the list's whole width, so it isn't indented.
+fn put_footer(edit page: Frame, left: Int, page_count: Str, marks_elsewhere: Int) {
+  row = list_row + list_height
+  if marks_elsewhere == 0 {
+    page.put(left + 5, row, page_count, faint)
+  } else {
+    marks = marks_elsewhere.with_noun("mark on another page", "marks on other pages")
+    page.put_row(left, row, [run("{page_count}, ", faint), run(marks, ink.warning)])
   }
 }
 

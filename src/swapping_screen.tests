@@ -10,6 +10,7 @@ test "a list says how many things are marked on its other pages" {
   expect both.text().count("[x]") == 2
   expect both.text().contains("[x] ╥ pine table") and both.text().contains("[x] ♪ fiddle")
   expect words_at(both, 18) == "1 to 14 of 15, 1 mark on another page"
+  expect both.runs()[18].has(run("1 mark on another page", ink.warning))
   expect words_at(both, 21) == "This would take your pile from 67 to 57."
 
   expect words_at(frame_after(edit app, "{left}{up} "), 18)
