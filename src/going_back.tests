@@ -186,3 +186,39 @@ test "only the picks that the player had seen are said to have changed" {
     "Dot gets lost in the encyclopedia, and takes lot 2.",
   ]
 }
+
+test "a sticker moves to what its sibling would now miss most in the same lot" {
+  var app = house_after(19, first_rooms(3))
+  before = frame_after(edit app, "  3")
+  expect words_at(before, 19) == "Bea can't help playing with the chessmen, and takes lot 4."
+  _ = frame_after(edit app, "u")
+  expect offer(edit app, :bea, :box_kite, :chessboard).ends_with("Accepted")
+
+  study = frame_after(edit app, "m")
+  expect lot_numbers(lots_on_offer(app)) == "11123441"
+  expect rows(study, 19, 3) == [
+    "Bea looks for a long time at the projector, and takes lot 4.",
+    "Dot starts humming at the sight of the sheet music, and takes lot 1.",
+    "It's your turn. Enter takes lot 3.",
+  ]
+  expect words_at(study, 2) == "Since you swapped, Bea has moved their sticker."
+  expect frame_after(edit app, "um").runs() == study.runs()
+  expect text_after(edit app, "\r").contains("Your pile is worth 20")
+
+  beas_pile = text_after(edit app, "\r").lines().map(line => line.words().list().join(" "))
+  expect beas_pile.any(line => line.contains("projector") and line.ends_with("● B"))
+  expect beas_pile.any(line => line.contains("chessmen") and not line.ends_with("● B"))
+  expect words_at(frame_after(edit app, "n"), 6, 0, 61) == "Study ▣ projector ♞ chessmen"
+  expect text_after(edit app, right.repeat(6)).contains("▣ projector        ● Bea's sticker")
+}
+
+test "a sticker stays if its sibling would miss another thing just as much" {
+  var app = house_after(6, first_rooms(3))
+  before = frame_after(edit app, "  ")
+  expect words_at(before, 20).starts_with("Dot can't help playing with the chessmen")
+  _ = frame_after(edit app, "u")
+  expect offer(edit app, :dot, :radio, :chessboard).ends_with("Accepted")
+
+  study = frame_after(edit app, "m")
+  expect rows(study, 19, 3) == rows(before, 19, 3) and words_at(study, 2) == ""
+}
