@@ -5,7 +5,7 @@ import random
 import ./ending { Ending }
 import ./family { Piles, Sibling, divider, owner_count, picking_order, sibling_count }
 import ./house { Kind, Object, Pile, Room }
-import ./lots { Division, Lot, Pick, is_missed_most }
+import ./lots { Division, Lot, Pick, is_among_most_missed, is_missed_most }
 import ./safe_division { is_safest, is_still_safest }
 import ./seen { Seen }
 import ./swaps { Offer, is_swapped }
@@ -226,6 +226,7 @@ fn Game.pick_for(self, sibling: Sibling, shown: Pick?, division: Division, taken
 
   claim result.sibling == sibling and is_made(result, shown, division, taken, @tastes, @piles)
   claim adds_most(result, division, taken, @tastes, @piles) and has_sticker(result, division)
+  claim is_true_clue(result, division, @tastes, @piles)
 
   if shown is some(pick) and @can_stay(pick, division, taken) { return pick }
   @place_sticker(sibling, division, taken)
@@ -273,6 +274,7 @@ fn hand_out(edit piles: Piles, round: Round) {
 fn Game.place_sticker(self, sibling: Sibling, division: Division, taken: [Lot]) -> Pick {
   claim result.sibling == sibling and is_best(result, division, taken, @tastes, @piles)
   claim adds_most(result, division, taken, @tastes, @piles) and has_sticker(result, division)
+  claim is_true_clue(result, division, @tastes, @piles)
 
   theirs = @tastes[Int(sibling)]
   lot = division.best_lot(taken, theirs, @pile(sibling))
@@ -336,7 +338,9 @@ spec fn is_fair(
     and if pick.sibling == :you {
       pick.sticker is none
     } else {
-      adds_most(pick, division, taken, tastes, piles) and has_sticker(pick, division)
+      adds_most(pick, division, taken, tastes, piles)
+        and has_sticker(pick, division)
+        and is_true_clue(pick, division, tastes, piles)
     }
 }
 
@@ -360,6 +364,14 @@ spec fn has_sticker(pick: Pick, division: Division) -> Bool {
   pick.sticker is some(object)
     and object.room() == division.room
     and division.places[object.slot()] == pick.lot
+}
+
+// The sticker is on a thing in the sibling's lot, and they'd miss nothing else in that lot more.
+spec fn is_true_clue(pick: Pick, division: Division, tastes: Tastes, piles: Piles) -> Bool {
+  opaque
+  at = Int(pick.sibling)
+  pick.sticker is some(object)
+    and is_among_most_missed(object, division.contents(pick.lot), tastes[at], piles[at])
 }
 
 // The picks are the first of the room's, and each has a sticker in its own lot.

@@ -75,3 +75,11 @@ pub spec fn is_missed_most(chosen: Object, lot: Pile, taste: Taste, pile: Pile) 
     instead > rest or (instead == rest and Int(chosen) <= Int(other))
   }
 }
+
+// As above, but any of the objects that tie will do.
+pub spec fn is_among_most_missed(chosen: Object, lot: Pile, taste: Taste, pile: Pile) -> Bool {
+  whole = pile.union(lot)
+  lot.has(chosen) and every other in lot.keys() {
+    worth_without(other, whole, taste) >= worth_without(chosen, whole, taste)
+  }
+}
