@@ -1,17 +1,15 @@
 # Notes
 
 ## Open questions
-- Should a sibling be held to lots or a pick that a later swap has made worse for them? After `u`, a
-  room is meant to be as you left it. But a swap can give a sibling half of a pair whose other half
-  is in that room, or take it away, and then the old lots can break rule 9, or an old pick rule 3.
-  For now those rules win, in just those cases: the sibling divides or picks again, and the screen
-  says so. If the room should stay regardless, both rules need "as their pile was at the time".
+None.
 
 The owner has settled these:
 - The player is one of the four, and divides three of the rooms. Bea, Cal and Dot divide one each.
   The rules on picking and accepting bind those three, and the player may take any free lot.
 - The score is your pile's worth to you, less 10 for each case of envy, your own included.
 - Ctrl-C quits at once without asking, and nothing is saved.
+- After `u` and a swap, rules 3 and 9 win over a room staying as you left it. A sibling divides or
+  picks again in just those cases, and the screen says so.
 
 ## Rules that must always hold
 1. Every object ends with exactly one owner.
@@ -31,6 +29,8 @@ The owner has settled these:
 12. `u` and then `m`, with nothing between, leaves the game and the screen's lots, stickers and
     choice exactly as they were.
 13. Everything in an offer is either marked on the screen or counted there.
+14. When a sibling's sticker is on the room that we're picking from, it's on a thing in their lot
+    that they'd miss most, however I've gone back and swapped.
 
 ## Other rules
 - The house has the same six rooms of eight objects in every game, and the same twelve pairs, which
@@ -74,12 +74,14 @@ The owner has settled these:
   were left. `m` then returns to the room as you left it: your lots and cursor, or a sibling's lots,
   the stickers shown so far and your choice. Worths to you, and who has what, are up to date.
 - After more swaps, a sibling's lots stay as long as no other way has a poorest lot that would add
-  more to their pile. A sticker that you've seen stays as long as its lot is free at that sibling's
-  turn, and no free lot would add more. That outranks the rules above on ties, and on which object
-  gets the sticker. A pick that you haven't seen is made by those rules, from the pile as it is now.
-- If the lots can't stay, the sibling divides again, and the room starts over. If a sticker can't,
-  its sibling picks again, and that's shown at once. Your choice is kept unless that lot is now
-  taken. Either way, a line above the room says who did it, until you take a lot.
+  more to their pile. A pick that you've seen stays as long as its lot is free at that sibling's
+  turn, and no free lot would add more. Its sticker stays with it as long as they'd miss nothing
+  else in that lot more. That outranks the rules above on ties. A pick that you haven't seen is made
+  by those rules, from the pile as it is now.
+- If the lots can't stay, the sibling divides again, and the room starts over. If a pick can't, its
+  sibling picks again. If just the sticker can't, it moves within its lot, by the usual rule. Both
+  are shown at once, and your choice is kept unless that lot is now taken. A line above the room
+  says who did what, for the latest such change, until you take a lot.
 - An offer has at least one object from each side, from any room so far. Siblings never make offers.
 - A list of more than 14 things has pages. Beside its page count, on either side, it says in bold
   red how many things are marked on its other pages, if any are.

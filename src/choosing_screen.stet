@@ -3,7 +3,7 @@ import extra/tui { Frame, Key }
 import ./family { divider }
 import ./game { OpenRound }
 import ./ink { run }
-import ./lots { Lot }
+import ./lots { Lot, Pick }
 import ./room_picture
 import ./seen { Seen }
 import ./stickers_screen
@@ -26,7 +26,7 @@ pub fn Choice.is_your_turn(self) -> Bool { @shown == @round.picks.size }
 pub fn Choice.so_far(self) -> OpenRound { OpenRound { ..@round, picks: @round.picks[..@shown] } }
 
 // The screen to come back to, given the room as it now stands. A swap may have made a sibling
-// divide or pick again.
+// divide again, pick again or move their sticker.
 pub fn Choice.resumed(self, take round: OpenRound) -> Choice {
   claim identical(result.round, round)
   claim result.shown == if round.division == @round.division { @shown } else { 0 }
@@ -40,14 +40,29 @@ pub fn Choice.resumed(self, take round: OpenRound) -> Choice {
   changed = round.picks[..@shown].filter(pick => not @round.picks.has(pick))
   if changed.is_empty() { return Choice { ..self, round } }
 
-  names = changed.map(pick => pick.sibling.title).join(" and ")
+  repicked = changed.filter(
+    now => not @round.picks.any(was => was.sibling == now.sibling and was.lot == now.lot)
+  )
+  news = news_of(repicked, moved: changed.filter(pick => not repicked.has(pick)))
+  if repicked.is_empty() { return Choice { ..self, round, news } }
+
   is_taken = round.picks.any(pick => pick.lot == @chosen)
-  Choice {
-    round,
-    shown: @shown,
-    chosen: if is_taken { none } else { @chosen },
-    news: "Since you swapped, {names} {if changed.size == 1 { "has" } else { "have" }} picked again.",
-  }
+  Choice { round, shown: @shown, chosen: if is_taken { none } else { @chosen }, news }
+}
+
+fn news_of(repicked: [Pick], moved: [Pick]) -> Text {
+  clauses = [
+    clause(repicked, "has picked again", "have picked again"),
+    clause(moved, "has moved their sticker", "have moved their stickers"),
+  ]
+  "Since you swapped, {clauses.filter(each => not each.is_empty()).join(", and ")}."
+}
+
+// Says what the siblings with these picks have done, or nothing if there are none.
+fn clause(picks: [Pick], singular: Str, plural: Str) -> Text {
+  if picks.is_empty() { return "" }
+  names = picks.map(pick => pick.sibling.title).join(" and ")
+  "{names} {if picks.size == 1 { singular } else { plural }}"
 }
 
 // Returns the lot once the player takes it.

@@ -1,4 +1,6 @@
-import ./lots { Division, Pick }
+import ./family { Sibling }
+import ./house { Object }
+import ./lots { Division }
 
 // Bea has taken lot 3 of the study, and Dot lot 1.
 fn in_the_study() -> Choice {
@@ -57,4 +59,26 @@ test "Space and other keys do nothing at the player's turn" {
 test "Enter takes the lot that was chosen last" {
   var choice = at_your_turn([:char('2'), :char('4'), :char('1')])
   expect choice.press(:enter) == 3
+}
+
+test "the news tells a moved sticker from a new pick, and fits above the room" {
+  (bea, dot, news) = each(
+    (Object.projector, Object.desk, "Bea has moved their sticker"),
+    (:encyclopedia, :footstool, "Dot has moved their sticker"),
+    (:projector, :footstool, "Bea and Dot have moved their stickers"),
+    (:inkwell, :footstool, "Bea has picked again, and Dot has moved their sticker"),
+    (:projector, :inkwell, "Dot has picked again, and Bea has moved their sticker"),
+    (:desk, :encyclopedia, "Bea and Dot have picked again"),
+  )
+  left = at_your_turn([:char('2')])
+  division = left.round.division
+  picks = [(Sibling.bea, bea), (Sibling.dot, dot)].map(((sibling, sticker)) => Pick {
+    sibling,
+    lot: division.places[sticker.slot()],
+    sticker,
+  })
+
+  resumed = left.resumed(OpenRound { division, picks })
+  expect resumed.news == "Since you swapped, {news}." and resumed.news.size <= 78
+  expect resumed.chosen == 1
 }

@@ -228,8 +228,20 @@ fn Game.pick_for(self, sibling: Sibling, shown: Pick?, division: Division, taken
   claim adds_most(result, division, taken, @tastes, @piles) and has_sticker(result, division)
   claim is_true_clue(result, division, @tastes, @piles)
 
-  if shown is some(pick) and @can_stay(pick, division, taken) { return pick }
+  if shown is some(pick) and @can_stay(pick, division, taken) { return @stand_by(pick, division) }
   @place_sticker(sibling, division, taken)
+}
+
+// The sibling keeps their lot, but a swap may have changed what they'd miss most in it.
+fn Game.stand_by(self, pick: Pick, division: Division) -> Pick {
+  proved require has_sticker(pick, division)
+
+  claim stands_by(result, pick, division, @tastes, @piles) and has_sticker(result, division)
+  claim is_true_clue(result, division, @tastes, @piles)
+
+  (theirs, pile) = (@tastes[Int(pick.sibling)], @pile(pick.sibling))
+  sticker = pick.sticker else panic("a sibling's pick has a sticker")
+  Pick { ..pick, sticker: division.restick(sticker, pick.lot, theirs, pile) }
 }
 
 // Whether the lot is still free, and no other free lot would add more to that sibling's pile.
@@ -410,10 +422,28 @@ spec fn is_made(
 ) -> Bool {
   opaque
   if shown is some(earlier) and adds_most(earlier, division, taken, tastes, piles) {
-    pick == earlier
+    stands_by(pick, earlier, division, tastes, piles)
   } else {
     is_best(pick, division, taken, tastes, piles)
   }
+}
+
+// The lot is the same. So is the sticker if it's still a true clue, and else it's placed afresh.
+spec fn stands_by(
+  pick: Pick,
+  earlier: Pick,
+  division: Division,
+  tastes: Tastes,
+  piles: Piles,
+) -> Bool {
+  at = Int(pick.sibling)
+  (pick.sibling, pick.lot) == (earlier.sibling, earlier.lot)
+    and if is_true_clue(earlier, division, tastes, piles) {
+      pick.sticker == earlier.sticker
+    } else {
+      pick.sticker is some(object)
+        and is_missed_most(object, division.contents(pick.lot), tastes[at], piles[at])
+    }
 }
 
 // In a sibling's room, the picks from the turn `first` on owe nothing to an earlier visit.

@@ -225,10 +225,13 @@ test "a sticker that was seen stays while its lot is as good as any, and an unse
   expect stickers_in(after) == [if stickers > 0 { Object.projector } else { :sheet_music }, :desk]
 }
 
-test "a sticker that was seen stays on its object, though another would now be missed more" {
-  bea = taste_for([(:piano, 2), (:diaries, 3)], [(:recital, 8)])
+test "a sticker that was seen moves within its lot only if another thing would be missed more" {
+  // With the piano, the sheet music would be missed by 9, and it's listed before the diaries.
+  (diaries, sticker) = each((u8(3), Object.sheet_music), (8, :sheet_music), (9, :diaries))
+  bea = taste_for([(:piano, 2), (:diaries, diaries)], [(:recital, 8)])
   (before, after) = study_after_giving_the_piano(:bea, bea, stickers: 1)
-  expect stickers_in(before) == [:diaries, :desk] and after == before
+  expect stickers_in(before) == [:diaries, :desk] and stickers_in(after) == [sticker, :desk]
+  expect after.division == before.division and after.taken() == before.taken()
 }
 
 test "a sibling picks again if a swap has made another lot add more, and the next may stay" {

@@ -60,6 +60,21 @@ pub fn Division.favorite(self, lot: Lot, taste: Taste, pile: Pile) -> Object {
     else panic("a lot is never empty")
 }
 
+// Returns the object that has the sticker, unless another in its lot would now be missed more.
+pub fn Division.restick(self, sticker: Object, lot: Lot, taste: Taste, pile: Pile) -> Object {
+  proved require sticker.room() == @room and @places[sticker.slot()] == lot
+
+  claim if is_among_most_missed(sticker, @contents(lot), taste, pile) {
+    result == sticker
+  } else {
+    is_missed_most(result, @contents(lot), taste, pile)
+  }
+
+  (favorite, whole) = (@favorite(lot, taste, pile), pile.union(@contents(lot)))
+  is_outdone = worth_without(favorite, whole, taste) < worth_without(sticker, whole, taste)
+  if is_outdone { favorite } else { sticker }
+}
+
 fn worth_without(object: Object, pile: Pile, taste: Taste) -> Int {
   claim result == taste.worth(pile.difference(Set.of([object])))
 

@@ -53,6 +53,11 @@ fn first_best(numbers: [Int]) -> Int {
   numbers.find_where(each => numbers.all(other => other <= each)) else panic("there are none")
 }
 
+// The same, except that an earlier choice stays if no number is larger.
+fn still_best(numbers: [Int], earlier: Int?) -> Int {
+  if earlier is some(at) and numbers[at] == numbers.max() { at } else { first_best(numbers) }
+}
+
 // Every way to make four lots that are numbered in the order of their first objects, smallest
 // first.
 fn all_ways() -> List<List<Int>> {
@@ -109,7 +114,8 @@ pub fn revisit(owners: Owners, shown: OpenRound, tastes: [Taste]) -> OpenRound {
 }
 
 // Shares out a room, and returns the picks. At their turn, the player takes any free lot. A pick
-// that was `shown` before they went back stays, if it's still as good as any.
+// that was `shown` before they went back stays, if it's still as good as any. Its sticker stays
+// with it, if nothing else in that lot would be missed more.
 pub fn share_out(
   edit owners: Owners,
   division: Division,
@@ -129,21 +135,14 @@ pub fn share_out(
     taste = tastes[Int(sibling)]
     worths =
       left.map(lot => worth_of(given(owners, in_lot(division, lot), sibling), sibling, taste))
-    if shown.get(turn) is some(pick)
-        and left.find(pick.lot) is some(at)
-        and worths[at] == worths.max() {
-      owners = given(owners, in_lot(division, left.remove(at)), sibling)
-      picks.push(pick)
-      continue
-    }
-
-    lot = left.remove(first_best(worths))
+    lot = left.remove(still_best(worths, left.find_where(each => each == shown.get(turn)?.lot)))
     objects = in_lot(division, lot)
     owners = given(owners, objects, sibling)
 
     all = worth_of(owners, sibling, taste)
     losses = objects.map(object => all - worth_of(given(owners, [object], :you), sibling, taste))
-    picks.push(Pick { sibling, lot, sticker: objects[first_best(losses)] })
+    stuck = objects.find_where(each => each == shown.get(turn)?.sticker)
+    picks.push(Pick { sibling, lot, sticker: objects[still_best(losses, stuck)] })
   }
 
   owners = given(owners, in_lot(division, left[0]), dividers[Int(division.room)])

@@ -47,6 +47,7 @@ proof fn a_pick_is_made_the_same(
 ) {
   require was.sibling == now.sibling and is_made(now, shown, division, taken, tastes, piles)
   require adds_most(was, division, taken, tastes, piles)
+  require is_true_clue(was, division, tastes, piles)
   require shown == was or (shown is none and is_best(was, division, taken, tastes, piles))
 
   claim now == was by {
