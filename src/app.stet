@@ -120,6 +120,12 @@ pub fn App.press(edit self, typed: Key) {
     old @overlay is some(:leaving) and typed is :char('y' | 'Y')
   }
 
+  // While an offer is left, the ending comes only by answering y to a question.
+  claim if @screen is :ending(_) and old @screen is not :ending(_) {
+    @game.answers.count(answer => answer.room == :attic) == 2
+      or (old @overlay is not none and typed is :char('y' | 'Y'))
+  }
+
   key = without_capital(typed)
   if edit @overlay is some(overlay) {
     match edit overlay {
