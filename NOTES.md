@@ -31,6 +31,7 @@ The owner has settled these:
 13. Everything in an offer is either marked on the screen or counted there.
 14. When a sibling's sticker is on the room that we're picking from, it's on a thing in their lot
     that they'd miss most, however I've gone back and swapped.
+15. While I have an offer left, the ending comes only if I answer `y`.
 
 ## Other rules
 - The house has the same six rooms of eight objects in every game, and the same twelve pairs, which
@@ -68,8 +69,8 @@ The owner has settled these:
   don't carry over. Repeating an offer in the same room is turned down without using one up.
 - `u` goes back to the swaps that you just left, from when `m` brings you into a room until you call
   the others in or take a lot. Just there, the hints show `u back`. On any other screen it changes
-  nothing, not even a message. The notebook, the rules and the question before quitting treat it as
-  any other letter.
+  nothing, not even a message. The notebook, the rules and the questions treat it as any other
+  letter.
 - The swaps are as you left them: the sibling, the marks, the cursor, the message and the offers that
   were left. `m` then returns to the room as you left it: your lots and cursor, or a sibling's lots,
   the stickers shown so far and your choice. Worths to you, and who has what, are up to date.
@@ -82,6 +83,8 @@ The owner has settled these:
   sibling picks again. If just the sticker can't, it moves within its lot, by the usual rule. Both
   are shown at once, and your choice is kept unless that lot is now taken. A line above the room
   says who did what, for the latest such change, until you take a lot.
+- After the Attic, with an offer left, `m` asks first and says how many you have. `y` brings the
+  ending. Any other key, even `m`, `q` or `?`, only closes the question.
 - An offer has at least one object from each side, from any room so far. Siblings never make offers.
 - A list of more than 14 things has pages. Beside its page count, on either side, it says in bold
   red how many things are marked on its other pages, if any are.
@@ -94,4 +97,5 @@ The owner has settled these:
 - A capital from A to Z does what its small letter does, everywhere. Key hints are in small letters.
 - Any key but `q` closes the rules. Opening them, or asking to quit, closes the notebook.
 - Nothing is saved, so `q` asks first during a game. In a window that's too small the game waits,
-  and takes only `q` and the answer to it.
+  and takes only `q` and the answer to it. So does the question before the ending, which isn't shown
+  there.

@@ -19,8 +19,9 @@ pub type Screen =
   | swapping(Bargain)
   | ending(Finale)
 
-// What covers the screen for a while, and takes its keys.
-pub type Overlay = notebook(Notebook) | rules | leaving
+// What covers the screen for a while, and takes its keys. The last two are the questions before
+// quitting and before the ending.
+pub type Overlay = notebook(Notebook) | rules | leaving | finishing
 
 pub type App {
   pub readonly house_number: u32,
@@ -48,6 +49,8 @@ pub type App {
   claim if @set_aside is some(:choosing(left)) {
     @screen is :swapping(_) and is_begun_after(@game.room, left.round.division, left.round.picks)
   }
+  // The question before the ending is only asked at the last swaps.
+  claim if @overlay is some(:finishing) { @screen is :swapping(_) and @game.room == :attic }
 
 spec fn can_go_back(screen: Screen, game: Game) -> Bool {
   screen is :dividing(_) | :choosing(_) and game.room != :hall
@@ -60,12 +63,15 @@ pub fn App.press(edit self, typed: Key) {
   // No key deals new values until the game is over.
   claim old @game.phase == :over or has_same_tastes(@game, old @game)
 
-  // Only the keys for a move touch the game, and nothing changes behind an overlay.
-  claim if old @overlay is not none {
+  // Only the keys for a move touch the game, and nothing else changes behind an overlay.
+  spec agrees_to_end = old @overlay is some(:finishing) and typed is :char('y' | 'Y')
+  claim if old @overlay is not none and not agrees_to_end {
     identical(@screen, old @screen) and identical(@set_aside, old @set_aside)
   }
 
-  claim identical(@game, old @game) or (old @overlay is none and makes_a_move(old @screen, typed))
+  claim identical(@game, old @game)
+    or (old @overlay is none and makes_a_move(old @screen, typed))
+    or agrees_to_end
 
   // At the player's turn, Enter gives them the lot that they've chosen. Until they have chosen one,
   // no key takes any.
@@ -89,8 +95,8 @@ pub fn App.press(edit self, typed: Key) {
     }
   }
 
-  // Going back and forth undoes no pick or swap, and strikes no offer from the record.
-  claim if typed is :char('u' | 'U' | 'm' | 'M') {
+  // Going back or on undoes no pick or swap, and strikes no offer from the record.
+  claim if typed is :char('u' | 'U' | 'm' | 'M') or agrees_to_end {
     identical(@game.piles, old @game.piles)
       and identical(@game.rounds, old @game.rounds)
       and identical(@game.answers, old @game.answers)
@@ -105,13 +111,13 @@ pub fn App.press(edit self, typed: Key) {
     }
   }
 
-  // The rules and the way out are one key away, wherever the player is. The question before
-  // quitting says for itself what each key does.
-  claim if typed is :char('?') and old @overlay is not some(:rules | :leaving) {
+  // The rules and the way out are one key away, wherever the player is. A question says for
+  // itself what each key does.
+  claim if typed is :char('?') and old @overlay is not some(:rules | :leaving | :finishing) {
     @overlay is some(:rules)
   }
 
-  claim if typed is :char('q' | 'Q') and old @overlay is not some(:leaving) {
+  claim if typed is :char('q' | 'Q') and old @overlay is not some(:leaving | :finishing) {
     if old @screen is :title | :ending(_) { @has_quit } else { @overlay is some(:leaving) }
   }
 
@@ -122,14 +128,34 @@ pub fn App.press(edit self, typed: Key) {
 
   // While an offer is left, the ending comes only by answering y to a question.
   claim if @screen is :ending(_) and old @screen is not :ending(_) {
-    @game.answers.count(answer => answer.room == :attic) == 2
-      or (old @overlay is not none and typed is :char('y' | 'Y'))
+    @game.answers.count(answer => answer.room == :attic) == 2 or agrees_to_end
+  }
+
+  // `m` asks it just where an offer would be lost. Any answer closes it, and only y does more.
+  claim if old @overlay is none and old @screen is :swapping(_) and typed is :char('m' | 'M') {
+    if old @game.room == :attic and old @game.offers_left() > 0 {
+      identical(self, App { ..old self, overlay: :finishing })
+    } else {
+      @overlay is none and @screen is not :swapping(_)
+    }
+  }
+
+  claim if old @overlay is some(:finishing) {
+    if agrees_to_end {
+      @overlay is none and @screen is :ending(_)
+    } else {
+      identical(self, App { ..old self, overlay: none })
+    }
   }
 
   key = without_capital(typed)
   if edit @overlay is some(overlay) {
     match edit overlay {
       :leaving => if key is :char('y') { @has_quit = true } else { @overlay = none }
+      :finishing => {
+        @overlay = none
+        if key is :char('y') { @move_on() }
+      }
       _ if key is :char('q') => @leave()
       :rules => @overlay = none
       _ if key is :char('?') => @overlay = :rules
@@ -146,6 +172,17 @@ pub fn App.press(edit self, typed: Key) {
   } else {
     @press_on_screen(key)
   }
+}
+
+// Closes the rules or a question, and does nothing more.
+pub fn App.dismiss(edit self) {
+  claim if old @overlay is some(:notebook(_)) {
+    identical(self, old self)
+  } else {
+    identical(self, App { ..old self, overlay: none })
+  }
+
+  if @overlay is some(:rules | :leaving | :finishing) { @overlay = none }
 }
 
 // A capital does what its small letter does, so the screens are only ever given small letters.
@@ -220,6 +257,8 @@ fn App.notebook_page(self) -> Sibling? {
 }
 
 fn App.press_on_screen(edit self, key: Key) {
+  proved require @overlay is none
+
   match edit @screen {
     :title => if key is :enter | :char(' ') { @screen = :dividing(Draft.new()) }
     :dividing(draft) => if draft.press(key, @game.room) is some(division) { @divide(division) }
@@ -231,7 +270,7 @@ fn App.press_on_screen(edit self, key: Key) {
         is_accepted = @game.propose(offer)  // allow(slow-guard): the piles are small
         bargain.hear(is_accepted)
       }
-      some(:move_on) => @move_on()
+      some(:move_on) => if @would_lose_offers() { @overlay = :finishing } else { @move_on() }
     }
     :ending(finale) => if key is :char('r') { @play_again() } else { finale.press(key) }
   }
@@ -259,8 +298,11 @@ fn latest_picks(game: Game, take before: Seen) -> Screen {
   :picking(Picking.new(before, round))
 }
 
+// There's no going back from the ending.
+fn App.would_lose_offers(self) -> Bool { @game.room == :attic and @game.offers_left() > 0 }
+
 fn App.move_on(edit self) {
-  proved require @screen is :swapping(_)
+  proved require @screen is :swapping(_) and @overlay is none
 
   @game.move_on(if @set_aside is some(:choosing(choice)) { choice.so_far() } else { none })
   if @game.ending() is some(ending) {

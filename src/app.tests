@@ -5,7 +5,7 @@ import ./helpers { any_division, down, frame_after, left, right, up }
 import ./house { Room }
 import ./taste { Taste }
 
-// A whole game that visits every screen and overlay. Only its last key reaches the ending.
+// A whole game that visits every screen and overlay. Only its last step reaches the ending.
 fn tour(edit rng: Rng) -> List<Text> {
   look_around: List<Text> = ["n", right, right, right, "n", "?", " ", "q", "n"]
   var keys: List<Text> = ["\r"]
@@ -20,6 +20,7 @@ fn tour(edit rng: Rng) -> List<Text> {
       for _ in turn..3 { keys.push(" ") }
     }
 
+    if room == :attic { keys += ["m", "n"] }
     for partner in rng.sample(["b", "c", "d"], 3) {
       keys += [
         partner,
@@ -33,8 +34,8 @@ fn tour(edit rng: Rng) -> List<Text> {
       ]
     }
 
-    keys += look_around + ["m"]
-    if room != :attic { keys += ["u", "m"] }
+    keys += look_around
+    keys += if room == :attic { ["my"] } else { ["m", "u", "m"] }
   }
 
   keys
@@ -104,6 +105,6 @@ test "no screen gives a secret away before the ending" (house_number: u32, seed:
   }
 
   // The numbers do differ, as the ending shows.
-  expect frame_after(edit app, "m{left}").text().lines()[3..]
-    != frame_after(edit twin, "m{left}").text().lines()[3..]
+  expect frame_after(edit app, "my{left}").text().lines()[3..]
+    != frame_after(edit twin, "my{left}").text().lines()[3..]
 }

@@ -515,7 +515,7 @@ spec fn adds_one<T>(before: [T], after: [T]) -> Bool {
   after.size == before.size + 1 and every at, item in before { identical(after[at], item) }
 }
 
-fn Game.offers_left(self) -> Int {
+pub fn Game.offers_left(self) -> Int {
   offers_per_room - @answers.count(answer => answer.room == @room)
 }
 

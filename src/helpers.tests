@@ -65,9 +65,10 @@ pub fn room_keys(room: Room, own_lots: Str = "11223344") -> Text {
   }
 }
 
-// The keys that play this many rooms from the hall on, with no offers.
+// The keys that play this many rooms from the hall on, with no offers. All six lead to the ending.
 pub fn first_rooms(count: Size, own_lots: Str = "11223344") -> Text {
-  Room.all[..count].map(room => "{room_keys(room, own_lots)}m").join("")
+  keys = Room.all[..count].map(room => "{room_keys(room, own_lots)}m").join("")
+  if count == Room.all.size { keys + "y" } else { keys }
 }
 
 // What this house deals to each of the four. Only a finished game will say.

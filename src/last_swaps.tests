@@ -1,4 +1,7 @@
 // The question that comes between the attic's swaps and the ending.
+import extra/term_ui as ui
+import ./app { Overlay }
+import ./view
 import ./helpers { first_rooms, frame_after, house_after, room_keys, text_after, words_at }
 
 fn after_the_attic() -> Text { first_rooms(5) + room_keys(:attic) }
@@ -29,4 +32,18 @@ test "the question counts the offers that are left, and isn't asked once there a
 
   expect text_after(edit app, "{helpers.down} \r").contains("0 offers left")
   expect text_after(edit app, "m").contains("Score 32")
+}
+
+test "in a window that's too small the question waits, and q still asks before quitting" {
+  var app = house_after(7, after_the_attic() + "m"), session = ui.Session.new((60, 20))
+  for (keys, shown, overlay) in [
+    ("ym\r", "Enlarge the window", Overlay.finishing),
+    ("q", "Walk out?", Overlay.leaving),
+  ] {
+    session.send_keys(keys)
+    frame = session.render((edit provider) => with ui.View = edit provider { view.show(edit app) })
+    expect frame.text().contains(shown) and app.overlay == overlay
+  }
+
+  expect text_after(edit app, "n").contains("m move on")
 }

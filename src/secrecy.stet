@@ -48,6 +48,15 @@ pub fn houses_stay_alike(edit a: App, edit b: App, key: Key) {
   }
 }
 
+pub fn houses_stay_alike_when_dismissing(edit a: App, edit b: App) {
+  proved require are_alike(a, b)
+
+  claim are_alike(a, b)
+
+  a.dismiss()
+  b.dismiss()
+}
+
 fn press_while_swapping(edit a: App, edit b: App, key: Key) {
   proved require are_alike(a, b) and a.screen is :swapping(_) and key is not :char('m' | 'M')
 

@@ -98,7 +98,7 @@ test "Dot divides the bedroom, and the game ends with a score of 32" {
     "Dot keeps lot 2.",
   ]
 
-  ending = frame_after(edit app, " m{room_keys(:attic)}m")
+  ending = frame_after(edit app, " m{room_keys(:attic)}my")
   expect words_at(ending, 4) == "You envy Cal Bea envies nobody"
   expect words_at(ending, 11) == "Cal envies nobody Dot envies You"
   expect words_at(ending, 18) == "Score 32 52 for your pile - 10 × 2 for envy"

@@ -22,7 +22,13 @@ fn take_keys(edit app: App, has_space: Bool) {
   ui.intercept_keys(event => {
     // Ctrl-C, Ctrl-L and Ctrl-Z are left to the library.
     :key(key, :plain) = event else return false
-    if has_space or key is :char('q' | 'Q') or app.overlay is some(:leaving) { app.press(key) }
+    if has_space or app.overlay is some(:leaving) {
+      app.press(key)
+    } else if key is :char('q' | 'Q') {
+      app.dismiss()  // A question that can't be seen mustn't take the key as its answer.
+      app.press(key)
+    }
+
     if app.has_quit { ui.quit() }
     true
   })
@@ -59,9 +65,21 @@ fn draw(edit page: Frame, screen: Screen, overlay: Overlay?, seen: Seen) {
     }
     some(:leaving) => {
       draw_screen(edit page, screen, seen)
-      page.put(0, page_rows - 1, " {leaving_question}".pad_end(page_columns), ink.heading)
+      put_question(edit page, leaving_question)
+    }
+    some(:finishing) => {
+      draw_screen(edit page, screen, seen)
+      offers = seen.offers_left.with_noun("offer", "offers")
+      put_question(
+        edit page,
+        "You have {offers} left. Press y for the ending, or any other key to stay.",
+      )
     }
   }
+}
+
+fn put_question(edit page: Frame, question: Str) {
+  page.put(0, page_rows - 1, " {question}".pad_end(page_columns), ink.heading)
 }
 
 fn draw_screen(edit page: Frame, screen: Screen, seen: Seen) {

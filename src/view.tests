@@ -272,7 +272,7 @@ test "a whole game can be played in capitals" {
   expect bargaining("CDBNN") == bargaining("")
   expect bargaining("CDBNNM").contains(house.Room.kitchen.mood)
 
-  to_the_end = "CDBNNM" + house.Room.all[1..].map(room => "{room_keys(room)}M").join("")
+  to_the_end = "CDBNNM" + house.Room.all[1..].map(room => "{room_keys(room)}M").join("") + "Y"
   expect bargaining(to_the_end).contains("Score 32")
   expect bargaining("{to_the_end}R{first_rooms(6)}").contains("House 8")
 }
@@ -305,6 +305,7 @@ test "every capital acts as its small letter, on every screen and in a small win
     "\r{first_rooms(1)}2",
     "\r{first_rooms(3)}",
     whole_game(),
+    "\r{first_rooms(5)}{up_to_swaps}m",
     "\rn",
     "\r?",
     "\rq",
@@ -339,6 +340,7 @@ table Move    | keys: Str {
   cal         | "c"
   dot         | "d"
   move_on     | "m"
+  finish      | "my"
   back        | "u"
   notebook    | "n"
   rules       | "?"
@@ -361,7 +363,8 @@ test "in a window of any size, a game is given up exactly at q and then y" (seed
   sizes = [(80, 24), (120, 40), (79, 24), (80, 23), (20, 5), (1, 1)]
   keys = ["q", "y", "n", "Q", "Y", "N", "?", "1", "\r", " ", "\t", down]
   var app = App.new(7), session = ui.Session.new((80, 24)), rng = random.new(seed)
-  _ = frame_after(edit app, whole_game()[..rng.between(1, whole_game().size - 1)])
+  to_last_swaps = "\r{first_rooms(5)}{up_to_swaps}"
+  _ = frame_after(edit app, to_last_swaps[..rng.between(1, to_last_swaps.size)])
 
   var is_asking = false
   for _ in 0..60 {

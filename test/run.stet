@@ -44,7 +44,7 @@ fn play(no_color: Bool, caps_lock: Bool) -> List<Text> {
   :started(child) = exec.start("{program} 7", options) else panic("it didn't start")
   terminal = Exec.stream(child, :input) else panic("it has no terminal")
   var screen = tui.Pane.new(80, 24, 0), pages = List<Text>()
-  (m, n, q, u) = if caps_lock { ("M", "N", "Q", "U") } else { ("m", "n", "q", "u") }
+  (m, n, q, u, y) = if caps_lock { ("M", "N", "Q", "U", "Y") } else { ("m", "n", "q", "u", "y") }
   wait_for(terminal, edit screen, "STICKERS")
   terminal.add("\r".bytes)
   for room, (opening, keys) in rooms {
@@ -66,6 +66,8 @@ fn play(no_color: Bool, caps_lock: Bool) -> List<Text> {
     terminal.add("{n}{m}".bytes)
   }
 
+  wait_for(terminal, edit screen, "Press y for the ending")
+  terminal.add(y.bytes)
   wait_for(terminal, edit screen, "Score 32")
   terminal.add("\t".bytes)
   wait_for(terminal, edit screen, "D Dot.")
