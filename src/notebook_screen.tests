@@ -1,5 +1,11 @@
+import extra/term_ui as ui
 import ./game { Game }
-import ./house { Room }
+import ./helpers {
+  down, first_rooms, frame_after, house_after, left, marking, right, room_keys, text_after, up,
+  words_at,
+}
+import ./house { Object, Room }
+import ./swaps { Offer }
 
 test "the longest leftover is named in full" {
   room = each(Room.kitchen, :study, :bedroom)
@@ -12,4 +18,80 @@ test "the longest leftover is named in full" {
   picks = [first, Pick { ..first, lot: 1 }, Pick { ..first, lot: 2 }]
   put_leftover(edit page, edit row, Round { division, picks, left_over: 3 })
   expect row == 2 and objects[3..].all(object => page.text().contains(object.title))
+}
+
+// The things that a column of these rows names. A single row may give each one's kind too.
+fn things_named(rows: [Text]) -> Pile {
+  var text = rows.join(" ")
+  for kind in Kind.all { text = text.replace(kind.symbol, ",") }
+
+  names = text.split(',').map(name => Text(name.trim())).filter(name => name != "")
+  Set.of(names.map(name => {
+    Object.all.first_where(object => object.title == name) else panic("nothing is called {name}")
+  }))
+}
+
+// Reads back the offers from one sibling's pages, as a player would.
+fn offers_on(pages: [Frame], to: Sibling) -> List<Answer> {
+  var entries = List<(Text, List<Text>, List<Text>)>()
+  for page in pages {
+    headings = page.text().lines().find_where(line => line.contains("You offered"))
+    for row in (headings else panic("the page has no offers")) + 1..23 {
+      start = words_at(page, row, 0, 19)
+      if start.ends_with("Accepted") or start.ends_with("Refused") { entries.push((start, [], [])) }
+      edit entry = entries.last() else continue
+      entry.1.push(words_at(page, row, 19, 31))
+      entry.2.push(words_at(page, row, 50))
+    }
+  }
+
+  entries.map(((start, give, get)) => Answer {
+    room: Room.all.first_where(room => start.starts_with(room.title)) else panic("it has no room"),
+    offer: Offer { to, give: things_named(give), get: things_named(get) },
+    is_accepted: start.ends_with("Accepted"),
+  })
+}
+
+test "an offer of three things names them all" {
+  var app = house_after(7, first_rooms(2) + room_keys(:parlor))
+  give = [Object.portrait, :playing_cards, :pine_table]
+  for object in give {
+    keys = marking(app, :you, object)
+    _ = frame_after(edit app, keys + up.repeat(keys.count(down)))
+  }
+
+  expect text_after(edit app, "{right}{marking(app, :bea, :guest_book)}\r").contains("Refused")
+  expect helpers.rows(frame_after(edit app, "n"), 11, 3)
+    == ["Parlor Refused family portrait, ¶ guest book", "playing cards, pine table", ""]
+}
+
+test "twelve long offers run on to further pages, which come before the next sibling's" {
+  var app = house_after(7, "")
+  for room in Room.all {
+    _ = frame_after(edit app, if room == :hall { room_keys(room) } else { "m" + room_keys(room) })
+    (yours, beas) = (app.game.piles[0].size, app.game.piles[1].size)
+    (all_yours, all_beas) = (" {down}".repeat(yours), " {down}".repeat(beas))
+    _ = frame_after(edit app, "{all_yours}{right}{all_beas}\r{left}{all_yours} \r")
+  }
+
+  answers = app.game.answers
+  expect answers.size == 12 and answers.all(answer => not answer.is_accepted)
+  expect (answers[10].offer.give.size, answers[10].offer.get.size) == (13, 12)
+
+  var pages: List<Frame> = [frame_after(edit app, "n")]
+  while not pages[pages.size - 1].text().contains("divided the Attic") {
+    pages.push(frame_after(edit app, right))
+  }
+
+  beas = pages[..pages.size - 8]
+  expect offers_on(beas, :bea) == answers
+  expect beas[1..].all(page => words_at(page, 2) == "Your offers to Bea, continued")
+  expect pages.map(page => Text(ui.highlighted_text(page).trim()))
+    == beas.map(_ => Text("Bea")) + ["Cal", "Dot"] + Room.all.map(room => Text(room.title))
+
+  for page in reverse pages[..pages.size - 1] {
+    expect frame_after(edit app, left).runs() == page.runs()
+  }
+
+  expect text_after(edit app, "nm").contains("Score 32")
 }
