@@ -1,3 +1,4 @@
+import random
 import extra/term_ui as ui
 import ./game { Game }
 import ./helpers {
@@ -94,4 +95,46 @@ test "twelve long offers run on to further pages, which come before the next sib
   }
 
   expect text_after(edit app, "nm").contains("Score 32")
+}
+
+// Up to twelve offers. Two piles can have 46 things between them, and so can an offer.
+fn any_answers(edit rng: random.Rng) -> List<Answer> {
+  var answers = List<Answer>()
+  (siblings, most) = (rng.between(1, 3), [4, 16, 46][rng.below(3)])
+  for at in 0..rng.between(0, 12) {
+    things = rng.sample(Object.all, rng.between(2, most))
+    yours = rng.between(1, things.size - 1)
+    (give, get) = (Set.of(things[..yours]), Set.of(things[yours..]))
+    offer = Offer { to: family.others[rng.below(siblings)], give, get }
+    answers.push(Answer { room: Room.all[at / 2], offer, is_accepted: rng.chance(0.5) })
+  }
+
+  answers
+}
+
+fn page_of(notebook: Notebook, seen: Seen) -> Frame {
+  var page = Frame.new((80, 24))
+  notebook.draw(edit page, seen)
+  page
+}
+
+// Turns right from where the notebook opens for this sibling, until it's at someone else.
+fn pages_for(sibling: Sibling, seen: Seen) -> List<Frame> {
+  var notebook = Notebook.new(sibling), pages = List<Frame>()
+  while ui.highlighted_text(page_of(notebook, seen)).trim() == sibling.title {
+    pages.push(page_of(notebook, seen))
+    _ = notebook.press(:right, seen)
+  }
+
+  pages
+}
+
+test "every offer can be read back from the notebook, in full and in order" (seed: u32) {
+  set_time_limit(120s)
+  var rng = random.new(seed)
+  seen = Seen { ..Game.deal(7).seen(), answers: any_answers(edit rng) }
+  for sibling in family.others {
+    expect offers_on(pages_for(sibling, seen), sibling)
+      == seen.answers.filter(answer => answer.offer.to == sibling)
+  }
 }
