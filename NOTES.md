@@ -28,7 +28,8 @@ The owner has settled these:
 11. Going back never gives me an extra offer, and never undoes a swap.
 12. `u` and then `m`, with nothing between, leaves the game and the screen's lots, stickers and
     choice exactly as they were.
-13. Everything in an offer is either marked on the screen or counted there.
+13. Everything in an offer is either marked on the screen or counted there, and once it's answered
+    the notebook names it.
 14. When a sibling's sticker is on the room that we're picking from, it's on a thing in their lot
     that they'd miss most, however I've gone back and swapped.
 15. While I have an offer left, the ending comes only if I answer `y`.
@@ -58,7 +59,12 @@ The owner has settled these:
   pile's worth changes on the screen with the last pick. In yours, it changes when the swaps begin.
 - The notebook opens at your turn, at the divider's page, and your choice is kept. It stays shut
   while the stickers go on.
-- After Dot's page, the notebook has one for each finished room: who divided it, each lot's objects
+- A sibling's page of the notebook names every thing on both sides of each offer, oldest offer
+  first. An offer may take several rows. Offers run on to further pages, which are numbered, say
+  whose they are, and come before the next sibling's. The notebook opens at a sibling's first page.
+  An offer that doesn't fit below the others starts a page, and is split only if it overflows that.
+- A row for a pick gives just the kinds of the lot's other things, if their names don't fit.
+- After Dot's pages, the notebook has one for each finished room: who divided it, each lot's objects
   by name, who got the lots in what order, and the stickers. A sibling's row for their own room says
   that they divided it, and names what they were left. A leftover never looks like a pick, and adds
   nothing to a trail.

@@ -3,9 +3,10 @@ import extra/term_ui as ui
 import extra/tui { Color, Frame }
 import ./app { App }
 import ./family { Sibling }
-import ./game { Game }
-import ./house { Object, Pair, Room, object_count, pair_count }
+import ./game { Answer, Game }
+import ./house { Kind, Object, Pair, Pile, Room, object_count, pair_count }
 import ./lots { Division }
+import ./swaps { Offer }
 import ./taste { Interest, Taste }
 import ./view
 
@@ -117,4 +118,36 @@ pub fn lots_on_offer(app: App) -> Division {
 pub fn marking(app: App, owner: Sibling, object: Object) -> Text {
   listed = app.game.piles[Int(owner)].keys().sorted_by(each => (Int(each.kind), Int(each)))
   down.repeat(listed.find(object) else panic("it isn't theirs")) + " "
+}
+
+// The things that a column of these rows names. A single row may give each one's kind too.
+fn things_named(rows: [Text]) -> Pile {
+  var text = rows.join(" ")
+  for kind in Kind.all { text = text.replace(kind.symbol, ",") }
+
+  names = text.split(',').map(name => Text(name.trim())).filter(name => name != "")
+  Set.of(names.map(name => {
+    Object.all.first_where(object => object.title == name) else panic("nothing is called {name}")
+  }))
+}
+
+// Reads back the offers from one sibling's pages, as a player would.
+pub fn offers_on(pages: [Frame], to: Sibling) -> List<Answer> {
+  var entries = List<(Text, List<Text>, List<Text>)>()
+  for page in pages {
+    headings = page.text().lines().find_where(line => line.contains("You offered"))
+    for row in (headings else panic("the page has no offers")) + 1..23 {
+      start = words_at(page, row, 0, 19)
+      if start.ends_with("Accepted") or start.ends_with("Refused") { entries.push((start, [], [])) }
+      edit entry = entries.last() else continue
+      entry.1.push(words_at(page, row, 19, 31))
+      entry.2.push(words_at(page, row, 50))
+    }
+  }
+
+  entries.map(((start, give, get)) => Answer {
+    room: Room.all.first_where(room => start.starts_with(room.title)) else panic("it has no room"),
+    offer: Offer { to, give: things_named(give), get: things_named(get) },
+    is_accepted: start.ends_with("Accepted"),
+  })
 }

@@ -1,7 +1,7 @@
 // The styles and small drawing tools that the screens share.
 import extra/tui { Color, Frame, Run, Style }
 import ./family { Sibling }
-import ./house { Object, Room }
+import ./house { Object, Pile, Room }
 import ./seen { Seen }
 
 // Every screen is laid out for a page of this size.
@@ -39,6 +39,14 @@ pub fn verdict(is_accepted: Bool) -> Run {
 }
 
 pub fn label(object: Object) -> Text { "{object.kind.symbol} {object.title}" }
+
+// Names the objects, with their kinds if those fit too. It's none if even the names don't.
+pub fn names_in_one_row(pile: Pile, width: Size) -> Text? {
+  labels = pile.map(object => label(object)).join(" ")
+  if labels.char_count() <= width { return labels }
+  names = pile.map(object => object.title).join(", ")
+  if names.char_count() <= width { names } else { none }
+}
 
 // The kind of each object that this sibling's sticker has gone on.
 pub fn sticker_trail(seen: Seen, sibling: Sibling) -> Text {

@@ -1,23 +1,28 @@
 // The player's own tastes, what they've seen each sibling choose, and each finished room in full.
 import extra/tui { Frame, Key, Run }
 import ./family { Sibling, divider }
-import ./game { Answer, Round }
+import ./game { Round }
 import ./house { Kind, Pile }
 import ./ink { faint, plain, run }
 import ./lots { Division, Lot, Pick }
+import ./offer_pages
 import ./seen { Seen }
 import ./taste_picture
 
-const answers_row = 11
-
 type Topic = person(Sibling) | room(Round)
 
-// What each page is about, in order.
+// What each tab is about, in order.
 fn topics(seen: Seen) -> List<Topic> {
   Sibling.all.map(sibling => Topic.person(sibling)) + seen.rounds.map(round => Topic.room(round))
 }
 
-pub type Notebook { open_at: Size }
+// Only a sibling's offers can run on to further pages.
+fn page_count(topic: Topic, seen: Seen) -> Size {
+  if topic is :person(sibling) { offer_pages.count(seen, sibling) } else { 1 }
+}
+
+// `open_at` is the topic, and `sheet` is which of its pages is showing.
+pub type Notebook { open_at: Size, sheet: Size = 0 }
 
 pub fn Notebook.new(sibling: Sibling) -> Notebook { Notebook { open_at: Int(sibling) } }
 
@@ -34,7 +39,13 @@ pub fn Notebook.press(edit self, key: Key, seen: Seen) -> Bool {
 }
 
 fn Notebook.turn_page(edit self, seen: Seen, step: Int) {
-  @open_at = (@open_at + step).floor_mod(topics(seen).size)
+  all = topics(seen)
+  if 0 <= @sheet + step < page_count(all[@open_at], seen) {
+    @sheet += step
+  } else {
+    @open_at = (@open_at + step).floor_mod(all.size)
+    @sheet = if step > 0 { 0 } else { page_count(all[@open_at], seen) - 1 }
+  }
 }
 
 pub fn Notebook.draw(self, edit page: Frame, seen: Seen) {
@@ -47,8 +58,8 @@ pub fn Notebook.draw(self, edit page: Frame, seen: Seen) {
       taste_picture.put_legend(edit page, 7, "A thing that's been taken")
     }
     :person(sibling) => {
-      put_picks(edit page, seen, sibling)
-      put_answers(edit page, seen.answers.filter(answer => answer.offer.to == sibling))
+      if @sheet == 0 { put_picks(edit page, seen, sibling) }
+      offer_pages.put(edit page, seen, sibling, @sheet)
     }
     :room(round) => put_room(edit page, round)
   }
@@ -110,18 +121,6 @@ fn put_pick(edit page: Frame, row: Int, round: Round, sibling: Sibling) {
   page.put(61, row, passed.map(lot => "[{symbols(division.contents(lot))}]").join(" "), plain)
 }
 
-fn put_answers(edit page: Frame, answers: [Answer]) {
-  page.put(1, answers_row - 1, "Room     Answer   You offered                    For", faint)
-  if answers.is_empty() { page.put(1, answers_row, "No offers yet.", plain) }
-  for i, answer in answers {
-    row = answers_row + i
-    page.put(1, row, answer.room.title, plain)
-    page.put_row(10, row, [ink.verdict(answer.is_accepted)])
-    page.put(19, row, describe(answer.offer.give, 30), plain)
-    page.put(50, row, describe(answer.offer.get, 30), plain)
-  }
-}
-
 const ordinals: [Str] = ["first", "second", "third"]
 
 // Lists the lots in the order that they went.
@@ -156,10 +155,7 @@ fn put_lot(edit page: Frame, edit row: Int, division: Division, lot: Lot, pick: 
 
 // Names the objects if there's room, and otherwise gives just their kinds.
 fn describe(pile: Pile, width: Size) -> Text {
-  labels = pile.map(object => ink.label(object)).join(" ")
-  if labels.char_count() <= width { return labels }
-  names = pile.map(object => object.title).join(", ")
-  if names.char_count() <= width { names } else { tui.truncate(symbols(pile), width) }
+  ink.names_in_one_row(pile, width) else tui.truncate(symbols(pile), width)
 }
 
 fn symbols(pile: Pile) -> Text { pile.map(object => object.kind.symbol).join("") }

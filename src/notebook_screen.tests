@@ -1,9 +1,9 @@
 import random
 import extra/term_ui as ui
-import ./game { Game }
+import ./game { Answer, Game }
 import ./helpers {
-  down, first_rooms, frame_after, house_after, left, marking, right, room_keys, text_after, up,
-  words_at,
+  down, first_rooms, frame_after, house_after, left, marking, offers_on, right, room_keys,
+  text_after, up, words_at,
 }
 import ./house { Object, Room }
 import ./swaps { Offer }
@@ -19,38 +19,6 @@ test "the longest leftover is named in full" {
   picks = [first, Pick { ..first, lot: 1 }, Pick { ..first, lot: 2 }]
   put_leftover(edit page, edit row, Round { division, picks, left_over: 3 })
   expect row == 2 and objects[3..].all(object => page.text().contains(object.title))
-}
-
-// The things that a column of these rows names. A single row may give each one's kind too.
-fn things_named(rows: [Text]) -> Pile {
-  var text = rows.join(" ")
-  for kind in Kind.all { text = text.replace(kind.symbol, ",") }
-
-  names = text.split(',').map(name => Text(name.trim())).filter(name => name != "")
-  Set.of(names.map(name => {
-    Object.all.first_where(object => object.title == name) else panic("nothing is called {name}")
-  }))
-}
-
-// Reads back the offers from one sibling's pages, as a player would.
-fn offers_on(pages: [Frame], to: Sibling) -> List<Answer> {
-  var entries = List<(Text, List<Text>, List<Text>)>()
-  for page in pages {
-    headings = page.text().lines().find_where(line => line.contains("You offered"))
-    for row in (headings else panic("the page has no offers")) + 1..23 {
-      start = words_at(page, row, 0, 19)
-      if start.ends_with("Accepted") or start.ends_with("Refused") { entries.push((start, [], [])) }
-      edit entry = entries.last() else continue
-      entry.1.push(words_at(page, row, 19, 31))
-      entry.2.push(words_at(page, row, 50))
-    }
-  }
-
-  entries.map(((start, give, get)) => Answer {
-    room: Room.all.first_where(room => start.starts_with(room.title)) else panic("it has no room"),
-    offer: Offer { to, give: things_named(give), get: things_named(get) },
-    is_accepted: start.ends_with("Accepted"),
-  })
 }
 
 test "an offer of three things names them all" {
@@ -137,4 +105,22 @@ test "every offer can be read back from the notebook, in full and in order" (see
     expect offers_on(pages_for(sibling, seen), sibling)
       == seen.answers.filter(answer => answer.offer.to == sibling)
   }
+}
+
+test "an offer is split only if it overflows a page, and a further page says so" {
+  longest = Offer {
+    to: :cal,
+    give: Set.of([:piano]),
+    get: Set.of(Object.all[..17] + Object.all[20..]),
+  }
+
+  answer = Answer { room: :attic, offer: longest, is_accepted: false }
+  seen = Seen { ..Game.deal(7).seen(), answers: [answer, answer] }
+  pages = pages_for(:cal, seen)
+  expect offers_on(pages, :cal) == seen.answers
+  expect pages.map(page => words_at(page, 1))
+    == ["Page 1 of 4", "Page 2 of 4", "Page 3 of 4", "Page 4 of 4"]
+  expect pages[1..].map(page => words_at(page, 4, 0, 19))
+    == ["(the same offer)", "Attic Refused", "(the same offer)"]
+  expect pages.all(page => words_at(page, 23) == "←→ turn the page n close ? rules q quit")
 }

@@ -5,7 +5,7 @@ import extra/tui { Frame }
 import ./app { App }
 import ./family { Sibling }
 import ./game { Answer, OpenRound }
-import ./helpers { color_of, dealt_tastes, down, frame_after, left, right, up, words_at }
+import ./helpers { color_of, dealt_tastes, down, frame_after, left, offers_on, right, up, words_at }
 import ./house { Kind, Object, Pair, Room }
 import ./lots { Division, Pick }
 import ./model { Owners, dividers, given, in_lot, orders, worth_of }
@@ -44,7 +44,7 @@ test "every screen agrees with the model" (house_number: u32, seed: u32) {
       play.offer_a_swap(room, edit rng)
     }
 
-    play.read_notebook("bn")
+    play.read_notebook("bn", opens_at: :bea)
     _ = play.send("m")
   }
 }
@@ -201,7 +201,7 @@ fn Play.choose(edit self, turn: Int, lot: Int) {
   chosen = @send("{lot + 1}")
   expect words_at(chosen, 19 + turn) == "It's your turn. Enter takes lot {lot + 1}."
   expect words_at(chosen, 12, 20 * lot + 1, 11) == "▸ Lot {lot + 1} ◂"
-  @read_notebook("n" + left.repeat(Int(dividers[@divisions.size]) - 1))
+  @read_notebook("n", opens_at: dividers[@divisions.size])
   expect @send("").runs() == chosen.runs()
 }
 
@@ -293,7 +293,7 @@ fn verdict(is_accepted: Bool) -> Str {
 
 fn symbols(objects: [Object]) -> Text { objects.map(each => each.kind.symbol).join("") }
 
-// The notebook uses the fullest of these that fits.
+// A row for a pick uses the fullest of these that fits.
 fn described(objects: [Object], width: Int) -> Text {
   forms = [
     objects.map(each => label(each)).join(" "),
@@ -303,23 +303,20 @@ fn described(objects: [Object], width: Int) -> Text {
   forms.first_where(form => form.char_count() <= width) else panic("the kinds always fit")
 }
 
-fn Play.read_notebook(edit self, keys_to_beas_page: Str) {
-  _ = @send(keys_to_beas_page)
+fn Play.read_notebook(edit self, keys: Str, opens_at: Sibling) {
+  expect @send(keys).text().contains("{opens_at.title}'s sticker on")
+  while not @send("").text().contains("Bea's sticker on") { _ = @send(left) }
+
   for sibling in family.others {
     frame = @send("")
     expect ui.highlighted_text(frame).trim() == sibling.title
     expect words_at(frame, 2, 0, 29) == "Room {sibling.title}'s sticker on"
     @check_rows_of_picks(frame, sibling)
 
-    answers = @answers.filter(each => each.offer.to == sibling)
-    expect frame.text().count("Accepted") + frame.text().count("Refused") == answers.size
-    for row, answer in answers {
-      expect words_at(frame, 11 + row, 0, 19) == "{answer.room.title} {verdict(answer.is_accepted)}"
-      expect words_at(frame, 11 + row, 19, 31) == described(answer.offer.give.keys(), 30)
-      expect words_at(frame, 11 + row, 50) == described(answer.offer.get.keys(), 30)
-    }
+    var pages: List<Frame> = [frame]
+    while ui.highlighted_text(@send(right)).trim() == sibling.title { pages.push(@send("")) }
 
-    _ = @send(right)
+    check_offers(pages, sibling, @answers.filter(each => each.offer.to == sibling))
   }
 
   for at, division in copy @divisions {
@@ -329,6 +326,20 @@ fn Play.read_notebook(edit self, keys_to_beas_page: Str) {
 
   @check_own_page(@send(""))
   _ = @send("n")
+}
+
+fn check_offers(pages: [Frame], sibling: Sibling, answers: [Answer]) {
+  expect offers_on(pages, sibling) == answers
+
+  // An offer takes a single row if its names fit in one.
+  lines = pages.flat_map(page => helpers.rows(page, 0, 23))
+  for answer in answers {
+    sides = [answer.offer.give.keys(), answer.offer.get.keys()]
+    if sides.any(side => described(side, 30) == symbols(side)) { continue }
+
+    things = sides.map(side => described(side, 30)).join(" ")
+    expect lines.has("{answer.room.title} {verdict(answer.is_accepted)} {things}")
+  }
 }
 
 fn Play.check_rows_of_picks(self, frame: Frame, sibling: Sibling) {
