@@ -1,4 +1,8 @@
 // Keys with Ctrl or Shift, which close the rules or a question, and do nothing else.
+import extra/term_ui as ui
+import extra/tui { Key, Mods }
+import ./app { App }
+import ./view
 import ./helpers { first_rooms, frame_after, house_after, room_keys, text_after, words_at }
 
 const ctrl_a = "\x01"
@@ -30,4 +34,67 @@ test "Ctrl-Y only closes the question before the ending" {
   var app = house_after(7, first_rooms(5) + room_keys(:attic))
   swaps = frame_after(edit app, " ")
   expect frame_after(edit app, "m{ctrl_y}").runs() == swaps.runs()
+}
+
+fn every_key() -> List<Key> {
+  others: List<Key> = [
+    :enter,
+    :tab,
+    :backspace,
+    :escape,
+    :up,
+    :down,
+    :left,
+    :right,
+    :home,
+    :end,
+    :page_up,
+    :page_down,
+    :insert,
+    :delete,
+    :function(1),
+  ]
+  others + "abcdefghijklmnopqrstuvwxyzQY1? ".char_list().map(letter => Key.char(letter))
+}
+
+fn after_key(start: App, size: (Int, Int), key: Key, mods: Mods) -> App {
+  var app = copy start, session = ui.Session.new(size)
+  session.send_event(:key(key, mods))
+  _ = session.render((edit provider) => with ui.View = edit provider { view.show(edit app) })
+  app
+}
+
+test "a key with a modifier closes the rules or a question in view, and does nothing more" {
+  set_time_limit(120s)
+  last_swaps = "\r{first_rooms(5)}{room_keys(:attic)} "
+
+  // The keys that lead to a screen, and then those that open something over it.
+  (place, opening) = each(
+    ("", ""),
+    ("", "?"),
+    ("\r12", ""),
+    ("\r12", "?"),
+    ("\r12", "q"),
+    ("\r12n", ""),
+    ("\r11223344\r", ""),
+    ("\r{first_rooms(1)}2", ""),
+    (last_swaps, ""),
+    (last_swaps, "m"),
+    ("\r{first_rooms(6)}", ""),
+    ("\r{first_rooms(6)}", "?"),
+  )
+  var closed = App.new(7)
+  _ = frame_after(edit closed, place)
+  var open = copy closed
+  _ = frame_after(edit open, opening)
+
+  // A window that's too small shows only the question before quitting.
+  (size, is_in_view) = each(((80, 24), true), ((60, 20), opening == "q"))
+  for mods in [Mods.ctrl, :shift, :ctrl_shift, :alt] {
+    for key in every_key() {
+      has_a_job = mods == :ctrl and key is :char('c' | 'l' | 'z')
+      expected = if is_in_view and not has_a_job { closed } else { open }
+      expect after_key(open, size, key, mods) == expected
+    }
+  }
 }
