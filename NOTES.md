@@ -102,6 +102,9 @@ The owner has settled these:
 - Every page fits 80 by 24, with no name cut short or run into another.
 - A capital from A to Z does what its small letter does, everywhere. Key hints are in small letters.
 - Any key but `q` closes the rules. Opening them, or asking to quit, closes the notebook.
+- A key with Ctrl, a shifted Tab or arrow, or any other key that arrives with a modifier, closes the
+  rules or either question, and does nothing more. It never counts as `y` or `q`, and elsewhere it
+  does nothing. Ctrl-C quits, Ctrl-L redraws and Ctrl-Z suspends, and those close nothing.
 - Nothing is saved, so `q` asks first during a game. In a window that's too small the game waits,
   and takes only `q` and the answer to it. So does the question before the ending, which isn't shown
   there.

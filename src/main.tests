@@ -48,7 +48,8 @@ test "Ctrl-C isn't a success" {
 
 test "Ctrl-C quits a game under way at once, with no question" {
   run_as_written()
-  Stdin.after(1s, each("\r12", "\r11223344\r", "\r11223344\r   ", "\rn", "\r?"))
+  last_question = "\r{first_rooms(5)}11223344\r   m"
+  Stdin.after(1s, each("\r12", "\r11223344\r", "\r11223344\r   ", "\rn", "\r?", last_question))
   Stdin.after(2s, "\x03")
   expect main() == 130 and Terminal.mode is :normal
   expect not Stdout.out.contains("Walk out?")

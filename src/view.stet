@@ -20,11 +20,14 @@ pub fn show(edit app: App) {
 // While the game can't be seen, it takes only the keys for quitting.
 fn take_keys(edit app: App, has_space: Bool) {
   ui.intercept_keys(event => {
+    :key(key, mods) = event else return false
+
     // Ctrl-C, Ctrl-L and Ctrl-Z are left to the library.
-    :key(key, :plain) = event else return false
+    if mods == :ctrl and key is :char('c' | 'l' | 'z') { return false }
+
     if has_space or app.overlay is some(:leaving) {
-      app.press(key)
-    } else if key is :char('q' | 'Q') {
+      if mods == :plain { app.press(key) } else { app.dismiss() }
+    } else if mods == :plain and key is :char('q' | 'Q') {
       app.dismiss()  // A question that can't be seen mustn't take the key as its answer.
       app.press(key)
     }

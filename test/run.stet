@@ -67,7 +67,9 @@ fn play(no_color: Bool, caps_lock: Bool) -> List<Text> {
   }
 
   wait_for(terminal, edit screen, "Press y for the ending")
-  terminal.add(y.bytes)
+  terminal.add("\x11".bytes)  // Ctrl-Q, which a terminal could keep for itself
+  wait_for(terminal, edit screen, "m move on")
+  terminal.add("{m}{y}".bytes)
   wait_for(terminal, edit screen, "Score 32")
   terminal.add("\t".bytes)
   wait_for(terminal, edit screen, "D Dot.")
