@@ -38,18 +38,29 @@ thing that's alone in a lot is often one that they treasure.
 | Picking | `Enter` or `Space` shows the next sticker. At your turn, `1` to `4` or `←` `→` choose a free lot, and `Enter` takes it |
 | Swapping | Arrows move, `Space` marks an object, and `b` `c` `d` choose a sibling. `Enter` makes the offer, and `m` moves on |
 | After moving on | `u` goes back to the swaps that you just left, until you call the others in or take a lot. `m` then returns to the room as you left it |
-| Dividing, swapping or at your turn | `n` opens the notebook, and `←` `→` turn its pages. It has your own tastes, each sibling's picks and answers, and each finished room in full |
+| After the Attic | With an offer left, `m` asks first. `y` brings the ending, and any other key stays |
+| Dividing, swapping or at your turn | `n` opens the notebook, and `←` `→` turn its pages. It has your own tastes, each sibling's picks, every offer that they've answered, and each finished room in full |
 | The ending | `←` `→` turn the pages, and `r` deals the next house |
-| Always | `?` shows the rules, and `q` quits |
+| Except at a question | `?` shows the rules, and `q` quits |
 
 Going back gives you just the offers that you had left, and swaps stand. A new swap can change what
 the next room's things are worth to a sibling, by giving or taking half of a pair. If their lots are
-then no longer the safest, or their pick no longer adds most, they divide or pick again, and the
-screen says so.
+then no longer the safest, or their pick no longer adds most, they divide or pick again. If
+they'd now miss another thing in their lot more, their sticker moves to it. The screen says so.
+
+A long pile is listed a page at a time. Beside its page count, it says how many things you've marked
+on its other pages, since those are part of your offer too.
 
 A capital does what its small letter does, and the game doesn't need color. An initial (Y, B, C or
 D) beside a keepsake or half of a pair says who has it now. Beside a sticker, as in `● D`, it says
 who put the sticker on.
+
+A key with Ctrl, or a shifted Tab or arrow, only closes the rules or a question. The exceptions are
+Ctrl-C, which quits at once, Ctrl-L, which redraws, and Ctrl-Z, which suspends.
+
+On a slow link, an arrow whose bytes arrive more than about 50 ms apart can be read as a capital,
+from `A` to `D`. Nothing can tell that from typing. At the swaps it can choose another sibling, which
+clears your marks on their side, but uses no offer.
 
 Your score is what your pile is worth to you, less 10 each time that one of the four, you included,
 envies another's pile. On average, dividing and picking at random scores 24 to 29 with two objects
@@ -73,8 +84,10 @@ Dividing and picking, with each pile as it stands after all the swaps so far
 - Each sibling in turn picks a free lot that adds most to their pile, and gets exactly that lot. The
   divider gets the one that's left.
 - Between lots that tie, a sibling picks the lowest number. Their sticker goes on the object in that
-  lot that they would miss most, or the first listed in a tie. A sticker that you saw before going
-  back can be an exception to both.
+  lot that they would miss most, or the first listed in a tie. A pick that you saw before going
+  back can be an exception to those two rules on ties.
+- However you've gone back and swapped, a sibling's sticker on the room that's being picked from is
+  on a thing in their lot, and they would miss nothing else in that lot more.
 - At your turn, `Enter` adds exactly the lot that you've chosen to your pile, and it gets no sticker.
   While no lot is chosen, no key takes one.
 - Once a room is shared out, no move changes the record of its lots and stickers.
@@ -92,8 +105,9 @@ Going back
 - Going back with `u` and then straight on with `m` leaves the game and the screen exactly as they
   were. So does `m` and then `u`, except after the Attic.
 - If you swap in between, a sibling's lots stay unless they could now make the poorest lot add more.
-  If the lots stay, so does each sticker that you've seen, as long as its lot is still free at that
-  sibling's turn, and still adds most.
+  If the lots stay, so does each pick that you've seen, as long as its lot is still free at that
+  sibling's turn, and still adds most. Its sticker then stays, unless they would miss another thing
+  in that lot more. If so, it moves to the one that they'd miss most, or the first listed in a tie.
 
 Secrets and the ending
 - Until the ending, a page gives away nothing of the siblings' values beyond the lots that they make,
@@ -101,16 +115,20 @@ Secrets and the ending
   keys in both. For as long as the lots, stickers and answers agree, so does every character and
   color (src/secrecy.stet).
 - The ending comes exactly when you move on from the last room, and has this game's values and piles.
+- While you have an offer left, the ending comes only if you answer `y`. `m` asks just then, and only
+  after the Attic. `y` does bring the ending, and any other answer closes the question and changes
+  nothing else.
 - Someone counts as envying a pile exactly when it's worth more to them than their own, and the
   score is your pile less 10 for each such case.
 
 Keys
 - Only these change the game: `Enter` when dividing, swapping or at your turn, `m` when swapping, `u`
-  where it goes back, and `r` at the ending.
+  where it goes back, `y` at the question before the ending, and `r` at the ending.
 - While the notebook, the rules or the question before quitting is open, no key changes the game or
   your unfinished lots, choice or offer.
-- From every screen and from the notebook, `?` opens the rules, and `q` quits or, during a game, asks
-  first. No answer but `y` gives the game up. That `y` does quit is only tested.
+- From every screen and from the notebook, unless a question is open, `?` opens the rules, and `q`
+  quits or, during a game, asks first. No answer but `y` gives the game up. That `y` does quit is
+  only tested.
 - A capital from `A` to `Z` does exactly what its small letter does, everywhere.
 
 ### Where the proofs stop
@@ -121,14 +139,14 @@ Keys
   For instance, it's only tested that your lots are handed in as you sorted them, and your offer as
   you marked it.
 - They leave out the code that reads the keyboard, puts the page on the terminal and closes the
-  program. So they don't cover Ctrl-C, which quits at once, or a window that's too small.
+  program. So they don't cover keys with Ctrl or another modifier, or a window that's too small.
 - The proof of secrecy counts a sticker as known as soon as it's decided, so showing them one at a
   time is only tested. It says nothing of how long a key takes. Your own values are a clue too, since
   nobody else loves the kind that you do.
 
 ### Checked on every call
-A move that broke one of these rules would stop the program with an error. The screens turn such
-moves down first, but that's only tested.
+A move that broke one of these rules would panic. The terminal library then undoes that key, and
+says so in the last row. The screens turn such moves down first, but that's only tested.
 - A move comes at the right time.
 - None of your lots is empty.
 - You never take a lot that somebody has already taken.
@@ -143,7 +161,14 @@ moves down first, but that's only tested.
   stickers chooses none (src/choosing_screen.tests, src/turns.tests).
 - Repeating an offer in the same room is turned down, and doesn't use one up (src/view.tests).
 - After more swaps, your unfinished lots, cursor and choice are kept, and the screen says who has
-  divided or picked again. The hints show `u back` just where it works (src/going_back.tests).
+  divided again, picked again or moved their sticker. The hints show `u back` just where it works
+  (src/going_back.tests, src/choosing_screen.tests).
+- Everything in an offer is marked on the screen or counted there (src/swapping_screen.tests).
+- The notebook names everything in every offer, oldest first, however many pages that takes
+  (src/notebook_screen.tests).
+- The question before the ending says how many offers are left (src/last_swaps.tests).
+- A key with a modifier closes the rules or a question, and does nothing more. Ctrl-C, Ctrl-L and
+  Ctrl-Z close nothing (src/closing_keys.tests).
 - What the screens say agrees with that model: the picking order, the trails, each lot's worth to
   you, the stickers, the swaps and the notebook (src/screens.tests), and the ending's envy, score,
   secrets and values (src/ending_screen.tests).

@@ -48,6 +48,7 @@ pub fn houses_stay_alike(edit a: App, edit b: App, key: Key) {
   }
 }
 
+// And this covers a key with a modifier, which closes the rules or a question.
 pub fn houses_stay_alike_when_dismissing(edit a: App, edit b: App) {
   proved require are_alike(a, b)
 
