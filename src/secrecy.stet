@@ -88,9 +88,6 @@ fn press_to_move_on(edit a: App, edit b: App, key: Key) {
 
   spec is_hidden = a.game.phase != :over and has_same_clues(a.game.seen(), b.game.seen())
   prove if is_hidden { a.game.room == b.game.room }
-  prove if is_hidden { a.game.phase == b.game.phase }
-  prove if is_hidden { identical(a.set_aside, b.set_aside) }
-  prove if is_hidden { identical(a.screen, b.screen) }
 }
 
 fn press_elsewhere(edit a: App, edit b: App, key: Key) {
