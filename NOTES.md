@@ -77,9 +77,9 @@ The owner has settled these:
   the others in or take a lot. Just there, the hints show `u back`. On any other screen it changes
   nothing, not even a message. The notebook, the rules and the questions treat it as any other
   letter.
-- The swaps are as you left them: the sibling, the marks, the cursor, the message and the offers that
-  were left. `m` then returns to the room as you left it: your lots and cursor, or a sibling's lots,
-  the stickers shown so far and your choice. Worths to you, and who has what, are up to date.
+- The swaps are as you left them: the sibling, the marks, the cursor, the message and the offers
+  that were left. `m` then returns to the room as you left it: your lots and cursor, or a sibling's
+  lots, the stickers shown so far and your choice. Worths to you, and who has what, are up to date.
 - After more swaps, a sibling's lots stay as long as no other way has a poorest lot that would add
   more to their pile. A pick that you've seen stays as long as its lot is free at that sibling's
   turn, and no free lot would add more. Its sticker stays with it as long as they'd miss nothing
@@ -106,5 +106,5 @@ The owner has settled these:
   rules or either question, and does nothing more. It never counts as `y` or `q`, and elsewhere it
   does nothing. Ctrl-C quits, Ctrl-L redraws and Ctrl-Z suspends, and those close nothing.
 - Nothing is saved, so `q` asks first during a game. In a window that's too small the game waits,
-  and takes only `q` and the answer to it. So does the question before the ending, which isn't shown
-  there.
+  and takes only `q` and the answer to it. The question before the ending isn't shown or answered
+  there, and `q` replaces it with the one before quitting.

@@ -59,8 +59,8 @@ A key with Ctrl, or a shifted Tab or arrow, only closes the rules or a question.
 Ctrl-C, which quits at once, Ctrl-L, which redraws, and Ctrl-Z, which suspends.
 
 On a slow link, an arrow whose bytes arrive more than about 50 ms apart can be read as a capital,
-from `A` to `D`. Nothing can tell that from typing. At the swaps it can choose another sibling, which
-clears your marks on their side, but uses no offer.
+from `A` to `D`. Nothing can tell that from typing. At the swaps it can choose another sibling,
+which clears your marks on their side, but uses no offer.
 
 Your score is what your pile is worth to you, less 10 each time that one of the four, you included,
 envies another's pile. On average, dividing and picking at random scores 24 to 29 with two objects
@@ -88,19 +88,19 @@ Dividing and picking, with each pile as it stands after all the swaps so far
   back can be an exception to those two rules on ties.
 - However you've gone back and swapped, a sibling's sticker on the room that's being picked from is
   on a thing in their lot, and they would miss nothing else in that lot more.
-- At your turn, `Enter` adds exactly the lot that you've chosen to your pile, and it gets no sticker.
-  While no lot is chosen, no key takes one.
+- At your turn, `Enter` adds exactly the lot that you've chosen to your pile, and it gets no
+  sticker. While no lot is chosen, no key takes one.
 - Once a room is shared out, no move changes the record of its lots and stickers.
 
 Swapping
 - A sibling accepts a swap exactly when it makes their pile worth more to them. Then the objects
   that were named change hands, and no others. A refused swap moves nothing.
-- Each room starts with two offers. Every offer that a sibling answers uses one, accepted or refused,
-  and no move changes or drops that answer.
+- Each room starts with two offers. Every offer that a sibling answers uses one, accepted or
+  refused, and no move changes or drops that answer.
 
 Going back
-- `u` leads to the swaps after the room before, from any room but the Hall, until you call the others
-  in or take a lot. On any other screen it changes nothing.
+- `u` leads to the swaps after the room before, from any room but the Hall, until you call the
+  others in or take a lot. On any other screen it changes nothing.
 - Neither `u` nor `m` moves an object, or changes the record of offers.
 - Going back with `u` and then straight on with `m` leaves the game and the screen exactly as they
   were. So does `m` and then `u`, except after the Attic.
@@ -110,20 +110,21 @@ Going back
   in that lot more. If so, it moves to the one that they'd miss most, or the first listed in a tie.
 
 Secrets and the ending
-- Until the ending, a page gives away nothing of the siblings' values beyond the lots that they make,
-  their stickers and their answers. Take two houses that deal you the same values, and press the same
-  keys in both. For as long as the lots, stickers and answers agree, so does every character and
-  color (src/secrecy.stet).
-- The ending comes exactly when you move on from the last room, and has this game's values and piles.
-- While you have an offer left, the ending comes only if you answer `y`. `m` asks just then, and only
-  after the Attic. `y` does bring the ending, and any other answer closes the question and changes
-  nothing else.
+- Until the ending, a page gives away nothing of the siblings' values beyond the lots that they
+  make, their stickers and their answers. Take two houses that deal you the same values, and press
+  the same keys in both. For as long as the lots, stickers and answers agree, so does every
+  character and color (src/secrecy.stet).
+- The ending comes exactly when you move on from the last room, and has this game's values and
+  piles.
+- While you have an offer left, the ending comes only if you answer `y`. `m` asks just then, and
+  only after the Attic. `y` does bring the ending, and any other answer closes the question and
+  changes nothing else.
 - Someone counts as envying a pile exactly when it's worth more to them than their own, and the
   score is your pile less 10 for each such case.
 
 Keys
-- Only these change the game: `Enter` when dividing, swapping or at your turn, `m` when swapping, `u`
-  where it goes back, `y` at the question before the ending, and `r` at the ending.
+- Only these change the game: `Enter` when dividing, swapping or at your turn, `m` when swapping,
+  `u` where it goes back, `y` at the question before the ending, and `r` at the ending.
 - While the notebook, the rules or the question before quitting is open, no key changes the game or
   your unfinished lots, choice or offer.
 - From every screen and from the notebook, unless a question is open, `?` opens the rules, and `q`
@@ -141,8 +142,8 @@ Keys
 - They leave out the code that reads the keyboard, puts the page on the terminal and closes the
   program. So they don't cover keys with Ctrl or another modifier, or a window that's too small.
 - The proof of secrecy counts a sticker as known as soon as it's decided, so showing them one at a
-  time is only tested. It says nothing of how long a key takes. Your own values are a clue too, since
-  nobody else loves the kind that you do.
+  time is only tested. It says nothing of how long a key takes. Your own values are a clue too,
+  since nobody else loves the kind that you do.
 
 ### Checked on every call
 A move that broke one of these rules would panic. The terminal library then undoes that key, and
@@ -176,8 +177,8 @@ says so in the last row. The screens turn such moves down first, but that's only
 - The initials name the right owners and stickers, and any two pairs fit side by side in full
   (src/screens.tests, src/ending_screen.tests). The built program shows the same characters on those
   pages with NO_COLOR set and Caps Lock on (test/run.stet).
-- In a window that's too small, the game waits, `q` still asks first, and a capital still acts as its
-  small letter (src/view.tests).
+- In a window that's too small, the game waits, `q` still asks first, and a capital still acts as
+  its small letter (src/view.tests).
 - Ctrl-C quits a game without asking (src/main.tests).
 - The deal, including that a sibling can love any kind but yours, and shares your pairs and
   keepsakes no more than by chance. The proof of secrecy says nothing about that.
