@@ -19,6 +19,9 @@ It needs a UTF-8 terminal of at least 80 by 24.
     tmp/main        # a random deal
     tmp/main 7      # house 7, which is always the same deal
 
+You may take any free lot. After each room, the last included, you may make two offers, and a
+refused one counts. Nothing is saved, so `q` asks first during a game.
+
 | Room | Divides | Pick in this order |
 |-|-|-|
 | Hall | You | Bea, Cal, Dot |
