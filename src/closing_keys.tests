@@ -2,8 +2,9 @@
 import extra/term_ui as ui
 import extra/tui { Key, Mods }
 import ./app { App }
-import ./view
-import ./helpers { first_rooms, frame_after, house_after, room_keys, text_after, words_at }
+import ./helpers {
+  first_rooms, frame_after, house_after, render, text_after, to_swaps_after, whole_game, words_at,
+}
 
 const ctrl_a = "\x01"
 const ctrl_l = "\x0c"
@@ -31,7 +32,7 @@ test "Ctrl and shifted keys close the rules and the question before quitting, bu
 }
 
 test "Ctrl-Y only closes the question before the ending" {
-  var app = house_after(7, first_rooms(5) + room_keys(:attic))
+  var app = house_after(7, to_swaps_after(:attic))
   swaps = frame_after(edit app, " ")
   expect frame_after(edit app, "m{ctrl_y}").runs() == swaps.runs()
 }
@@ -60,13 +61,13 @@ fn every_key() -> List<Key> {
 fn after_key(start: App, size: (Int, Int), key: Key, mods: Mods) -> App {
   var app = copy start, session = ui.Session.new(size)
   session.send_event(:key(key, mods))
-  _ = session.render((edit provider) => with ui.View = edit provider { view.show(edit app) })
+  _ = render(edit session, edit app)
   app
 }
 
 test "a key with a modifier closes the rules or a question in view, and does nothing more" {
   set_time_limit(120s)
-  last_swaps = "\r{first_rooms(5)}{room_keys(:attic)} "
+  last_swaps = "\r{to_swaps_after(:attic)} "
 
   // The keys that lead to a screen, and then those that open something over it.
   (place, opening) = each(
@@ -80,8 +81,8 @@ test "a key with a modifier closes the rules or a question in view, and does not
     ("\r{first_rooms(1)}2", ""),
     (last_swaps, ""),
     (last_swaps, "m"),
-    ("\r{first_rooms(6)}", ""),
-    ("\r{first_rooms(6)}", "?"),
+    (whole_game(), ""),
+    (whole_game(), "?"),
   )
   var closed = App.new(7)
   _ = frame_after(edit closed, place)

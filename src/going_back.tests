@@ -1,16 +1,8 @@
 // The owner's cases for going back after moving on, played by their keys.
 import ./app { App }
-import ./family { Sibling }
 import ./helpers {
-  first_rooms, frame_after, house_after, left, lot_numbers, lots_on_offer, marking, right,
-  room_keys, rows, text_after, words_at,
-}
-import ./house { Object }
-
-// Offers one thing for another on a screen with no marks, and returns what's then said.
-fn offer(edit app: App, to: Sibling, give: Object, get: Object) -> Text {
-  keys = "{to.name[..1]}{left}{marking(app, :you, give)}{right}{marking(app, to, get)}\r"
-  words_at(frame_after(edit app, keys), 21)
+  down, first_rooms, frame_after, house_after, lot_numbers, lots_on_offer, offer, right, room_keys,
+  rows, text_after, to_swaps_after, whole_game, words_at,
 }
 
 test "a swap can be made after a look at the kitchen, which stays as it was" {
@@ -18,7 +10,7 @@ test "a swap can be made after a look at the kitchen, which stays as it was" {
   swaps = text_after(edit app, "1u")
   expect app.game.room == :hall
   expect swaps.contains("2 offers left") and swaps.contains("Your pile is worth 3")
-  expect offer(edit app, :dot, :portrait, :coat_stand).ends_with("Accepted")
+  expect offer(edit app, :dot, [:portrait], [:coat_stand]).ends_with("Accepted")
 
   kitchen = text_after(edit app, "m")
   expect lot_numbers(lots_on_offer(app)) == "11231144"
@@ -34,8 +26,8 @@ test "a swap can be made after a look at the kitchen, which stays as it was" {
 }
 
 test "the swaps are as they were left, and earlier offers still count" {
-  var app = house_after(7, room_keys(:hall))
-  expect offer(edit app, :cal, :harbor_print, :box_kite).ends_with("Refused")
+  var app = house_after(7, to_swaps_after(:hall))
+  expect offer(edit app, :cal, [:harbor_print], [:box_kite]).ends_with("Refused")
   before = frame_after(edit app, "")
   expect frame_after(edit app, "mu").runs() == before.runs()
   expect before.text().contains("Cal would give") and before.text().count("[x]") == 2
@@ -43,7 +35,7 @@ test "the swaps are as they were left, and earlier offers still count" {
 
   again = text_after(edit app, "\r")
   expect again.contains("already made that offer") and again.contains("1 offer left")
-  expect text_after(edit app, " {helpers.down} \r").contains("Refused")
+  expect text_after(edit app, " {down} \r").contains("Refused")
   expect app.game.answers[1].offer.get == Set.of([:left_spaniel])
   expect text_after(edit app, "mu").contains("0 offers left")
   expect text_after(edit app, "\r").contains("heard enough offers")
@@ -55,7 +47,7 @@ test "the player's unfinished lots and cursor wait for them, and u goes back onl
   expect app.game.room == :kitchen
   expect swaps.contains("time to haggle") and swaps.contains("Your pile is worth 18")
   expect text_after(edit app, "u") == swaps
-  expect offer(edit app, :dot, :radio, :hall_clock).ends_with("Accepted")
+  expect offer(edit app, :dot, [:radio], [:hall_clock]).ends_with("Accepted")
 
   parlor = frame_after(edit app, "m")
   expect words_at(parlor, 0).ends_with("Your pile is worth 21")
@@ -88,11 +80,11 @@ test "anywhere else u changes nothing, not even a message, and no hint offers it
     "\r12",
     "\r12\r",
     "\r{first_rooms(1)}1\r",
-    "\r{first_rooms(1)}{room_keys(:kitchen)}\r",
+    "\r{to_swaps_after(:kitchen)}\r",
     "\r{first_rooms(2)}11223344\r",
     "\r{first_rooms(2)}u\r",
-    "\r{first_rooms(6)}",
-    "\r{first_rooms(6)}r",
+    whole_game(),
+    "{whole_game()}r",
   ]
   var app = App.new(7)
   before = frame_after(edit app, places[each(0..places.size)])
@@ -140,7 +132,7 @@ test "a sibling who now has a safer way divides again, and the room starts over"
   expect lot_numbers(lots_on_offer(app)) == "12213433"
   expect text_after(edit app, "").contains("▸ Lot 1 ◂")
   _ = frame_after(edit app, "u")
-  expect offer(edit app, :cal, :armchair, :almanac).ends_with("Accepted")
+  expect offer(edit app, :cal, [:armchair], [:almanac]).ends_with("Accepted")
 
   study = frame_after(edit app, "m")
   expect lot_numbers(lots_on_offer(app)) == "12133433"
@@ -157,7 +149,7 @@ test "a sibling who now prefers another lot picks again, and the choice stays if
   before = frame_after(edit app, "  {chosen}3")
   expect words_at(before, 21) == "It's your turn. Bea has already taken lot 3."
   _ = frame_after(edit app, "u")
-  expect offer(edit app, :bea, :armchair, :chessboard).ends_with("Accepted")
+  expect offer(edit app, :bea, [:armchair], [:chessboard]).ends_with("Accepted")
 
   study = frame_after(edit app, "m")
   expect words_at(study, 2) == "Since you swapped, Bea has picked again."
@@ -177,7 +169,7 @@ test "only the picks that the player had seen are said to have changed" {
     (2, "Since you swapped, Bea and Dot have picked again."),
   )
   var app = house_after(36, first_rooms(3) + " ".repeat(stickers) + "u")
-  expect offer(edit app, :bea, :guest_book, :armchair).ends_with("Accepted")
+  expect offer(edit app, :bea, [:guest_book], [:armchair]).ends_with("Accepted")
 
   study = frame_after(edit app, "m")
   expect words_at(study, 2) == news and study.text().count("●") == 2 * stickers
@@ -192,7 +184,7 @@ test "a sticker moves to what its sibling would now miss most in the same lot" {
   before = frame_after(edit app, "  3")
   expect words_at(before, 19) == "Bea can't help playing with the chessmen, and takes lot 4."
   _ = frame_after(edit app, "u")
-  expect offer(edit app, :bea, :box_kite, :chessboard).ends_with("Accepted")
+  expect offer(edit app, :bea, [:box_kite], [:chessboard]).ends_with("Accepted")
 
   study = frame_after(edit app, "m")
   expect lot_numbers(lots_on_offer(app)) == "11123441"
@@ -217,7 +209,7 @@ test "a sticker stays if its sibling would miss another thing just as much" {
   before = frame_after(edit app, "  ")
   expect words_at(before, 20).starts_with("Dot can't help playing with the chessmen")
   _ = frame_after(edit app, "u")
-  expect offer(edit app, :dot, :radio, :chessboard).ends_with("Accepted")
+  expect offer(edit app, :dot, [:radio], [:chessboard]).ends_with("Accepted")
 
   study = frame_after(edit app, "m")
   expect rows(study, 19, 3) == rows(before, 19, 3) and words_at(study, 2) == ""

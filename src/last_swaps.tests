@@ -1,13 +1,9 @@
 // The question that comes between the attic's swaps and the ending.
-import extra/term_ui as ui
 import ./app { Overlay }
-import ./view
-import ./helpers { first_rooms, frame_after, house_after, room_keys, text_after, words_at }
-
-fn after_the_attic() -> Text { first_rooms(5) + room_keys(:attic) }
+import ./helpers { down, frame_after, house_after, right, text_after, to_swaps_after, words_at }
 
 test "m asks before the ending, and any key but y leaves the swaps as they were" {
-  var app = house_after(7, after_the_attic())
+  var app = house_after(7, to_swaps_after(:attic))
   swaps = frame_after(edit app, " ")
   expect swaps.text().contains("[x] ╥ pine table")
 
@@ -24,24 +20,23 @@ test "m asks before the ending, and any key but y leaves the swaps as they were"
 }
 
 test "the question counts the offers that are left, and isn't asked once there are none" {
-  var app = house_after(7, after_the_attic())
-  refused = frame_after(edit app, " {helpers.right} \r")
+  var app = house_after(7, to_swaps_after(:attic))
+  refused = frame_after(edit app, " {right} \r")
   expect words_at(refused, 21).ends_with("Refused")
   expect words_at(frame_after(edit app, "m"), 23).starts_with("You have 1 offer left. Press y")
   expect frame_after(edit app, "n").runs() == refused.runs()
 
-  expect text_after(edit app, "{helpers.down} \r").contains("0 offers left")
+  expect text_after(edit app, "{down} \r").contains("0 offers left")
   expect text_after(edit app, "m").contains("Score 32")
 }
 
 test "in a window that's too small the question waits, and q still asks before quitting" {
-  var app = house_after(7, after_the_attic() + "m"), session = ui.Session.new((60, 20))
+  var app = house_after(7, to_swaps_after(:attic) + "m")
   for (keys, shown, overlay) in [
     ("ym\r", "Enlarge the window", Overlay.finishing),
     ("q", "Walk out?", Overlay.leaving),
   ] {
-    session.send_keys(keys)
-    frame = session.render((edit provider) => with ui.View = edit provider { view.show(edit app) })
+    frame = frame_after(edit app, keys, (60, 20))
     expect frame.text().contains(shown) and app.overlay == overlay
   }
 

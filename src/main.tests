@@ -2,7 +2,7 @@
 import sockets { FakeSignals }
 import system { FakeEnv, FakeLog, FakeStdin, FakeStdout }
 import unix { FakeTerminal }
-import ./helpers { first_rooms }
+import ./helpers { to_swaps_after, whole_game }
 
 with Env = FakeEnv.new(),
   Log = FakeLog.new(),
@@ -22,7 +22,7 @@ test "q quits, and the terminal is put back" {
 test "a house number chooses the deal" {
   run_as_written()
   Env.arguments = ["4294967295"]
-  Stdin.after(1s, "\r" + first_rooms(6))
+  Stdin.after(1s, whole_game())
   Stdin.after(2s, "q")
   expect main() == 0 and Stdout.out.contains("House 4294967295")
 }
@@ -30,7 +30,7 @@ test "a house number chooses the deal" {
 test "without a number, the house is drawn at random" {
   run_as_written()
   Random.below.answer_next(4321)
-  Stdin.after(1s, "\r" + first_rooms(6))
+  Stdin.after(1s, whole_game())
   Stdin.after(2s, "q")
   expect main() == 0 and Stdout.out.contains("House 4321")
 }
@@ -48,8 +48,9 @@ test "Ctrl-C isn't a success" {
 
 test "Ctrl-C quits a game under way at once, with no question" {
   run_as_written()
-  last_question = "\r{first_rooms(5)}11223344\r   m"
-  Stdin.after(1s, each("\r12", "\r11223344\r", "\r11223344\r   ", "\rn", "\r?", last_question))
+  last_question = "\r{to_swaps_after(:attic)}m"
+  swaps = "\r{to_swaps_after(:hall)}"
+  Stdin.after(1s, each("\r12", "\r11223344\r", swaps, "\rn", "\r?", last_question))
   Stdin.after(2s, "\x03")
   expect main() == 130 and Terminal.mode is :normal
   expect not Stdout.out.contains("Walk out?")

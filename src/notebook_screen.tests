@@ -2,8 +2,8 @@ import random
 import extra/term_ui as ui
 import ./game { Answer, Game }
 import ./helpers {
-  down, first_rooms, frame_after, house_after, left, marking, offers_on, right, room_keys,
-  text_after, up, words_at,
+  down, frame_after, house_after, left, offer, offers_on, right, room_keys, rows, text_after,
+  to_swaps_after, words_at,
 }
 import ./house { Object, Room }
 import ./swaps { Offer }
@@ -22,15 +22,10 @@ test "the longest leftover is named in full" {
 }
 
 test "an offer of three things names them all" {
-  var app = house_after(7, first_rooms(2) + room_keys(:parlor))
+  var app = house_after(7, to_swaps_after(:parlor))
   give = [Object.portrait, :playing_cards, :pine_table]
-  for object in give {
-    keys = marking(app, :you, object)
-    _ = frame_after(edit app, keys + up.repeat(keys.count(down)))
-  }
-
-  expect text_after(edit app, "{right}{marking(app, :bea, :guest_book)}\r").contains("Refused")
-  expect helpers.rows(frame_after(edit app, "n"), 11, 3)
+  expect offer(edit app, :bea, give, [:guest_book]).ends_with("Refused")
+  expect rows(frame_after(edit app, "n"), 11, 3)
     == ["Parlor Refused family portrait, ¶ guest book", "playing cards, pine table", ""]
 }
 
@@ -73,8 +68,8 @@ fn any_answers(edit rng: random.Rng) -> List<Answer> {
     things = rng.sample(Object.all, rng.between(2, most))
     yours = rng.between(1, things.size - 1)
     (give, get) = (Set.of(things[..yours]), Set.of(things[yours..]))
-    offer = Offer { to: family.others[rng.below(siblings)], give, get }
-    answers.push(Answer { room: Room.all[at / 2], offer, is_accepted: rng.chance(0.5) })
+    made = Offer { to: family.others[rng.below(siblings)], give, get }
+    answers.push(Answer { room: Room.all[at / 2], offer: made, is_accepted: rng.chance(0.5) })
   }
 
   answers

@@ -2,8 +2,8 @@
 import ./app { App }
 import ./family { Sibling }
 import ./helpers {
-  dealt_tastes, first_rooms, frame_after, house_after, left, lot_numbers, lots_on_offer, marking,
-  right, room_keys, rows, text_after, words_at,
+  dealt_tastes, first_rooms, frame_after, house_after, left, lot_numbers, lots_on_offer, offer,
+  right, room_keys, rows, text_after, to_swaps_after, words_at,
 }
 import ./lots { Division, all_lots }
 
@@ -105,7 +105,7 @@ test "Dot divides the bedroom, and the game ends with a score of 32" {
 }
 
 test "the notebook has the kitchen in full, and doesn't count Bea's leftover as a pick" {
-  var app = house_after(7, first_rooms(5) + room_keys(:attic))
+  var app = house_after(7, to_swaps_after(:attic))
   beas = frame_after(edit app, "n")
   expect words_at(beas, 4) == "Kitchen Divided it, and was left garden almanac"
   expect app.game.seen().stickers(:bea).size == 5
@@ -138,8 +138,7 @@ test "a sibling divides by their pile as it stands after the swaps" {
   _ = frame_after(edit unswapped, "m")
   expect lot_numbers(lots_on_offer(unswapped)) == "11123244"
 
-  offer = "c{marking(app, :you, :chessboard)}{right}{marking(app, :cal, :brass_bell)}\r"
-  expect text_after(edit app, offer).contains("Accepted")
+  expect offer(edit app, :cal, [:chessboard], [:brass_bell]).ends_with("Accepted")
   _ = frame_after(edit app, "m")
   expect lot_numbers(lots_on_offer(app)) == "11213142"
   expect gains(app, lots_on_offer(app), :cal) == [11, 12, 10, 12]

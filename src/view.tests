@@ -1,14 +1,9 @@
 import random
-import ./helpers { color_of, down, first_rooms, frame_after, left, right, room_keys, up, words_at }
-import ./house
-
-// Returns the text on a terminal of this size after these keys are typed.
-fn screen_after(keys: Str, size: (Int, Int) = (80, 24)) -> Text {
-  var app = App.new(7), session = ui.Session.new(size)
-  session.send_keys(keys)
-  frame = session.render((edit provider) => with ui.View = edit provider { show(edit app) })
-  frame.text()
+import ./helpers {
+  color_of, down, first_rooms, frame_after, house_after, left, line_with, offer, right, room_keys,
+  screen_after, to_swaps_after, type_into, up, whole_game, words_at,
 }
+import ./house
 
 test "the first screen has the rules" {
   expect screen_after("").contains("The divider keeps the lot that's left.")
@@ -19,14 +14,6 @@ test "the first screen has the rules" {
 test "a small window asks to be enlarged, and a large one centers the page" {
   expect screen_after("", each((79, 24), (80, 23))).contains("Enlarge the window")
   expect screen_after("", (100, 30)).lines()[4].starts_with(" ".repeat(12) + "STICKERS")
-}
-
-const up_to_swaps = "11223344\r   "
-
-// Returns the words of the first line that has this text, with one space between them.
-fn line_with(screen: Str, text: Str) -> Text {
-  line = screen.lines().first_where(each => each.contains(text)) else panic("no {text} in {screen}")
-  line.words().list().join(" ")
 }
 
 test "a digit puts an object in a lot and moves down, and arrows change it" {
@@ -58,8 +45,6 @@ test "the stickers go on one at a time, and the player's pile isn't counted earl
   expect last.contains("Bea gets lost in the guest book, and takes lot 2.")
   expect last.contains("Lot 3: You") and last.contains("You keep lot 3.")
 }
-
-fn whole_game() -> Text { "\r" + first_rooms(6) }
 
 test "the ending shows who envies whom, and the score" {
   screen = screen_after(whole_game())
@@ -104,7 +89,7 @@ test "r starts the next house from nothing" {
 
 // In this house, the player has the portrait and the print after the hall. Cal has the kite, which
 // the player loves, and the spaniel, which Cal loves.
-fn bargaining(keys: Str) -> Text { screen_after("\r{up_to_swaps}{keys}") }
+fn bargaining(keys: Str) -> Text { screen_after("\r{to_swaps_after(:hall)}{keys}") }
 
 test "a swap that suits a sibling is made" {
   marks = "c {down} {right} "
@@ -138,13 +123,14 @@ test "choosing the same sibling again keeps the marks" {
 
 test "a sticker in a pile has the color of the sibling who put it on" {
   var app = App.new(7)
-  expect color_of(frame_after(edit app, "\r{up_to_swaps}c"), 5, "●") == ink.style_of(:cal).color
+  expect color_of(frame_after(edit app, "\r{to_swaps_after(:hall)}c"), 5, "●")
+    == ink.style_of(:cal).color
 }
 
 test "a sticker keeps the initial of the sibling who put it on, whoever holds it" {
-  var app = App.new(7)
-  yours = frame_after(edit app, "\r{up_to_swaps}d {down} {right} \r")
-  expect words_at(yours, 21).ends_with("Accepted")
+  var app = house_after(7, to_swaps_after(:hall))
+  expect offer(edit app, :dot, [:portrait, :harbor_print], [:hall_clock]).ends_with("Accepted")
+  yours = frame_after(edit app, "")
   expect words_at(yours, 4, 6, 34).starts_with("╥ hall clock")
   expect words_at(yours, 4, 6, 34).ends_with("● D")
 
@@ -156,13 +142,17 @@ test "a sticker keeps the initial of the sibling who put it on, whoever holds it
 }
 
 test "a long pile is shown a page at a time" {
-  keys = "\r" + first_rooms(5, "11111234") + "{up_to_swaps}{right}"
+  keys = "\r" + first_rooms(5, "11111234") + room_keys(:attic) + right
   expect screen_after(keys).contains("1 to 14 of 15")
   expect screen_after(keys + up + left).contains("15 to 15 of 15")
 }
 
 test "the whole pile can be swapped for one thing on a sibling's second page" {
-  keys = "\r" + first_rooms(5, "11111234") + up_to_swaps + " {down}".repeat(11) + "{up}{right}{up} "
+  keys = "\r"
+    + first_rooms(5, "11111234")
+    + room_keys(:attic)
+    + " {down}".repeat(11)
+    + "{up}{right}{up} "
   expect line_with(screen_after(keys), "▸").contains("▸[x] ♞ chessmen")
 
   done = screen_after("{keys}{left}\r")
@@ -198,7 +188,7 @@ test "the notebook has the player's own tastes, and closes without losing the lo
 
 test "on the player's own page, only a thing that's been taken has an initial" {
   var app = App.new(7)
-  frame = frame_after(edit app, "\r{first_rooms(2)}{up_to_swaps}n{left}")
+  frame = frame_after(edit app, "\r{to_swaps_after(:parlor)}n{left}")
   things = frame.text().lines()[2..6].join(" ")
   expect things.contains("armchair Y") and things.contains("wedding photo C")
   expect things.words().filter(word => word is "Y" | "B" | "C" | "D").size == 2
@@ -226,8 +216,7 @@ test "the rules can be read from the notebook" {
 
 fn quits(keys: Str, size: (Int, Int) = (80, 24)) -> Bool {
   var app = App.new(7), session = ui.Session.new(size)
-  session.send_keys(keys)
-  _ = session.render((edit provider) => with ui.View = edit provider { show(edit app) })
+  _ = type_into(edit session, edit app, keys)
   session.has_quit()
 }
 
@@ -241,9 +230,7 @@ test "keys do nothing while the window is too small, and the game goes on once i
   var app = App.new(7), session = ui.Session.new((80, 24)), shown = ""
   for (size, keys) in [((80, 24), "\r12"), ((1, 1), "34"), ((79, 40), "\r"), ((80, 24), "")] {
     session.resize(size)
-    session.send_keys(keys)
-    frame = session.render((edit provider) => with ui.View = edit provider { show(edit app) })
-    shown = frame.text()
+    shown = type_into(edit session, edit app, keys).text()
   }
 
   expect shown == screen_after("\r12")
@@ -252,8 +239,7 @@ test "keys do nothing while the window is too small, and the game goes on once i
 test "q asks first when the window has shrunk during a game" {
   var app = App.new(7), session = ui.Session.new((80, 23))
   _ = frame_after(edit app, "\r{first_rooms(1)}")
-  session.send_keys("q")
-  frame = session.render((edit provider) => with ui.View = edit provider { show(edit app) })
+  frame = type_into(edit session, edit app, "q")
   expect not session.has_quit() and frame.text().contains("Walk out?")
 }
 
@@ -277,15 +263,9 @@ test "a whole game can be played in capitals" {
   expect bargaining("{to_the_end}R{first_rooms(6)}").contains("House 8")
 }
 
-// Types the keys into a session that's kept from one call to the next.
-fn type_into(edit session: ui.Session, edit app: App, keys: Str) -> Frame {
-  session.send_keys(keys)
-  session.render((edit provider) => with ui.View = edit provider { show(edit app) })
-}
-
 test "Q asks first, N stays and Y quits, in a small window too" {
   var app = App.new(7), session = ui.Session.new(each((80, 24), (60, 20)))
-  _ = frame_after(edit app, each("\r12", "\r11223344\r", "\r11223344\r   "))
+  _ = frame_after(edit app, each("\r12", "\r11223344\r", "\r{to_swaps_after(:hall)}"))
   before = type_into(edit session, edit app, "").text()
   expect type_into(edit session, edit app, "Q").text().contains("Walk out?")
   expect type_into(edit session, edit app, "N").text() == before
@@ -301,11 +281,11 @@ test "every capital acts as its small letter, on every screen and in a small win
     "",
     "\r12",
     "\r11223344\r",
-    "\r{up_to_swaps}c",
+    "\r{to_swaps_after(:hall)}c",
     "\r{first_rooms(1)}2",
     "\r{first_rooms(3)}",
     whole_game(),
-    "\r{first_rooms(5)}{up_to_swaps}m",
+    "\r{to_swaps_after(:attic)}m",
     "\rn",
     "\r?",
     "\rq",
@@ -352,8 +332,7 @@ test "no keys break a screen, or lose or double an object" (house_number: u32, s
   set_time_limit(120s)
   var app = App.new(house_number), session = ui.Session.new((80, 24)), rng = random.new(seed)
   for _ in 0..700 {
-    session.send_keys(Move.all[rng.below(Move.all.size)].keys)
-    _ = session.render((edit provider) => with ui.View = edit provider { show(edit app) })
+    _ = type_into(edit session, edit app, Move.all[rng.below(Move.all.size)].keys)
     expect app.game.piles.sum(pile => pile.size) == 8 * app.game.rounds.size
     expect (app.screen is :ending(_)) == (app.game.phase == :over)
   }
@@ -363,15 +342,14 @@ test "in a window of any size, a game is given up exactly at q and then y" (seed
   sizes = [(80, 24), (120, 40), (79, 24), (80, 23), (20, 5), (1, 1)]
   keys = ["q", "y", "n", "Q", "Y", "N", "?", "1", "\r", " ", "\t", down]
   var app = App.new(7), session = ui.Session.new((80, 24)), rng = random.new(seed)
-  to_last_swaps = "\r{first_rooms(5)}{up_to_swaps}"
+  to_last_swaps = "\r{to_swaps_after(:attic)}"
   _ = frame_after(edit app, to_last_swaps[..rng.between(1, to_last_swaps.size)])
 
   var is_asking = false
   for _ in 0..60 {
     key = keys[rng.below(keys.size)]
     session.resize(sizes[rng.below(sizes.size)])
-    session.send_keys(key)
-    _ = session.render((edit provider) => with ui.View = edit provider { show(edit app) })
+    _ = type_into(edit session, edit app, key)
     expect session.has_quit() == (is_asking and key is "y" | "Y")
     if session.has_quit() { return }
     is_asking = not is_asking and key is "q" | "Q"
