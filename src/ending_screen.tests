@@ -1,9 +1,55 @@
-// Reads the ending's pages back, for any way that the house could have been shared out.
+// Reads the ending's pages back, first after whole games, and then for any way that the house could
+// have been shared out.
+import ./app { App }
 import ./family { Piles }
-import ./helpers { color_of, dealt_tastes, taste_for, words_at }
+import ./helpers {
+  color_of, dealt_tastes, first_rooms, frame_after, left, line_with, right, screen_after, taste_for,
+  whole_game, words_at,
+}
 import ./house { Kind, Pair }
 import ./model { Owners, worth_of }
 import ./taste { Interest, Taste }
+
+test "the ending shows who envies whom, and the score" {
+  screen = screen_after(whole_game())
+  expect line_with(screen, "You envy") == "You envy Cal Bea envies nobody"
+  expect line_with(screen, "envied").starts_with("Cal 72 ") and screen.count("envied") == 2
+  expect line_with(screen, "Score") == "Score 32 52 for your pile - 10 × 2 for envy"
+}
+
+test "its other pages show the secrets, and every object's values and owner" {
+  secrets = screen_after("{whole_game()}{right}")
+  expect line_with(secrets, "Bea") == "Bea Kinds loves ¶ books likes ♞ games and ∪ china"
+
+  values = screen_after("{whole_game()}{right}{right}") + screen_after("{whole_game()}{left}")
+  expect Object.all.all(object => values.contains(ink.label(object)))
+  expect line_with(values, "guest book").starts_with("¶ guest book 2 8● 1 2")
+}
+
+test "the secrets say who has each thing by an initial, which the line below explains" {
+  var app = App.new(7)
+  frame = frame_after(edit app, "{whole_game()}{right}")
+  expect words_at(frame, 17).starts_with("Dot")
+  expect words_at(frame, 18) == "Keepsakes +6 inkwell Y hall clock D"
+  expect words_at(frame, 19)
+    == "Pairs +8 left spaniel C & right spaniel B pine table Y & pine chairs D"
+  expect words_at(frame, 20) == "teapot C & teacups B piano Y & sheet music D"
+  expect words_at(frame, 22) == "Each thing has its owner's initial: Y You, B Bea, C Cal, D Dot."
+}
+
+test "the longest names among the secrets are there in full" {
+  var app = App.new(4)
+  frame = frame_after(edit app, "{whole_game()}{right}")
+  expect words_at(frame, 12).starts_with("Cal")
+  expect words_at(frame, 14)
+    == "Pairs +8 left spaniel B & right spaniel Y record player Y & jazz records D"
+  expect words_at(frame, 15) == "wedding photo C & photo album C projector Y & holiday slides C"
+}
+
+test "r starts the next house from nothing" {
+  expect screen_after("{whole_game()}r").contains("Your pile is worth 0")
+  expect screen_after("{whole_game()}r{first_rooms(6)}").contains("House 8")
+}
 
 fn page_of(ending: Ending, tab: Tab) -> Frame {
   var page = Frame.new((80, 24))

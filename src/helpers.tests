@@ -114,6 +114,10 @@ pub fn screen_after(keys: Str, size: (Int, Int) = (80, 24)) -> Text {
   frame_after(edit app, keys, size).text()
 }
 
+// The same, from its first swaps on. The player has the portrait and the print there. Cal has the
+// kite, which the player loves, and the spaniel, which Cal loves.
+pub fn bargaining(keys: Str) -> Text { screen_after("\r{to_swaps_after(:hall)}{keys}") }
+
 // The app once the player has gone into this house's hall, and typed the keys.
 pub fn house_after(house_number: u32, keys: Str) -> App {
   var app = App.new(house_number)

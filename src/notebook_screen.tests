@@ -1,12 +1,64 @@
 import random
 import extra/term_ui as ui
+import ./app { App }
 import ./game { Answer, Game }
 import ./helpers {
-  down, frame_after, house_after, left, offer, offers_on, right, room_keys, rows, text_after,
-  to_swaps_after, words_at,
+  bargaining, down, first_rooms, frame_after, house_after, left, line_with, offer, offers_on, right,
+  room_keys, rows, screen_after, text_after, to_swaps_after, up, words_at,
 }
 import ./house { Object, Room }
 import ./swaps { Offer }
+
+test "the notebook opens at whoever picks first, and the usual keys close it" {
+  parlor = "\r{first_rooms(2)}"
+  expect screen_after("{parlor}n").contains("Dot's sticker on")
+  expect line_with(screen_after("{parlor}n"), "clock").starts_with("Hall ╥ hall clock")
+  close = each("n", " ", "\r", "\x1b")
+  expect screen_after("{parlor}n{close}") == screen_after(parlor)
+}
+
+test "the notebook has what a sibling picked, passed over and answered" {
+  screen = bargaining("c {right}{down} \r{down} {up} {left}{down} \rn")
+  expect line_with(screen, "left spaniel") == "Hall ∪ left spaniel ♞ box kite [╥╥] [▣▣]"
+  expect line_with(screen, "Refused") == "Hall Refused ▣ family portrait ∪ left spaniel"
+  expect line_with(screen, "Accepted") == "Hall Accepted family portrait, harbor print ♞ box kite"
+  expect bargaining("c {right}{down} \rn{right}").contains("No offers yet.")
+}
+
+test "the notebook has a page for each finished room, and for no other" {
+  expect not screen_after("\rn").contains("Hall")
+  expect screen_after("\rn{right.repeat(4)}") == screen_after("\rn")
+
+  hall = bargaining("n{right.repeat(3)}")
+  expect hall == bargaining("n{left.repeat(2)}") and not hall.contains("Kitchen")
+  expect line_with(hall, "divided") == "You divided the Hall."
+  expect line_with(hall, "first") == "Bea picked first Lot 2 ♪ brass bell"
+  expect line_with(hall, "guest book") == "¶ guest book ● Bea's sticker"
+  expect line_with(hall, "portrait") == "You got what was left Lot 3 ▣ family portrait"
+}
+
+test "the notebook has the player's own tastes, and closes without losing the lots" {
+  expect screen_after("\rn{left}").contains("loves ♞ games")
+  expect screen_after("\r12n34n") == screen_after("\r12")
+  expect screen_after("\r11223344\rn") == screen_after("\r11223344\r")
+}
+
+test "on the player's own page, only a thing that's been taken has an initial" {
+  var app = App.new(7)
+  frame = frame_after(edit app, "\r{to_swaps_after(:parlor)}n{left}")
+  things = frame.text().lines()[2..6].join(" ")
+  expect things.contains("armchair Y") and things.contains("wedding photo C")
+  expect things.words().filter(word => word is "Y" | "B" | "C" | "D").size == 2
+  expect words_at(frame, 7)
+    == "A thing that's been taken has its owner's initial: Y You, B Bea, C Cal, D Dot."
+}
+
+test "the notebook has room for every offer in a game" {
+  offer_twice = " {right} \r{left}{down} \r"
+  keys = "\r" + Room.all.map(room => room_keys(room) + offer_twice).join("m") + "n"
+  screen = screen_after(keys)
+  expect screen.count("Accepted") + screen.count("Refused") == 12
+}
 
 test "the longest leftover is named in full" {
   room = each(Room.kitchen, :study, :bedroom)

@@ -1,7 +1,78 @@
 import random
+import ./app { App }
 import ./game { Game }
 import ./helpers {
-  down, first_rooms, frame_after, house_after, left, right, room_keys, up, words_at,
+  bargaining, color_of, down, first_rooms, frame_after, house_after, left, line_with, offer, right,
+  room_keys, screen_after, to_swaps_after, up, words_at,
+}
+
+test "a swap that suits a sibling is made" {
+  marks = "c {down} {right} "
+  expect bargaining(marks).contains("This would take your pile from 3 to 8.")
+  done = bargaining("{marks}\r")
+  expect line_with(done, "Accepted") == `Cal: "Done. No take-backs." Accepted`
+  expect done.contains("Your pile is worth 8") and done.contains("1 offer left")
+  expect not done.contains("[x]")
+}
+
+test "a refused offer moves nothing, and a third isn't heard" {
+  refused = bargaining("c {right}{down} \r")
+  expect refused.contains("Refused") and refused.contains("Your pile is worth 3")
+  expect refused.count("[x]") == 2
+  expect bargaining("c {right}{down} \r{up} \r{down} \r").contains("heard enough offers")
+}
+
+test "pressing Enter twice doesn't waste an offer" {
+  screen = bargaining("c {right}{down} \r\r")
+  expect screen.contains("already made that offer") and screen.contains("1 offer left")
+}
+
+test "an offer needs something from each side, and marks don't carry over to another sibling" {
+  screen = bargaining(each("\r", " \r", "{right} \r", " {right} c\r"))
+  expect screen.contains("Mark something on each side") and screen.contains("2 offers left")
+}
+
+test "choosing the same sibling again keeps the marks" {
+  expect bargaining("c {right} c") == bargaining("c {right} ")
+}
+
+test "a sticker in a pile has the color of the sibling who put it on" {
+  var app = App.new(7)
+  expect color_of(frame_after(edit app, "\r{to_swaps_after(:hall)}c"), 5, "●")
+    == ink.style_of(:cal).color
+}
+
+test "a sticker keeps the initial of the sibling who put it on, whoever holds it" {
+  var app = house_after(7, to_swaps_after(:hall))
+  expect offer(edit app, :dot, [:portrait, :harbor_print], [:hall_clock]).ends_with("Accepted")
+  yours = frame_after(edit app, "")
+  expect words_at(yours, 4, 6, 34).starts_with("╥ hall clock")
+  expect words_at(yours, 4, 6, 34).ends_with("● D")
+
+  beas = frame_after(edit app, "b {left} \r")
+  expect words_at(beas, 21).ends_with("Accepted") and words_at(beas, 3, 40) == "Bea would give"
+  expect words_at(beas, 4, 46).starts_with("╥ hall clock") and words_at(beas, 4).ends_with("● D")
+  expect words_at(beas, 5, 46) == "¶ guest book 2 ● B"
+  expect words_at(beas, 4, 6, 34) == "♪ brass bell 2"
+}
+
+test "a long pile is shown a page at a time" {
+  keys = "\r" + first_rooms(5, "11111234") + room_keys(:attic) + right
+  expect screen_after(keys).contains("1 to 14 of 15")
+  expect screen_after(keys + up + left).contains("15 to 15 of 15")
+}
+
+test "the whole pile can be swapped for one thing on a sibling's second page" {
+  keys = "\r"
+    + first_rooms(5, "11111234")
+    + room_keys(:attic)
+    + " {down}".repeat(11)
+    + "{up}{right}{up} "
+  expect line_with(screen_after(keys), "▸").contains("▸[x] ♞ chessmen")
+
+  done = screen_after("{keys}{left}\r")
+  expect done.contains("Accepted") and done.contains("Your pile is worth 9")
+  expect line_with(done, "▸").starts_with("▸[ ] ♞ chessmen") and done.contains("1 to 14 of 25")
 }
 
 test "a list says how many things are marked on its other pages" {
