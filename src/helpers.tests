@@ -6,7 +6,7 @@ import ./app { App }
 import ./family { Sibling }
 import ./game { Answer, Game }
 import ./house { Kind, Object, Pair, Pile, Room, object_count, pair_count }
-import ./lots { Division }
+import ./lots { Division, all_lots }
 import ./swaps { Offer }
 import ./taste { Interest, Taste }
 import ./view
@@ -57,6 +57,12 @@ pub fn dealt_tastes(house_number: u32) -> [Taste; 4] {
 
 pub fn lots_on_offer(app: App) -> Division {
   app.game.seen().open_round?.division else panic("no sibling has divided this room")
+}
+
+// What each lot would add to a sibling's pile.
+pub fn gains(app: App, division: Division, sibling: Sibling) -> List<Int> {
+  taste = dealt_tastes(app.house_number)[Int(sibling)]
+  all_lots.map(lot => taste.gain(app.game.piles[Int(sibling)], division.contents(lot)))
 }
 
 pub const up = "\x1b[A"

@@ -37,6 +37,25 @@ test "the notebook has a page for each finished room, and for no other" {
   expect line_with(hall, "portrait") == "You got what was left Lot 3 ▣ family portrait"
 }
 
+test "the notebook has the kitchen in full, and doesn't count Bea's leftover as a pick" {
+  var app = house_after(7, to_swaps_after(:attic))
+  beas = frame_after(edit app, "n")
+  expect words_at(beas, 4) == "Kitchen Divided it, and was left garden almanac"
+  expect app.game.seen().stickers(:bea).size == 5
+
+  expect rows(frame_after(edit app, right.repeat(4)), 3, 20).filter(row => row != "") == [
+    "Bea divided the Kitchen.",
+    "You picked first Lot 1 ╥ pine table",
+    "♪ old radio",
+    "▣ crayon horse",
+    "♞ playing cards",
+    "Cal picked second Lot 4 ∪ teapot ● Cal's sticker",
+    "∪ mixing bowl",
+    "Dot picked third Lot 2 ¶ recipe book ● Dot's sticker",
+    "Bea got what was left Lot 3 ¶ garden almanac",
+  ]
+}
+
 test "the notebook has the player's own tastes, and closes without losing the lots" {
   expect screen_after("\rn{left}").contains("loves ♞ games")
   expect screen_after("\r12n34n") == screen_after("\r12")

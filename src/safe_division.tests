@@ -1,4 +1,7 @@
-import ./helpers { dealt_tastes, lot_numbers, taste_for }
+import ./helpers {
+  dealt_tastes, first_rooms, frame_after, gains, house_after, lot_numbers, lots_on_offer, offer,
+  room_keys, taste_for,
+}
 import ./model
 
 test "equal things go two to a lot, in the order of the list" {
@@ -31,6 +34,27 @@ test "lots can stay after a swap, unless another way now has a better poorest lo
   more = taste_for([], [(:chess, 8), (:recital, 8)])
   expect is_still_safest(in_twos, more, Set())
   expect not is_still_safest(in_twos, more, Set.of([:chessboard, :piano]))
+}
+
+test "the second poorest lot decides between ways whose poorest lots tie" {
+  var app = house_after(4, first_rooms(1) + "2\r   m" + room_keys(:parlor) + "m  3\r m")
+  expect lot_numbers(lots_on_offer(app)) == "12322244"
+  expect gains(app, lots_on_offer(app), :dot) == [9, 8, 7, 8]
+
+  smaller = Division { room: :bedroom, places: [0, 1, 2, 0, 1, 1, 3, 3] }
+  expect gains(app, smaller, :dot).sorted()[..2] == [7, 7]
+}
+
+test "a sibling divides by their pile as it stands after the swaps" {
+  var app = house_after(3, first_rooms(1) + "2\r   m" + room_keys(:parlor))
+  var unswapped = copy app
+  _ = frame_after(edit unswapped, "m")
+  expect lot_numbers(lots_on_offer(unswapped)) == "11123244"
+
+  expect offer(edit app, :cal, [:chessboard], [:brass_bell]).ends_with("Accepted")
+  _ = frame_after(edit app, "m")
+  expect lot_numbers(lots_on_offer(app)) == "11213142"
+  expect gains(app, lots_on_offer(app), :cal) == [11, 12, 10, 12]
 }
 
 // Any numbers at all, so that ties and things that are worth nothing come up.
