@@ -252,7 +252,9 @@ fn Play.offer_a_swap(edit self, room: Room, edit rng: Rng) {
   get = @some_of(to, edit rng)
   offer = Offer { to, give: Set.of(give), get: Set.of(get) }
   earlier = @answers.filter(each => each.room == room)
-  if earlier.any(each => each.offer == offer) { return }  // view.tests tries a repeated offer.
+
+  // swapping_screen.tests tries a repeated offer.
+  if earlier.any(each => each.offer == offer) { return }
 
   _ = @send(to.name[..1])
   _ = @toggle(:you, give)

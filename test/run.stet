@@ -1,7 +1,7 @@
 // Types into the built program, PROGRAM, on a terminal of its own, and checks what it draws.
 //
 // It plays one whole game, going back once from each room but the hall, and then plays again with
-// NO_COLOR set and Caps Lock on. The screens' details are tested in src/view.tests.
+// NO_COLOR set and Caps Lock on. The screens' details are tested in src/.
 import exec
 import net
 import settings
