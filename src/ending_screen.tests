@@ -1,10 +1,11 @@
 // Reads the ending's pages back, first after whole games, and then for any way that the house could
 // have been shared out.
+import extra/term_ui as ui
 import ./app { App }
 import ./family { Piles }
 import ./helpers {
-  color_of, dealt_tastes, first_rooms, frame_after, left, line_with, right, screen_after, taste_for,
-  whole_game, words_at,
+  color_of, dealt_tastes, first_rooms, frame_after, house_after, left, line_with, right,
+  screen_after, taste_for, text_after, up, whole_game, words_at,
 }
 import ./house { Kind, Pair }
 import ./model { Owners, worth_of }
@@ -15,6 +16,35 @@ test "the ending shows who envies whom, and the score" {
   expect line_with(screen, "You envy") == "You envy Cal Bea envies nobody"
   expect line_with(screen, "envied").starts_with("Cal 72 ") and screen.count("envied") == 2
   expect line_with(screen, "Score") == "Score 32 52 for your pile - 10 × 2 for envy"
+}
+
+test "the last line goes by the cases of envy" {
+  (house_number, score, cases, last_line) = each(
+    (u32(1), 38, 1, "It will come up at Christmas, but only once."),
+    (7, 32, 2, "The family chat goes rather quiet."),
+    (0, -3, 3, "The family chat goes rather quiet."),
+    (31, 8, 4, "From now on, you'll hear from each other through lawyers."),
+  )
+  var app = App.new(house_number)
+  page = frame_after(edit app, whole_game())
+  expect words_at(page, 18).starts_with("Score {score} ") and page.text().count("envied") == cases
+  expect words_at(page, 21) == last_line
+}
+
+test "Enter, Space, Tab and the right arrow each turn the page" {
+  var app = house_after(7, first_rooms(6))
+  turns = [("\r", "Secrets"), (" ", "Downstairs"), ("\t", "Upstairs"), (right, "Who envies whom")]
+  for (key, title) in turns {
+    expect ui.highlighted_text(frame_after(edit app, key)).lines()[0].trim() == title
+  }
+}
+
+test "other keys do nothing at the ending, and the rules return to the same page" {
+  var app = house_after(7, first_rooms(6))
+  secrets = frame_after(edit app, "\r")
+  for keys in ["n", "m", "y", up, "?\r"] {
+    expect frame_after(edit app, keys).runs() == secrets.runs()
+  }
 }
 
 test "its other pages show the secrets, and every object's values and owner" {
@@ -49,6 +79,12 @@ test "the longest names among the secrets are there in full" {
 test "r starts the next house from nothing" {
   expect screen_after("{whole_game()}r").contains("Your pile is worth 0")
   expect screen_after("{whole_game()}r{first_rooms(6)}").contains("House 8")
+}
+
+test "house 0 comes after the last house" {
+  var app = house_after(4294967295, first_rooms(6) + "r")
+  ending = text_after(edit app, first_rooms(6))
+  expect ending.contains("House 0") and ending.contains("Score -3 ")
 }
 
 fn page_of(ending: Ending, tab: Tab) -> Frame {

@@ -17,6 +17,19 @@ test "the notebook opens at whoever picks first, and the usual keys close it" {
   expect screen_after("{parlor}n{close}") == screen_after(parlor)
 }
 
+test "Tab turns through every page, and asking to quit shuts the notebook" {
+  var app = house_after(7, to_swaps_after(:hall))
+  swaps = frame_after(edit app, "")
+  expect ui.highlighted_text(frame_after(edit app, "n")).trim() == "Bea"
+  for tab in ["Cal", "Dot", "Hall", "You", "Bea"] {
+    expect ui.highlighted_text(frame_after(edit app, "\t")).trim() == tab
+  }
+
+  asking = frame_after(edit app, "q")
+  expect words_at(asking, 23).starts_with("Walk out?") and asking.runs()[..23] == swaps.runs()[..23]
+  expect frame_after(edit app, "n").runs() == swaps.runs()
+}
+
 test "the notebook has what a sibling picked, passed over and answered" {
   screen = bargaining("c {right}{down} \r{down} {up} {left}{down} \rn")
   expect line_with(screen, "left spaniel") == "Hall ∪ left spaniel ♞ box kite [╥╥] [▣▣]"

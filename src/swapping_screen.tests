@@ -3,7 +3,7 @@ import ./app { App }
 import ./game { Game }
 import ./helpers {
   bargaining, color_of, down, first_rooms, frame_after, house_after, left, line_with, offer, right,
-  room_keys, screen_after, to_swaps_after, up, words_at,
+  room_keys, screen_after, text_after, to_swaps_after, up, words_at,
 }
 
 test "a swap that suits a sibling is made" {
@@ -30,6 +30,32 @@ test "pressing Enter twice doesn't waste an offer" {
 test "an offer needs something from each side, and marks don't carry over to another sibling" {
   screen = bargaining(each("\r", " \r", "{right} \r", " {right} c\r"))
   expect screen.contains("Mark something on each side") and screen.contains("2 offers left")
+}
+
+test "turning to another sibling keeps your marks, and starts their side afresh" {
+  var app = house_after(7, to_swaps_after(:hall))
+  expect words_at(frame_after(edit app, ""), 21)
+    == "Use the arrows to find a swap that would suit you both."
+  expect text_after(edit app, " {right}{down} ").contains("from 3 to 4.")
+
+  cals = text_after(edit app, "c")
+  expect cals.contains("[x] ▣ family portrait") and cals.count("[x]") == 1
+  expect cals.contains("▸[ ] ♞ box kite") and cals.contains("from 3 to 2.")
+
+  beas = text_after(edit app, "b")
+  expect beas.contains("[ ] ¶ guest book") and beas.contains("▸[ ] ♪ brass bell")
+}
+
+test "each sibling answers in their own words" {
+  (to, get, answer) = each(
+    (Sibling.bea, Object.brass_bell, `Bea: "Oh, would you really? Yes, please." Accepted`),
+    (:bea, :guest_book, `Bea: "That's sweet of you, but no." Refused`),
+    (:cal, :box_kite, `Cal: "Nice try." Refused`),
+    (:dot, :coat_stand, `Dot: "I suppose I could live with that." Accepted`),
+    (:dot, :hall_clock, `Dot: "I'll pretend I didn't hear that." Refused`),
+  )
+  var app = house_after(7, to_swaps_after(:hall))
+  expect offer(edit app, to, [:harbor_print], [get]) == answer
 }
 
 test "choosing the same sibling again keeps the marks" {
