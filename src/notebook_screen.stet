@@ -6,6 +6,7 @@ import ./house { Kind, Pile }
 import ./ink { faint, plain, run }
 import ./lots { Division, Lot, Pick }
 import ./offer_pages
+import ./pick_rows
 import ./seen { Seen }
 import ./taste_picture
 
@@ -58,7 +59,7 @@ pub fn Notebook.draw(self, edit page: Frame, seen: Seen) {
       taste_picture.put_legend(edit page, 7, "A thing that's been taken")
     }
     :person(sibling) => {
-      if @sheet == 0 { put_picks(edit page, seen, sibling) }
+      if @sheet == 0 { pick_rows.put(edit page, seen, sibling) }
       offer_pages.put(edit page, seen, sibling, @sheet)
     }
     :room(round) => put_room(edit page, round)
@@ -79,46 +80,6 @@ fn Notebook.put_tabs(self, edit page: Frame, all: [Topic]) {
 
   page.put_row(1, 0, people)
   page.put_row(1, 1, rooms)
-}
-
-fn put_picks(edit page: Frame, seen: Seen, sibling: Sibling) {
-  whose = "{sibling.title}'s sticker on"
-  page.put(1, 2, "Room     {whose}   In a lot with                   Passed over", faint)
-  if seen.rounds.is_empty() { page.put(1, 3, "Nothing yet.", plain) }
-
-  var row = 3
-  for round in seen.rounds {
-    page.put(1, row, round.division.room.title, plain)
-    if divider(round.division.room) == sibling {
-      put_leftover(edit page, edit row, round)
-    } else {
-      put_pick(edit page, row, round, sibling)
-      row += 1
-    }
-  }
-}
-
-// Three names fit in a row. The page has space for one more row, and a sibling divides only once.
-fn put_leftover(edit page: Frame, edit row: Int, round: Round) {
-  page.put(10, row, "Divided it, and was left", faint)
-  names = round.division.contents(round.left_over).map(object => object.title)
-  for line in names.chunks(3) {
-    page.put(35, row, line.join(", "), plain)
-    row += 1
-  }
-}
-
-fn put_pick(edit page: Frame, row: Int, round: Round, sibling: Sibling) {
-  turn =
-    round.picks.find_where(each => each.sibling == sibling) else panic("all but the divider pick")
-  (pick, division) = (round.picks[turn], round.division)
-  sticker = pick.sticker else panic("only the player picks without a sticker")
-  others = division.contents(pick.lot).filter(object => object != sticker)
-  passed = lots.free_lots(round.picks[..=turn].map(each => each.lot))
-
-  page.put(10, row, ink.label(sticker), ink.style_of(sibling))
-  page.put(29, row, describe(others, 31), plain)
-  page.put(61, row, passed.map(lot => "[{symbols(division.contents(lot))}]").join(" "), plain)
 }
 
 const ordinals: [Str] = ["first", "second", "third"]
@@ -151,19 +112,4 @@ fn put_lot(edit page: Frame, edit row: Int, division: Division, lot: Lot, pick: 
   }
 
   row += 1
-}
-
-// Names the objects if there's room, and otherwise gives just their kinds.
-fn describe(pile: Pile, width: Size) -> Text {
-  ink.names_in_one_row(pile, width) else tui.truncate(symbols(pile), width)
-}
-
-fn symbols(pile: Pile) -> Text { pile.map(object => object.kind.symbol).join("") }
-
-test "a pile that's too long to name is shown by its kinds" {
-  pile = Set.of([house.Object.piano, :atlas, :teapot])
-  expect describe(pile, 24) == "♪ piano ¶ atlas ∪ teapot"
-  expect describe(pile, 23) == "piano, atlas, teapot"
-  expect describe(pile, 19) == "♪¶∪"
-  expect describe(pile, 2) == "♪…"
 }

@@ -5,6 +5,7 @@ import ./family { Sibling }
 import ./game { Answer }
 import ./house { Pile, Room }
 import ./ink { faint, plain }
+import ./pick_rows
 import ./seen { Seen }
 
 const side_width = 30
@@ -12,8 +13,9 @@ const side_width = 30
 // An offer takes one row or several, and just the first has the answer.
 type Row { room: Room, is_accepted: Bool?, give: Text, get: Text }
 
+// The headings are in the row above this. On the first page, that's just below the picks.
 fn first_row(sheet: Size) -> Int {
-  if sheet == 0 { 11 } else { 4 }
+  if sheet == 0 { pick_rows.end_row + 1 } else { 4 }
 }
 
 // The last row of a page has the keys.
