@@ -75,9 +75,7 @@ pub fn Choice.press(edit self, key: Key) -> Lot? {
   match key {
     :left => @choose(@next_free(-1))
     :right => @choose(@next_free(1))
-    :char(digit) if digit.to_digit(10) is some(number) and Lot.of(Int(number) - 1) is some(lot) => {
-      @choose(lot)
-    }
+    :char(digit) if lots.named_by(digit) is some(lot) => @choose(lot)
     :enter if @chosen is none => @complaint = "Choose a lot first, by its number or the arrows."
     :enter => return @chosen
     else => {}

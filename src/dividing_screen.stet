@@ -24,7 +24,7 @@ pub fn Draft.press(edit self, key: Key, room: Room) -> Division? {
     :down => @move_cursor(1)
     :left => @places[@cursor] = ((@places[@cursor] else 0) - 1).floor_mod(lot_count)
     :right => @places[@cursor] = ((@places[@cursor] else -1) + 1) % lot_count
-    :char(digit) if digit.to_digit(10) is some(number) and Lot.of(Int(number) - 1) is some(lot) => {
+    :char(digit) if lots.named_by(digit) is some(lot) => {
       @places[@cursor] = lot
       @move_cursor(1)
     }

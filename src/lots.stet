@@ -9,6 +9,12 @@ pub type Lot = Int where 0 <= it < lot_count
 
 pub const all_lots: [Lot; lot_count] = [0, 1, 2, 3]
 
+// The lot that this digit names. The player knows them as 1 to 4.
+pub fn named_by(digit: Char) -> Lot? {
+  number = try digit.to_digit(10)
+  Lot.of(Int(number) - 1)
+}
+
 // `places` has the lot for each slot of the room, so no object can be left out or put in two.
 pub data Division { room: Room, places: [Lot; objects_per_room] }
 
