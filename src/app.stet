@@ -8,14 +8,14 @@ import ./game { Game, has_reopened, has_same_tastes, has_taken, is_begun_after, 
 import ./lots { Division, Lot }
 import ./notebook_screen { Notebook }
 import ./seen { Seen }
-import ./stickers_screen { Picking }
 import ./swapping_screen { Bargain }
+import ./watching_screen { Replay }
 
 pub type Screen =
   | title
-  | dividing(Draft)
-  | choosing(Choice)
-  | picking(Picking)
+  | dividing(Draft)   // The player sorts their own room into lots.
+  | choosing(Choice)  // The player picks one of a sibling's lots.
+  | watching(Replay)  // The player watches the rest of the picks.
   | swapping(Bargain)
   | ending(Finale)
 
@@ -40,7 +40,7 @@ pub type App {
     :title => @game.phase == :dividing and @game.room == :hall
     :dividing(_) => @game.phase == :dividing
     :choosing(choice) => @game.phase is :choosing(round) and identical(round, choice.round)
-    :picking(_) | :swapping(_) => @game.phase == :divided
+    :watching(_) | :swapping(_) => @game.phase == :divided
   }
   // A pick that the player hasn't seen is never left over from before a swap.
   claim if @screen is :choosing(choice) { is_fresh_from(choice.shown, @game) }
@@ -195,7 +195,7 @@ spec fn makes_a_move(screen: Screen, key: Key) -> Bool {
     :dividing(_) | :choosing(_) => key is :enter | :char('u' | 'U')
     :swapping(_) => key is :enter | :char('m' | 'M')
     :ending(_) => key is :char('r' | 'R')
-    :title | :picking(_) => false
+    :title | :watching(_) => false
   }
 }
 
@@ -252,7 +252,7 @@ fn App.notebook_page(self) -> Sibling? {
     :dividing(_) => picking_order(@game.room)[0]
     :choosing(choice) => if choice.is_your_turn() { divider(@game.room) } else { none }
     :swapping(bargain) => bargain.partner()
-    :title | :picking(_) | :ending(_) => none
+    :title | :watching(_) | :ending(_) => none
   }
 }
 
@@ -263,7 +263,7 @@ fn App.press_on_screen(edit self, key: Key) {
     :title => if key is :enter | :char(' ') { @screen = :dividing(Draft.new()) }
     :dividing(draft) => if draft.press(key, @game.room) is some(division) { @divide(division) }
     :choosing(choice) => if choice.press(key) is some(lot) { @take_lot(lot) }
-    :picking(picking) => if picking.press(key) { @screen = :swapping(Bargain.new()) }
+    :watching(replay) => if replay.press(key) { @screen = :swapping(Bargain.new()) }
     :swapping(bargain) => match bargain.press(key, @game.seen()) {
       none => {}
       some(:propose(offer)) => {
@@ -295,7 +295,7 @@ fn App.take_lot(edit self, lot: Lot) {
 
 fn latest_picks(game: Game, take before: Seen) -> Screen {
   round = game.rounds.last() else panic("a room has just been shared out")
-  :picking(Picking.new(before, round))
+  :watching(Replay.new(before, round))
 }
 
 // There's no going back from the ending.

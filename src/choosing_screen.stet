@@ -5,8 +5,8 @@ import ./game { OpenRound }
 import ./ink { run }
 import ./lots { Lot, Pick }
 import ./room_picture
+import ./round_picture
 import ./seen { Seen }
-import ./stickers_screen
 
 // `shown` counts the picks that are on the screen. It's the player's turn once they all are.
 pub type Choice {
@@ -101,10 +101,10 @@ fn Choice.choose(edit self, lot: Lot) {
 }
 
 pub fn Choice.draw(self, edit page: Frame, seen: Seen) {
-  stickers_screen.put_room(edit page, seen, @round.division, @round.picks[..@shown])
+  round_picture.put(edit page, seen, @round.division, @round.picks[..@shown])
   page.put(2, 2, @news, ink.warning)
   if not @is_your_turn() {
-    stickers_screen.put_still_looking(edit page, @round.picks, @shown)
+    round_picture.put_still_looking(edit page, @round.picks, @shown)
     ink.put_keys(edit page, [("Enter", "go on"), ("u", "back"), ("?", "rules"), ("q", "quit")])
     return
   }

@@ -104,7 +104,7 @@ fn press_elsewhere(edit a: App, edit b: App, key: Key) {
 
   // The proof is quicker and steadier when it takes one kind of screen at a time.
   spec is_hidden = a.game.phase != :over and has_same_clues(a.game.seen(), b.game.seen())
-  prove if is_hidden and was is :title | :picking(_) { are_alike(a, b) }
+  prove if is_hidden and was is :title | :watching(_) { are_alike(a, b) }
   prove if is_hidden and key is :char('u' | 'U') { are_alike(a, b) }
   prove if is_hidden and was is :dividing(_) and key is :enter { identical(a.screen, b.screen) }
   prove if is_hidden and was is :dividing(_) and key is not :enter { identical(a.screen, b.screen) }

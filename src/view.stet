@@ -93,7 +93,7 @@ fn draw_screen(edit page: Frame, screen: Screen, seen: Seen) {
     }
     :dividing(draft) => draft.draw(edit page, seen)
     :choosing(choice) => choice.draw(edit page, seen)
-    :picking(picking) => picking.draw(edit page, seen)
+    :watching(replay) => replay.draw(edit page, seen)
     :swapping(bargain) => bargain.draw(edit page, seen)
     :ending(finale) => finale.draw(edit page)
   }

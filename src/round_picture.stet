@@ -1,51 +1,17 @@
-// Where the siblings put their stickers on, one at a time.
-import extra/tui { Frame, Key, Run }
+// Draws a room while its lots are being picked, both before the player's turn and after it.
+import extra/tui { Frame, Run }
 import ./family { Sibling, divider, picking_order }
-import ./game { Round }
 import ./house { Kind, Room }
 import ./ink { faint, run }
 import ./lots { Division, Pick, all_lots }
 import ./room_picture
 import ./seen { Seen }
 
-const last_row = room_picture.end_row + 3
-
-// The room has already been shared out, so this draws the game as it was `before`.
-pub type Picking { before: Seen, round: Round, shown: Int } where 1 <= shown <= 3
-
-// It starts at the player's own pick, or at the first sticker if the player divided.
-pub fn Picking.new(take before: Seen, round: Round) -> Picking {
-  turn = round.picks.find_where(pick => pick.sibling == :you) else 0
-  Picking { before, round, shown: turn + 1 }
-}
-
-fn Picking.is_finished(self) -> Bool { @shown == @round.picks.size }
-
-// Returns true when the player has seen every sticker, and goes on.
-pub fn Picking.press(edit self, key: Key) -> Bool {
-  if key is not :enter | :char(' ') { return false }
-  if @is_finished() { return true }
-  @shown += 1
-  false
-}
-
-pub fn Picking.draw(self, edit page: Frame, now: Seen) {
-  keeper = divider(@round.division.room)
-  put_room(edit page, @before, @round.division, @round.picks[..@shown])
-  if @is_finished() {
-    room_picture.put_taker(edit page, @round.left_over, keeper)
-    keeps = if keeper == :you { "keep" } else { "keeps" }
-    page.put_row(1, last_row, [ink.name(keeper), run(" {keeps} lot {@round.left_over + 1}.")])
-    if keeper != :you { ink.put_progress(edit page, now) }
-  } else {
-    put_still_looking(edit page, @round.picks, @shown)
-  }
-
-  ink.put_keys(edit page, [("Enter", "go on"), ("q", "quit")])
-}
+// The row below those of the three picks.
+pub const last_row = room_picture.end_row + 3
 
 // Draws the room with these picks made, and tells of each in a row of its own.
-pub fn put_room(edit page: Frame, seen: Seen, division: Division, picks: [Pick]) {
+pub fn put(edit page: Frame, seen: Seen, division: Division, picks: [Pick]) {
   room_picture.put_objects(edit page, seen, division.places.map(lot => some(lot)), none)
   for lot in all_lots {
     room_picture.put_lot(edit page, seen, lot, division.contents(lot).keys())
