@@ -19,9 +19,8 @@ pub type Screen =
   | swapping(Bargain)
   | ending(Finale)
 
-// What covers the screen for a while, and takes its keys. The last two are the questions before
-// quitting and before the ending.
-pub type Overlay = notebook(Notebook) | rules | leaving | finishing
+// What covers the screen for a while, and takes its keys.
+pub type Overlay = notebook(Notebook) | rules | quit_question | ending_question
 
 pub type App {
   pub readonly house_number: u32,
@@ -43,14 +42,14 @@ pub type App {
     :watching(_) | :swapping(_) => @game.phase == :divided
   }
   // A pick that the player hasn't seen is never left over from before a swap.
-  claim if @screen is :choosing(choice) { is_fresh_from(choice.shown, @game) }
+  claim if @screen is :choosing(choice) { is_fresh_from(choice.shown_count, @game) }
   // There are swaps to go back to exactly where `u` should work.
   claim (@set_aside is some(:swapping(_))) == can_go_back(@screen, @game)
   claim if @set_aside is some(:choosing(left)) {
     @screen is :swapping(_) and is_begun_after(@game.room, left.round.division, left.round.picks)
   }
   // The question before the ending is only asked at the last swaps.
-  claim if @overlay is some(:finishing) { @screen is :swapping(_) and @game.room == :attic }
+  claim if @overlay is some(:ending_question) { @screen is :swapping(_) and @game.room == :attic }
 
 spec fn can_go_back(screen: Screen, game: Game) -> Bool {
   screen is :dividing(_) | :choosing(_) and game.room != :hall
@@ -64,7 +63,7 @@ pub fn App.press(edit self, typed: Key) {
   claim old @game.phase == :over or has_same_tastes(@game, old @game)
 
   // Only the keys for a move touch the game, and nothing else changes behind an overlay.
-  spec agrees_to_end = old @overlay is some(:finishing) and typed is :char('y' | 'Y')
+  spec agrees_to_end = old @overlay is some(:ending_question) and typed is :char('y' | 'Y')
   claim if old @overlay is not none and not agrees_to_end {
     identical(@screen, old @screen) and identical(@set_aside, old @set_aside)
   }
@@ -107,23 +106,25 @@ pub fn App.press(edit self, typed: Key) {
     if @screen is :swapping(_) {
       identical(@set_aside, old @set_aside)
     } else {
-      has_reopened(left.round.division, left.round.picks[..left.shown], @game)
+      has_reopened(left.round.division, left.round.picks[..left.shown_count], @game)
     }
   }
 
   // The rules and the way out are one key away, wherever the player is. A question says for
   // itself what each key does.
-  claim if typed is :char('?') and old @overlay is not some(:rules | :leaving | :finishing) {
+  claim if typed is :char('?')
+      and old @overlay is not some(:rules | :quit_question | :ending_question) {
     @overlay is some(:rules)
   }
 
-  claim if typed is :char('q' | 'Q') and old @overlay is not some(:leaving | :finishing) {
-    if old @screen is :title | :ending(_) { @has_quit } else { @overlay is some(:leaving) }
+  claim if typed is :char('q' | 'Q')
+      and old @overlay is not some(:quit_question | :ending_question) {
+    if old @screen is :title | :ending(_) { @has_quit } else { @overlay is some(:quit_question) }
   }
 
   // A game under way is only given up by answering y to that question.
   claim if @has_quit and not old @has_quit and old @screen is not :title | :ending(_) {
-    old @overlay is some(:leaving) and typed is :char('y' | 'Y')
+    old @overlay is some(:quit_question) and typed is :char('y' | 'Y')
   }
 
   // While an offer is left, the ending comes only by answering y to a question.
@@ -134,13 +135,13 @@ pub fn App.press(edit self, typed: Key) {
   // `m` asks it just where an offer would be lost. Any answer closes it, and only y does more.
   claim if old @overlay is none and old @screen is :swapping(_) and typed is :char('m' | 'M') {
     if old @game.room == :attic and old @game.offers_left() > 0 {
-      identical(self, App { ..old self, overlay: :finishing })
+      identical(self, App { ..old self, overlay: :ending_question })
     } else {
       @overlay is none and @screen is not :swapping(_)
     }
   }
 
-  claim if old @overlay is some(:finishing) {
+  claim if old @overlay is some(:ending_question) {
     if agrees_to_end {
       @overlay is none and @screen is :ending(_)
     } else {
@@ -151,18 +152,18 @@ pub fn App.press(edit self, typed: Key) {
   key = without_capital(typed)
   if edit @overlay is some(overlay) {
     match edit overlay {
-      :leaving => if key is :char('y') { @has_quit = true } else { @overlay = none }
-      :finishing => {
+      :quit_question => if key is :char('y') { @has_quit = true } else { @overlay = none }
+      :ending_question => {
         @overlay = none
         if key is :char('y') { @move_on() }
       }
-      _ if key is :char('q') => @leave()
+      _ if key is :char('q') => @quit_or_ask()
       :rules => @overlay = none
       _ if key is :char('?') => @overlay = :rules
       :notebook(notebook) => if notebook.press(key, @game.seen()) { @overlay = none }
     }
   } else if key is :char('q') {
-    @leave()
+    @quit_or_ask()
   } else if key is :char('?') {
     @overlay = :rules
   } else if key is :char('n') and @notebook_page() is some(sibling) {
@@ -182,7 +183,7 @@ pub fn App.dismiss(edit self) {
     identical(self, App { ..old self, overlay: none })
   }
 
-  if @overlay is some(:rules | :leaving | :finishing) { @overlay = none }
+  if @overlay is some(:rules | :quit_question | :ending_question) { @overlay = none }
 }
 
 // A capital does what its small letter does, so the screens are only ever given small letters.
@@ -226,7 +227,7 @@ pub fn going_back_and_on_again_changes_nothing(edit app: App) {
 
   prove identical(app.game.phase, before.game.phase) by {
     if before.screen is :choosing(left) {
-      game.a_room_reopens_the_same(before.game, app.game, left.round, left.shown)
+      game.a_room_reopens_the_same(before.game, app.game, left.round, left.shown_count)
     }
   }
 }
@@ -242,8 +243,8 @@ pub fn the_swaps_are_as_they_were_left(edit app: App) {
 }
 
 // Nothing is saved, so this asks first if a game is under way.
-fn App.leave(edit self) {
-  if @screen is :title | :ending(_) { @has_quit = true } else { @overlay = :leaving }
+fn App.quit_or_ask(edit self) {
+  if @screen is :title | :ending(_) { @has_quit = true } else { @overlay = :quit_question }
 }
 
 // Whose page the notebook opens at. It stays shut while the stickers go on, since it has them all.
@@ -270,7 +271,7 @@ fn App.press_on_screen(edit self, key: Key) {
         is_accepted = @game.propose(offer)  // allow(slow-guard): the piles are small
         bargain.hear(is_accepted)
       }
-      some(:move_on) => if @would_lose_offers() { @overlay = :finishing } else { @move_on() }
+      some(:move_on) => if @would_lose_offers() { @overlay = :ending_question } else { @move_on() }
     }
     :ending(finale) => if key is :char('r') { @play_again() } else { finale.press(key) }
   }

@@ -8,28 +8,30 @@ import ./room_picture
 import ./round_picture
 import ./seen { Seen }
 
-// `shown` counts the picks that are on the screen. It's the player's turn once they all are.
+// It's the player's turn once all of the round's picks are on the screen.
 pub type Choice {
   pub readonly round: OpenRound,
-  pub readonly shown: Size = 0,
+  pub readonly shown_count: Size = 0,
   pub readonly chosen: Lot? = none,
   complaint: Text = "",
   news: Text = "",  // what a swap has changed here since the player went back
 }
-  claim @shown <= @round.picks.size
+  claim @shown_count <= @round.picks.size
 
 pub fn Choice.new(take round: OpenRound) -> Choice { Choice { round } }
 
-pub fn Choice.is_your_turn(self) -> Bool { @shown == @round.picks.size }
+pub fn Choice.is_your_turn(self) -> Bool { @shown_count == @round.picks.size }
 
 // The lots, and just the picks that the player has seen.
-pub fn Choice.so_far(self) -> OpenRound { OpenRound { ..@round, picks: @round.picks[..@shown] } }
+pub fn Choice.so_far(self) -> OpenRound {
+  OpenRound { ..@round, picks: @round.picks[..@shown_count] }
+}
 
 // The screen to come back to, given the room as it now stands. A swap may have made a sibling
 // divide again, pick again or move their sticker.
 pub fn Choice.resumed(self, take round: OpenRound) -> Choice {
   claim identical(result.round, round)
-  claim result.shown == if round.division == @round.division { @shown } else { 0 }
+  claim result.shown_count == if round.division == @round.division { @shown_count } else { 0 }
   claim if identical(round, @round) { identical(result, self) }
 
   if round.division != @round.division {
@@ -37,7 +39,7 @@ pub fn Choice.resumed(self, take round: OpenRound) -> Choice {
     return Choice { round, news: "Since you swapped, {name} has divided this room again." }
   }
 
-  changed = round.picks[..@shown].filter(pick => not @round.picks.has(pick))
+  changed = round.picks[..@shown_count].filter(pick => not @round.picks.has(pick))
   if changed.is_empty() { return Choice { ..self, round } }
 
   repicked = changed.filter(
@@ -47,7 +49,7 @@ pub fn Choice.resumed(self, take round: OpenRound) -> Choice {
   if repicked.is_empty() { return Choice { ..self, round, news } }
 
   is_taken = round.picks.any(pick => pick.lot == @chosen)
-  Choice { round, shown: @shown, chosen: if is_taken { none } else { @chosen }, news }
+  Choice { round, shown_count: @shown_count, chosen: if is_taken { none } else { @chosen }, news }
 }
 
 fn news_of(repicked: [Pick], moved: [Pick]) -> Text {
@@ -68,7 +70,7 @@ fn clause(picks: [Pick], singular: Str, plural: Str) -> Text {
 // Returns the lot once the player takes it.
 pub fn Choice.press(edit self, key: Key) -> Lot? {
   if not @is_your_turn() {
-    if key is :enter | :char(' ') { @shown += 1 }
+    if key is :enter | :char(' ') { @shown_count += 1 }
     return none
   }
 
@@ -101,17 +103,17 @@ fn Choice.choose(edit self, lot: Lot) {
 }
 
 pub fn Choice.draw(self, edit page: Frame, seen: Seen) {
-  round_picture.put(edit page, seen, @round.division, @round.picks[..@shown])
+  round_picture.put(edit page, seen, @round.division, @round.picks[..@shown_count])
   page.put(2, 2, @news, ink.warning)
   if not @is_your_turn() {
-    round_picture.put_still_looking(edit page, @round.picks, @shown)
+    round_picture.put_still_looking(edit page, @round.picks, @shown_count)
     ink.put_keys(edit page, [("Enter", "go on"), ("u", "back"), ("?", "rules"), ("q", "quit")])
     return
   }
 
   if @chosen is some(lot) { room_picture.put_chosen(edit page, lot) }
   hint = if @chosen is some(lot) { "Enter takes lot {lot + 1}." } else { "Choose a free lot." }
-  page.put_row(1, room_picture.end_row + @shown, [
+  page.put_row(1, room_picture.end_row + @shown_count, [
     run("It's your turn. ", ink.bold),
     if @complaint.is_empty() { run(hint) } else { run(@complaint, ink.warning) },
   ])

@@ -196,15 +196,15 @@ fn Game.finish_room(edit self, begun: OpenRound) {
   @phase = :divided
 }
 
-// Goes on until it's the player's turn, or only one lot is left. `shown` has the picks that the
-// player saw before going back, which their siblings stand by if they can.
-fn Game.let_siblings_pick(self, begun: OpenRound, shown: [Pick]) -> OpenRound {
+// Goes on until it's the player's turn, or only one lot is left. `shown_picks` has the picks that
+// the player saw before going back, which their siblings stand by if they can.
+fn Game.let_siblings_pick(self, begun: OpenRound, shown_picks: [Pick]) -> OpenRound {
   proved require are_fair(begun.picks, begun.division, @tastes, @piles)
-  proved require are_stickers(shown, begun.division)
+  proved require are_stickers(shown_picks, begun.division)
 
   claim carries_on(begun, result.division, result.picks)
   claim are_fair(result.picks, result.division, @tastes, @piles)
-  claim are_made_from(begun.picks.size, result.picks, shown, result.division, @tastes, @piles)
+  claim are_made_from(begun.picks.size, result.picks, shown_picks, result.division, @tastes, @piles)
   claim result.next_to_pick() is none | some(:you)
   claim every turn in begun.picks.size..result.picks.size { result.picks[turn].sibling != :you }
 
@@ -212,23 +212,38 @@ fn Game.let_siblings_pick(self, begun: OpenRound, shown: [Pick]) -> OpenRound {
   while round.next_to_pick() is some(sibling) and sibling != :you {
     invariant carries_on(begun, round.division, round.picks)
     invariant are_fair(round.picks, round.division, @tastes, @piles)
-    invariant are_made_from(begun.picks.size, round.picks, shown, round.division, @tastes, @piles)
+    invariant are_made_from(
+      begun.picks.size, round.picks, shown_picks, round.division, @tastes, @piles,
+    )
     invariant every turn in begun.picks.size..round.picks.size { round.picks[turn].sibling != :you }
 
-    round.picks.push(@pick_for(sibling, shown.get(round.picks.size), round.division, round.taken()))
+    round.picks.push(
+      @pick_for(sibling, shown_picks.get(round.picks.size), round.division, round.taken())
+    )
   }
 
   round
 }
 
-fn Game.pick_for(self, sibling: Sibling, shown: Pick?, division: Division, taken: [Lot]) -> Pick {
-  proved require if shown is some(pick) { pick.sibling == sibling and has_sticker(pick, division) }
+fn Game.pick_for(
+  self,
+  sibling: Sibling,
+  shown_pick: Pick?,
+  division: Division,
+  taken: [Lot],
+) -> Pick {
+  proved require if shown_pick is some(pick) {
+    pick.sibling == sibling and has_sticker(pick, division)
+  }
 
-  claim result.sibling == sibling and is_made(result, shown, division, taken, @tastes, @piles)
+  claim result.sibling == sibling and is_made(result, shown_pick, division, taken, @tastes, @piles)
   claim adds_most(result, division, taken, @tastes, @piles) and has_sticker(result, division)
   claim is_true_clue(result, division, @tastes, @piles)
 
-  if shown is some(pick) and @can_stay(pick, division, taken) { return @stand_by(pick, division) }
+  if shown_pick is some(pick) and @can_stay(pick, division, taken) {
+    return @stand_by(pick, division)
+  }
+
   @place_sticker(sibling, division, taken)
 }
 
@@ -393,35 +408,44 @@ pub spec fn are_stickers(picks: [Pick], division: Division) -> Bool {
   }
 }
 
-// The picks from the turn `first` on are made as below, given those that had been `shown`.
+// The picks from the turn `first` on are made as below, given those that had been `shown_picks`.
 spec fn are_made_from(
   first: Int,
   picks: [Pick],
-  shown: [Pick],
+  shown_picks: [Pick],
   division: Division,
   tastes: Tastes,
   piles: Piles,
 ) -> Bool {
-  (first > 0 or picks.size < 1 or is_made(picks[0], shown.get(0), division, [], tastes, piles))
+  (first > 0
+      or picks.size < 1
+      or is_made(picks[0], shown_picks.get(0), division, [], tastes, piles))
     and (first > 1
       or picks.size < 2
-      or is_made(picks[1], shown.get(1), division, [picks[0].lot], tastes, piles))
+      or is_made(picks[1], shown_picks.get(1), division, [picks[0].lot], tastes, piles))
     and (first > 2
       or picks.size < 3
-      or is_made(picks[2], shown.get(2), division, [picks[0].lot, picks[1].lot], tastes, piles))
+      or is_made(
+        picks[2],
+        shown_picks.get(2),
+        division,
+        [picks[0].lot, picks[1].lot],
+        tastes,
+        piles,
+      ))
 }
 
 // A sibling stands by a pick that the player has seen if it still adds most, and else picks afresh.
 spec fn is_made(
   pick: Pick,
-  shown: Pick?,
+  shown_pick: Pick?,
   division: Division,
   taken: [Lot],
   tastes: Tastes,
   piles: Piles,
 ) -> Bool {
   opaque
-  if shown is some(earlier) and adds_most(earlier, division, taken, tastes, piles) {
+  if shown_pick is some(earlier) and adds_most(earlier, division, taken, tastes, piles) {
     stands_by(pick, earlier, division, tastes, piles)
   } else {
     is_best(pick, division, taken, tastes, piles)
@@ -454,13 +478,13 @@ pub spec fn is_fresh_from(first: Int, game: Game) -> Bool {
 }
 
 // These lots and picks are still there, except where the rules on dividing and picking forbid it.
-pub spec fn has_reopened(division: Division, shown: [Pick], game: Game) -> Bool {
+pub spec fn has_reopened(division: Division, shown_picks: [Pick], game: Game) -> Bool {
   opaque
   at = Int(divider(game.room))
   game.phase is :choosing(round)
     and if is_safest(division, game.tastes[at], game.piles[at]) {
       round.division == division
-        and are_made_from(0, round.picks, shown, division, game.tastes, game.piles)
+        and are_made_from(0, round.picks, shown_picks, division, game.tastes, game.piles)
     } else {
       is_fresh_from(0, game)
     }
@@ -557,10 +581,10 @@ pub fn Game.propose(edit self, offer: Offer) -> Bool {
 }
 
 // Goes to the next room, or ends the game after the last. If the player has come back from a
-// sibling's room, `shown` has its lots and the picks that they saw there.
-pub fn Game.move_on(edit self, shown: OpenRound? = none) {
+// sibling's room, `last_visit` has its lots and the picks that they saw there.
+pub fn Game.move_on(edit self, last_visit: OpenRound? = none) {
   require @phase == :divided
-  proved require if shown is some(round) { is_begun_after(@room, round.division, round.picks) }
+  proved require if last_visit is some(round) { is_begun_after(@room, round.division, round.picks) }
 
   claim identical(@piles, old @piles)
   claim identical(@rounds, old @rounds) and identical(@answers, old @answers)
@@ -570,9 +594,9 @@ pub fn Game.move_on(edit self, shown: OpenRound? = none) {
     @phase is :dividing | :choosing(_) and Int(@room) == Int(old @room) + 1
   }
 
-  claim if shown is some(round) { has_reopened(round.division, round.picks, self) }
+  claim if last_visit is some(round) { has_reopened(round.division, round.picks, self) }
   claim if @phase is :choosing(opened) {
-    if shown is some(round) and round.division == opened.division {
+    if last_visit is some(round) and round.division == opened.division {
       is_fresh_from(round.picks.size, self)
     } else {
       is_fresh_from(0, self)
@@ -580,7 +604,7 @@ pub fn Game.move_on(edit self, shown: OpenRound? = none) {
   }
 
   if @room.next() is some(next) {
-    (@room, @phase) = (next, @opening(next, shown))
+    (@room, @phase) = (next, @opening(next, last_visit))
   } else {
     @phase = :over
   }
@@ -607,8 +631,8 @@ pub fn Game.go_back(edit self) {
 
 // A sibling makes their lots on entering the room, and those who come before the player pick. Lots
 // that the player has seen stay, unless a swap since then has given the divider a safer way.
-fn Game.opening(self, room: Room, shown: OpenRound?) -> Phase {
-  proved require if shown is some(round) {
+fn Game.opening(self, room: Room, last_visit: OpenRound?) -> Phase {
+  proved require if last_visit is some(round) {
     round.division.room == room and are_stickers(round.picks, round.division)
   }
 
@@ -620,7 +644,7 @@ fn Game.opening(self, room: Room, shown: OpenRound?) -> Phase {
 
   spec at = Int(divider(room))
   claim if result is :choosing(round) {
-    if shown is some(left) and is_safest(left.division, @tastes[at], @piles[at]) {
+    if last_visit is some(left) and is_safest(left.division, @tastes[at], @piles[at]) {
       round.division == left.division
         and are_made_from(0, round.picks, left.picks, round.division, @tastes, @piles)
     } else {
@@ -632,7 +656,7 @@ fn Game.opening(self, room: Room, shown: OpenRound?) -> Phase {
   if sibling == :you { return :dividing }
 
   (theirs, pile) = (@tastes[Int(sibling)], @pile(sibling))
-  earlier = if shown is some(round) and is_still_safest(round.division, theirs, pile) {
+  earlier = if last_visit is some(round) and is_still_safest(round.division, theirs, pile) {
     round
   } else {
     OpenRound { division: safe_division.divide(room, theirs, pile), picks: [] }
@@ -644,10 +668,10 @@ fn Game.opening(self, room: Room, shown: OpenRound?) -> Phase {
 // This is the only way for other modules to get at a sibling's values.
 pub fn Game.ending(self) -> Ending? {
   claim (result is none) == (@phase != :over)
-  claim if result is some(shown) {
-    shown.tastes == @tastes
-      and shown.piles == @piles
-      and every object: Object { owner_count(shown.piles, object) == 1 }
+  claim if result is some(ending) {
+    ending.tastes == @tastes
+      and ending.piles == @piles
+      and every object: Object { owner_count(ending.piles, object) == 1 }
   }
 
   if @phase == :over { Ending { tastes: @tastes, piles: @piles } } else { none }

@@ -22,10 +22,10 @@ fn page_count(topic: Topic, seen: Seen) -> Size {
   if topic is :person(sibling) { offer_pages.count(seen, sibling) } else { 1 }
 }
 
-// `open_at` is the topic, and `sheet` is which of its pages is showing.
-pub type Notebook { open_at: Size, sheet: Size = 0 }
+// Which topic is open, and which of that topic's pages.
+pub type Notebook { topic_index: Size, page_index: Size = 0 }
 
-pub fn Notebook.new(sibling: Sibling) -> Notebook { Notebook { open_at: Int(sibling) } }
+pub fn Notebook.new(sibling: Sibling) -> Notebook { Notebook { topic_index: Int(sibling) } }
 
 // Returns true when the player closes it.
 pub fn Notebook.press(edit self, key: Key, seen: Seen) -> Bool {
@@ -41,11 +41,11 @@ pub fn Notebook.press(edit self, key: Key, seen: Seen) -> Bool {
 
 fn Notebook.turn_page(edit self, seen: Seen, step: Int) {
   all = topics(seen)
-  if 0 <= @sheet + step < page_count(all[@open_at], seen) {
-    @sheet += step
+  if 0 <= @page_index + step < page_count(all[@topic_index], seen) {
+    @page_index += step
   } else {
-    @open_at = (@open_at + step).floor_mod(all.size)
-    @sheet = if step > 0 { 0 } else { page_count(all[@open_at], seen) - 1 }
+    @topic_index = (@topic_index + step).floor_mod(all.size)
+    @page_index = if step > 0 { 0 } else { page_count(all[@topic_index], seen) - 1 }
   }
 }
 
@@ -53,14 +53,14 @@ pub fn Notebook.draw(self, edit page: Frame, seen: Seen) {
   @put_tabs(edit page, topics(seen))
   legend = Kind.all.map(kind => "{kind.symbol} {kind.name}").join(" ")
   ink.put_right(edit page, ink.page_columns, 0, legend, faint)
-  match topics(seen)[@open_at] {
+  match topics(seen)[@topic_index] {
     :person(:you) => {
       taste_picture.put_taste(edit page, 2, :you, seen.your_taste, seen.piles)
       taste_picture.put_legend(edit page, 7, "A thing that's been taken")
     }
     :person(sibling) => {
-      if @sheet == 0 { pick_rows.put(edit page, seen, sibling) }
-      offer_pages.put(edit page, seen, sibling, @sheet)
+      if @page_index == 0 { pick_rows.put(edit page, seen, sibling) }
+      offer_pages.put(edit page, seen, sibling, @page_index)
     }
     :room(round) => put_room(edit page, round)
   }
@@ -73,8 +73,8 @@ fn Notebook.put_tabs(self, edit page: Frame, all: [Topic]) {
   var people = List<Run>(), rooms = List<Run>()
   for at, topic in all {
     match topic {
-      :person(sibling) => people.push(ink.tab(sibling.title, is_open: at == @open_at))
-      :room(round) => rooms.push(ink.tab(round.division.room.title, is_open: at == @open_at))
+      :person(sibling) => people.push(ink.tab(sibling.title, is_open: at == @topic_index))
+      :room(round) => rooms.push(ink.tab(round.division.room.title, is_open: at == @topic_index))
     }
   }
 

@@ -14,12 +14,12 @@ const side_width = 30
 type Row { room: Room, is_accepted: Bool?, give: Text, get: Text }
 
 // The headings are in the row above this. On the first page, that's just below the picks.
-fn first_row(sheet: Size) -> Int {
-  if sheet == 0 { pick_rows.end_row + 1 } else { 4 }
+fn first_row(page_index: Size) -> Int {
+  if page_index == 0 { pick_rows.end_row + 1 } else { 4 }
 }
 
 // The last row of a page has the keys.
-fn height(sheet: Size) -> Int { ink.page_rows - 1 - first_row(sheet) }
+fn height(page_index: Size) -> Int { ink.page_rows - 1 - first_row(page_index) }
 
 pub fn count(seen: Seen, sibling: Sibling) -> Size { pages(seen, sibling).size }
 
@@ -65,19 +65,19 @@ fn names(pile: Pile) -> List<Text> {
   rows + [row]
 }
 
-pub fn put(edit page: Frame, seen: Seen, sibling: Sibling, sheet: Size) {
-  (all, top) = (pages(seen, sibling), first_row(sheet))
+pub fn put(edit page: Frame, seen: Seen, sibling: Sibling, page_index: Size) {
+  (all, top) = (pages(seen, sibling), first_row(page_index))
   if all.size > 1 {
-    ink.put_right(edit page, ink.page_columns, 1, "Page {sheet + 1} of {all.size}", ink.bold)
+    ink.put_right(edit page, ink.page_columns, 1, "Page {page_index + 1} of {all.size}", ink.bold)
   }
 
-  if sheet > 0 {
+  if page_index > 0 {
     page.put(1, 2, "Your offers to {sibling.title}, continued", plain)
   }
 
   page.put(1, top - 1, "Room     Answer   You offered                    For", faint)
-  if all[sheet].is_empty() { page.put(1, top, "No offers yet.", plain) }
-  for i, row in all[sheet] {
+  if all[page_index].is_empty() { page.put(1, top, "No offers yet.", plain) }
+  for i, row in all[page_index] {
     if row.is_accepted is some(is_accepted) {
       page.put(1, top + i, row.room.title, plain)
       page.put_row(10, top + i, [ink.verdict(is_accepted)])

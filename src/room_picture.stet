@@ -60,13 +60,13 @@ pub fn put_lot(edit page: Frame, seen: Seen, lot: Lot, objects: [Object]) {
   page.put(left, bottom, "╰{edge}╯", faint)
   page.put(left + 1, lots_row, " Lot {lot + 1} ", ink.bold)
 
-  shown = if objects.size > lot_height { objects[..lot_height - 1] } else { objects }
-  for i, object in shown {
+  listed = if objects.size > lot_height { objects[..lot_height - 1] } else { objects }
+  for i, object in listed {
     page.put(left + 1, lots_row + 1 + i, ink.label(object), plain)
   }
 
-  if shown.size < objects.size {
-    page.put(left + 3, bottom - 1, "and {objects.size - shown.size} more", faint)
+  if listed.size < objects.size {
+    page.put(left + 3, bottom - 1, "and {objects.size - listed.size} more", faint)
   }
 
   gain = seen.your_taste.gain(seen.pile(:you), Set.of(objects))

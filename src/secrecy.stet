@@ -141,10 +141,12 @@ pub fn a_round_tells_only_its_stickers(edit a: Game, edit b: Game, division: Div
 pub fn a_siblings_room_opens_with_only_lots_and_stickers(
   edit a: Game,
   edit b: Game,
-  shown: OpenRound?,
+  last_visit: OpenRound?,
 ) {
   proved require differ_only_in_secrets(a, b)
-  proved require if shown is some(round) { is_begun_after(a.room, round.division, round.picks) }
+  proved require if last_visit is some(round) {
+    is_begun_after(a.room, round.division, round.picks)
+  }
 
   claim if a.phase is :choosing(one)
       and b.phase is :choosing(other)
@@ -153,8 +155,8 @@ pub fn a_siblings_room_opens_with_only_lots_and_stickers(
     identical(one, other)
   }
 
-  a.move_on(shown)
-  b.move_on(shown)
+  a.move_on(last_visit)
+  b.move_on(last_visit)
 }
 
 pub fn a_siblings_room_ends_with_only_stickers(edit a: Game, edit b: Game, lot: Lot) {

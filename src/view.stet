@@ -6,8 +6,7 @@ import ./ink { page_columns, page_rows }
 import ./seen { Seen }
 import ./title_screen
 
-const leaving_question =
-  "Walk out? This game will be lost. Press y to quit, or any other key to stay."
+const quit_question = "Walk out? This game will be lost. Press y to quit, or any other key to stay."
 
 pub fn show(edit app: App) {
   ui.with_size((columns, rows) => {
@@ -25,7 +24,7 @@ fn take_keys(edit app: App, has_space: Bool) {
     // Ctrl-C, Ctrl-L and Ctrl-Z are left to the library.
     if mods == :ctrl and key is :char('c' | 'l' | 'z') { return false }
 
-    if has_space or app.overlay is some(:leaving) {
+    if has_space or app.overlay is some(:quit_question) {
       if mods == :plain { app.press(key) } else { app.dismiss() }
     } else if mods == :plain and key is :char('q' | 'Q') {
       app.dismiss()  // A question that can't be seen mustn't take the key as its answer.
@@ -38,8 +37,8 @@ fn take_keys(edit app: App, has_space: Bool) {
 }
 
 fn ask_for_space(overlay: Overlay?) {
-  if overlay is some(:leaving) {
-    ui.text(leaving_question)
+  if overlay is some(:quit_question) {
+    ui.text(quit_question)
   } else {
     ui.text("Enlarge the window to {page_columns} by {page_rows}, or press q to quit.")
   }
@@ -66,11 +65,11 @@ fn draw(edit page: Frame, screen: Screen, overlay: Overlay?, seen: Seen) {
       title_screen.draw(edit page)
       ink.put_keys(edit page, [("Enter", "go back"), ("q", "quit")])
     }
-    some(:leaving) => {
+    some(:quit_question) => {
       draw_screen(edit page, screen, seen)
-      put_question(edit page, leaving_question)
+      put_question(edit page, quit_question)
     }
-    some(:finishing) => {
+    some(:ending_question) => {
       draw_screen(edit page, screen, seen)
       offers = seen.offers_left.with_noun("offer", "offers")
       put_question(

@@ -29,8 +29,8 @@ test "q asks first when the window has shrunk during a game" {
 test "in a window that's too small the question waits, and q still asks before quitting" {
   var app = house_after(7, to_swaps_after(:attic) + "m")
   for (keys, shown, overlay) in [
-    ("ym\r", "Enlarge the window", Overlay.finishing),
-    ("q", "Walk out?", Overlay.leaving),
+    ("ym\r", "Enlarge the window", Overlay.ending_question),
+    ("q", "Walk out?", Overlay.quit_question),
   ] {
     frame = frame_after(edit app, keys, (60, 20))
     expect frame.text().contains(shown) and app.overlay == overlay
