@@ -2,9 +2,10 @@
 import random { Rng }
 import ./ending { Ending }
 import ./family { Sibling }
-import ./game { Game, OpenRound }
+import ./game { Game }
 import ./house { Kind, Room }
 import ./lots { Division, Lot }
+import ./rounds { OpenRound }
 import ./seen { Seen }
 import ./swaps { Offer }
 

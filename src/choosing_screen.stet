@@ -1,11 +1,11 @@
 // Where the player picks from a sibling's lots, after watching those who pick first.
 import extra/tui { Frame, Key }
 import ./family { divider }
-import ./game { OpenRound }
 import ./ink { run }
 import ./lots { Lot, Pick }
 import ./room_picture
 import ./round_picture
+import ./rounds { OpenRound }
 import ./seen { Seen }
 
 // It's the player's turn once all of the round's picks are on the screen.

@@ -6,6 +6,7 @@ import ./ending { Ending }
 import ./family { Piles, Sibling, divider, owner_count, picking_order, sibling_count }
 import ./house { Kind, Object, Pile, Room }
 import ./lots { Division, Lot, Pick, is_among_most_missed, is_missed_most }
+import ./rounds { OpenRound, Round, carries_on, gives_what_was_picked, is_handed_out }
 import ./safe_division { is_safest, is_still_safest }
 import ./seen { Seen }
 import ./swaps { Offer, is_swapped }
@@ -15,34 +16,6 @@ pub const offers_per_room = 2
 
 // A room begins with the player dividing it, or choosing among the lots that a sibling has made.
 pub type Phase = dividing | choosing(OpenRound) | divided | over
-
-// A room that has been shared out. The picks are in the order that they were made.
-pub data Round { division: Division, picks: [Pick; 3], left_over: Lot }
-
-pub fn Round.lot_of(self, sibling: Sibling) -> Lot {
-  @picks.first_where(pick => pick.sibling == sibling)?.lot else @left_over
-}
-
-// A room whose lots are still being picked. None of its things is in a pile yet.
-pub data OpenRound { division: Division, picks: List<Pick> }
-
-pub fn OpenRound.taken(self) -> List<Lot> { @picks.map(pick => pick.lot) }
-
-fn OpenRound.next_to_pick(self) -> Sibling? { picking_order(@division.room).get(@picks.size) }
-
-fn OpenRound.close(self) -> Round {
-  proved require every turn, pick in @picks {
-    picking_order(@division.room).get(turn) == pick.sibling
-      and every earlier in 0..turn { @picks[earlier].lot != pick.lot }
-  }
-
-  claim result.division == @division and result.picks[..] == @picks[..]
-  claim gives_each_lot_once(result) and gives_what_was_picked(result)
-
-  [first, second, third] = @picks else panic("three have picked")
-  [left_over, ..] = lots.free_lots([first.lot, second.lot, third.lot]) else panic("no lot is left")
-  Round { division: @division, picks: [first, second, third], left_over }
-}
 
 pub data Answer { room: Room, offer: Offer, is_accepted: Bool }
 
@@ -140,7 +113,7 @@ pub fn Game.divide(edit self, division: Division) {
     and is_picked_fairly(round, @tastes, old @piles)
     and are_made_from(0, round.picks, [], division, @tastes, old @piles)
     and is_handed_out(round, old @piles, @piles)
-    and identical(@piles, piles_after(round, old @piles))
+    and identical(@piles, round.piles_after(old @piles))
 
   @finish_room(OpenRound { division, picks: [] })
 }
@@ -159,7 +132,7 @@ pub fn Game.take_lot(edit self, lot: Lot) {
     and is_picked_fairly(finished, @tastes, old @piles)
     and are_made_from(begun.picks.size + 1, finished.picks, [], begun.division, @tastes, old @piles)
     and is_handed_out(finished, old @piles, @piles)
-    and identical(@piles, piles_after(finished, old @piles))
+    and identical(@piles, finished.piles_after(old @piles))
   claim has_taken(lot, old self, self)
 
   :choosing(round) = @phase else panic("it's the player's turn")
@@ -181,11 +154,11 @@ fn Game.finish_room(edit self, begun: OpenRound) {
     and is_picked_fairly(round, @tastes, old @piles)
     and are_made_from(begun.picks.size, round.picks, [], begun.division, @tastes, old @piles)
     and is_handed_out(round, old @piles, @piles)
-    and identical(@piles, piles_after(round, old @piles))
+    and identical(@piles, round.piles_after(old @piles))
 
   round = @let_siblings_pick(begun, []).close()
   spec before = @piles
-  @piles = piles_after(round, @piles)
+  @piles = round.piles_after(@piles)
   prove every at in 0..sibling_count {
     @tastes[at].worth(@piles[at]) >= @tastes[at].worth(before[at])
   } by {
@@ -269,35 +242,6 @@ fn Game.can_stay(self, pick: Pick, division: Division, taken: [Lot]) -> Bool {
     and theirs.gain(pile, division.contents(pick.lot)) == theirs.gain(pile, division.contents(best))
 }
 
-// Even the order of a pile follows from the round alone, so it can't give a secret away.
-fn piles_after(round: Round, piles: Piles) -> Piles {
-  var after = copy piles
-  hand_out(edit after, round)
-  after
-}
-
-fn hand_out(edit piles: Piles, round: Round) {
-  claim is_handed_out(round, old piles, piles)
-  claim if gives_each_lot_once(round) {
-    every object: Object {
-      if object.room() != round.division.room {
-        owner_count(piles, object) == owner_count(old piles, object)
-      } else if owner_count(old piles, object) == 0 {
-        owner_count(piles, object) == 1
-      }
-    }
-  }
-
-  for at in 0..sibling_count {
-    invariant every later in at..sibling_count { identical(piles[later], (old piles)[later]) }
-    invariant every done in 0..at {
-      has_gained(round, Sibling.all[done], (old piles)[done], piles[done])
-    }
-
-    piles[at].add_all(round.division.contents(round.lot_of(Sibling.all[at])))
-  }
-}
-
 fn Game.place_sticker(self, sibling: Sibling, division: Division, taken: [Lot]) -> Pick {
   claim result.sibling == sibling and is_best(result, division, taken, @tastes, @piles)
   claim adds_most(result, division, taken, @tastes, @piles) and has_sticker(result, division)
@@ -325,23 +269,8 @@ spec fn waits_for_you(round: OpenRound, room: Room, tastes: Tastes, piles: Piles
     and round.next_to_pick() == :you
 }
 
-// The lots are the same, and so are the picks that had been made.
-spec fn carries_on(begun: OpenRound, division: Division, picks: [Pick]) -> Bool {
-  division == begun.division
-    and begun.picks.size <= picks.size
-    and every turn, pick in begun.picks { picks[turn] == pick }
-}
-
 spec fn is_picked_fairly(round: Round, tastes: Tastes, piles: Piles) -> Bool {
   are_fair(round.picks, round.division, tastes, piles) and gives_what_was_picked(round)
-}
-
-// Each of the three is down for the lot that they picked, and the divider for the fourth.
-spec fn gives_what_was_picked(round: Round) -> Bool {
-  [first, second, third] = round.picks
-  not [first.lot, second.lot, third.lot].has(round.left_over)
-    and round.lot_of(divider(round.division.room)) == round.left_over
-    and every pick in round.picks { round.lot_of(pick.sibling) == pick.lot }
 }
 
 // The picks so far are in the room's order, each from the lots that nobody has taken yet.
@@ -510,29 +439,6 @@ spec fn is_best(
       instead = theirs.worth(pile.union(division.contents(lot)))
       taken.has(lot) or instead < chosen or (instead == chosen and pick.lot <= lot)
     }
-}
-
-spec fn gives_each_lot_once(round: Round) -> Bool {
-  every lot: Lot {
-    [round.lot_of(:you), round.lot_of(:bea), round.lot_of(:cal), round.lot_of(:dot)].count(
-      each => each == lot
-    ) == 1
-  }
-}
-
-spec fn is_handed_out(round: Round, before: Piles, after: Piles) -> Bool {
-  every sibling: Sibling {
-    has_gained(round, sibling, before[Int(sibling)], after[Int(sibling)])
-  }
-}
-
-// The sibling keeps what they had, and gets their own lot and nothing else.
-spec fn has_gained(round: Round, sibling: Sibling, before: Pile, after: Pile) -> Bool {
-  every object: Object {
-    is_in_lot = object.room() == round.division.room
-      and round.division.places[object.slot()] == round.lot_of(sibling)
-    after.has(object) == (before.has(object) or is_in_lot)
-  }
 }
 
 spec fn adds_one<T>(before: [T], after: [T]) -> Bool {

@@ -2,10 +2,11 @@
 // numbers from the real code.
 import random { Rng }
 import ./family { Sibling }
-import ./game { Game, OpenRound }
+import ./game { Game }
 import ./helpers { any_division }
 import ./house { Object, Pair, Room }
 import ./lots { Division, Pick }
+import ./rounds { OpenRound }
 import ./swaps { Offer }
 import ./taste { Taste }
 

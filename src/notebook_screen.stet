@@ -1,12 +1,12 @@
 // The player's own tastes, what they've seen each sibling choose, and each finished room in full.
 import extra/tui { Frame, Key, Run }
 import ./family { Sibling, divider }
-import ./game { Round }
 import ./house { Kind, Pile }
 import ./ink { faint, plain, run }
 import ./lots { Division, Lot, Pick }
 import ./offer_pages
 import ./pick_rows
+import ./rounds { Round }
 import ./seen { Seen }
 import ./taste_picture
 

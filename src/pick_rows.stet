@@ -1,10 +1,10 @@
 // Lays out the notebook's record of what one sibling got from each room. Their offers go below it.
 import extra/tui { Frame }
 import ./family { Sibling, divider }
-import ./game { Round }
 import ./house { Pile, Room }
 import ./ink { faint, plain }
 import ./lots
+import ./rounds { Round }
 import ./seen { Seen }
 
 const first_row = 3

@@ -4,11 +4,12 @@ import extra/term_ui as ui
 import extra/tui { Frame }
 import ./app { App }
 import ./family { Sibling }
-import ./game { Answer, OpenRound }
+import ./game { Answer }
 import ./helpers { color_of, dealt_tastes, down, frame_after, left, offers_on, right, up, words_at }
 import ./house { Kind, Object, Pair, Room }
 import ./lots { Division, Pick }
 import ./model { Owners, dividers, given, in_lot, orders, worth_of }
+import ./rounds { OpenRound }
 import ./swaps { Offer }
 import ./taste { Taste }
 import ./ink

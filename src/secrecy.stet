@@ -5,8 +5,9 @@
 // houses that are alike are drawn the same.
 import extra/tui { Key }
 import ./app { App }
-import ./game { Game, OpenRound, differ_only_in_secrets, is_begun_after }
+import ./game { Game, differ_only_in_secrets, is_begun_after }
 import ./lots { Division, Lot, Pick }
+import ./rounds { OpenRound }
 import ./seen { Seen }
 import ./swaps { Offer }
 import ./view

@@ -1,8 +1,9 @@
 // All that the player may know before the ending. The screens are given this and never the game, so
 // they have no way to reach a sibling's values.
 import ./family { Piles, Sibling }
-import ./game { Answer, OpenRound, Round }
+import ./game { Answer }
 import ./house { Object, Pile, Room }
+import ./rounds { OpenRound, Round }
 import ./taste { Taste }
 
 pub data Seen {

@@ -1,11 +1,11 @@
 // Where the player watches the siblings put their stickers on, one at a time.
 import extra/tui { Frame, Key, Run }
 import ./family { Sibling, divider, picking_order }
-import ./game { Round }
 import ./ink { faint, run }
 import ./lots { Division, Pick, all_lots }
 import ./room_picture
 import ./round_picture
+import ./rounds { Round }
 import ./seen { Seen }
 
 // The room has already been shared out, so this draws the game as it was `before`.
