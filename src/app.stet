@@ -4,7 +4,9 @@ import ./choosing_screen { Choice }
 import ./dividing_screen { Draft }
 import ./ending_screen { Finale }
 import ./family { Sibling, divider, picking_order }
-import ./game { Game, has_reopened, has_same_tastes, has_taken, is_begun_after, is_fresh_from }
+import ./game {
+  Game, has_reopened, has_same_tastes, has_taken, is_begun_after, has_fresh_picks_from,
+}
 import ./lots { Division, Lot }
 import ./notebook_screen { Notebook }
 import ./seen { Seen }
@@ -42,7 +44,7 @@ pub type App {
     :watching(_) | :swapping(_) => @game.phase == :divided
   }
   // A pick that the player hasn't seen is never left over from before a swap.
-  claim if @screen is :choosing(choice) { is_fresh_from(choice.shown_count, @game) }
+  claim if @screen is :choosing(choice) { has_fresh_picks_from(choice.shown_count, @game) }
   // There are swaps to go back to exactly where `u` should work.
   claim (@set_aside is some(:swapping(_))) == can_go_back(@screen, @game)
   claim if @set_aside is some(:choosing(left)) {

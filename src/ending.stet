@@ -1,10 +1,10 @@
 // What comes out when the house is empty: everyone's values, who envies whom, and the score.
-import ./family { Piles, Sibling, sibling_count }
-import ./taste { Taste }
+import ./family { Piles, Sibling }
+import ./taste { Taste, Tastes }
 
 pub const envy_penalty = 10
 
-pub data Ending { tastes: [Taste; sibling_count], piles: Piles }
+pub data Ending { tastes: Tastes, piles: Piles }
 
 pub fn Ending.taste(self, sibling: Sibling) -> read Taste { @tastes[Int(sibling)] }
 

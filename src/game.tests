@@ -1,4 +1,5 @@
 import ./helpers { lot_numbers, share_plainly, taste_for }
+import ./taste { Taste }
 
 fn in_twos(room: Room) -> Division { Division { room, places: [0, 0, 1, 1, 2, 2, 3, 3] } }
 

@@ -60,11 +60,8 @@ fn hand_out(edit piles: Piles, round: Round) {
   }
 }
 
-// The lots are the same, and so are the picks that had been made.
-pub spec fn carries_on(begun: OpenRound, division: Division, picks: [Pick]) -> Bool {
-  division == begun.division
-    and begun.picks.size <= picks.size
-    and every turn, pick in begun.picks { picks[turn] == pick }
+pub spec fn begins_with(picks: [Pick], first: [Pick]) -> Bool {
+  first.size <= picks.size and every turn, pick in first { picks[turn] == pick }
 }
 
 // Each of the three is down for the lot that they picked, and the divider for the fourth.

@@ -171,6 +171,12 @@ pub fn a_siblings_room_ends_with_only_stickers(edit a: Game, edit b: Game, lot: 
 
   a.take_lot(lot)
   b.take_lot(lot)
+
+  // The proof is quicker and steadier with this said first.
+  prove a.rounds.last() is some(one)
+    and b.rounds.last() is some(other)
+    and one.division == other.division
+    and every turn, pick in one.picks { pick.sibling == other.picks[turn].sibling }
 }
 
 spec fn has_same_stickers(a: [Pick], b: [Pick]) -> Bool {

@@ -1,5 +1,6 @@
 // What things are worth to one sibling, and how that's dealt.
 import random { Rng }
+import ./family { sibling_count }
 import ./house { Kind, Object, Pair, Pile, object_count, pair_count }
 
 pub const keepsake_points = 6
@@ -21,6 +22,9 @@ pub data Taste {
   interests: [Interest; 6],
   keepsakes: List<Object>,
 }
+
+// One for each of the four, in the order of their piles.
+pub type Tastes = [Taste; sibling_count]
 
 pub fn Taste.value(self, object: Object) -> Int { @values[Int(object)] }
 
