@@ -1,5 +1,5 @@
 // The state of the interface: which screen is showing, and which one a key leads to.
-import extra/tui { Key }
+import extra/tui { Key, Mods }
 import ./choosing_screen { Choice }
 import ./dividing_screen { Draft }
 import ./ending_screen { Finale }
@@ -60,6 +60,25 @@ spec fn can_go_back(screen: Screen, game: Game) -> Bool {
 // The number of the house decides the deal.
 pub fn App.new(house_number: u32) -> App { App { house_number, game: Game.deal(house_number) } }
 
+// Every key from the terminal starts here. Returns false for Ctrl-C, Ctrl-L and Ctrl-Z, which are
+// left to the terminal library.
+//
+// A window with no space for the page shows only the question before quitting, so it takes only `q`
+// and the answer to that.
+pub fn App.receive(edit self, key: Key, mods: Mods, has_space: Bool) -> Bool {
+  if mods == :ctrl and key is :char('c' | 'l' | 'z') { return false }
+
+  if has_space or @overlay is some(:quit_question) {
+    if mods == :plain { @press(key) } else { @dismiss() }
+  } else if mods == :plain and key is :char('q' | 'Q') {
+    @dismiss()  // A question that can't be seen mustn't take the key as its answer.
+    @press(key)
+  }
+
+  true
+}
+
+// Acts on a key that has no modifier.
 pub fn App.press(edit self, typed: Key) {
   // No key deals new values until the game is over.
   claim old @game.phase == :over or has_same_tastes(@game, old @game)
@@ -152,28 +171,19 @@ pub fn App.press(edit self, typed: Key) {
   }
 
   key = without_capital(typed)
-  if edit @overlay is some(overlay) {
-    match edit overlay {
-      :quit_question => if key is :char('y') { @has_quit = true } else { @overlay = none }
-      :ending_question => {
-        @overlay = none
-        if key is :char('y') { @move_on() }
-      }
-      _ if key is :char('q') => @quit_or_ask()
-      :rules => @overlay = none
-      _ if key is :char('?') => @overlay = :rules
-      :notebook(notebook) => if notebook.press(key, @game.seen()) { @overlay = none }
+  match edit @overlay {
+    none => @press_with_no_overlay(key)
+    some(:notebook(notebook)) => match key {
+      :char('q') => @quit_or_ask()
+      :char('?') => @overlay = :rules
+      else => if notebook.press(key, @game.seen()) { @overlay = none }
     }
-  } else if key is :char('q') {
-    @quit_or_ask()
-  } else if key is :char('?') {
-    @overlay = :rules
-  } else if key is :char('n') and @notebook_page() is some(sibling) {
-    @overlay = :notebook(Notebook.new(sibling))
-  } else if key is :char('u') {
-    @go_back()
-  } else {
-    @press_on_screen(key)
+    some(:rules) => if key is :char('q') { @quit_or_ask() } else { @overlay = none }
+    some(:quit_question) => if key is :char('y') { @has_quit = true } else { @overlay = none }
+    some(:ending_question) => {
+      @overlay = none
+      if key is :char('y') { @move_on() }
+    }
   }
 }
 
@@ -244,18 +254,15 @@ pub fn the_swaps_are_as_they_were_left(edit app: App) {
   app.press(:char('u'))
 }
 
-// Nothing is saved, so this asks first if a game is under way.
-fn App.quit_or_ask(edit self) {
-  if @screen is :title | :ending(_) { @has_quit = true } else { @overlay = :quit_question }
-}
+fn App.press_with_no_overlay(edit self, key: Key) {
+  proved require @overlay is none
 
-// Whose page the notebook opens at. It stays shut while the stickers go on, since it has them all.
-fn App.notebook_page(self) -> Sibling? {
-  match @screen {
-    :dividing(_) => picking_order(@game.room)[0]
-    :choosing(choice) => if choice.is_your_turn() { divider(@game.room) } else { none }
-    :swapping(bargain) => bargain.partner()
-    :title | :watching(_) | :ending(_) => none
+  match key {
+    :char('q') => @quit_or_ask()
+    :char('?') => @overlay = :rules
+    :char('n') if @notebook_page() is some(sibling) => @overlay = :notebook(Notebook.new(sibling))
+    :char('u') => @go_back()
+    else => @press_on_screen(key)
   }
 }
 
@@ -276,6 +283,21 @@ fn App.press_on_screen(edit self, key: Key) {
       some(:move_on) => if @would_lose_offers() { @overlay = :ending_question } else { @move_on() }
     }
     :ending(finale) => if key is :char('r') { @play_again() } else { finale.press(key) }
+  }
+}
+
+// Nothing is saved, so this asks first if a game is under way.
+fn App.quit_or_ask(edit self) {
+  if @screen is :title | :ending(_) { @has_quit = true } else { @overlay = :quit_question }
+}
+
+// Whose page the notebook opens at. It stays shut while the stickers go on, since it has them all.
+fn App.notebook_page(self) -> Sibling? {
+  match @screen {
+    :dividing(_) => picking_order(@game.room)[0]
+    :choosing(choice) => if choice.is_your_turn() { divider(@game.room) } else { none }
+    :swapping(bargain) => bargain.partner()
+    :title | :watching(_) | :ending(_) => none
   }
 }
 

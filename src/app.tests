@@ -2,7 +2,6 @@
 // Going back is in going_back.tests, and a window that's too small is in view.tests.
 import random
 import extra/term_ui as ui
-import extra/tui { Mods }
 import ./helpers {
   bargaining, down, first_rooms, frame_after, house_after, render, right, room_keys, screen_after,
   text_after, to_swaps_after, type_into, whole_game, words_at,

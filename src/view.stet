@@ -11,26 +11,15 @@ const quit_question = "Walk out? This game will be lost. Press y to quit, or any
 pub fn show(edit app: App) {
   ui.with_size((columns, rows) => {
     has_space = columns >= page_columns and rows >= page_rows
-    take_keys(edit app, has_space)
+    pass_keys(edit app, has_space)
     if has_space { show_page(app) } else { ask_for_space(app.overlay) }
   })
 }
 
-// While the game can't be seen, it takes only the keys for quitting.
-fn take_keys(edit app: App, has_space: Bool) {
+fn pass_keys(edit app: App, has_space: Bool) {
   ui.intercept_keys(event => {
     :key(key, mods) = event else return false
-
-    // Ctrl-C, Ctrl-L and Ctrl-Z are left to the library.
-    if mods == :ctrl and key is :char('c' | 'l' | 'z') { return false }
-
-    if has_space or app.overlay is some(:quit_question) {
-      if mods == :plain { app.press(key) } else { app.dismiss() }
-    } else if mods == :plain and key is :char('q' | 'Q') {
-      app.dismiss()  // A question that can't be seen mustn't take the key as its answer.
-      app.press(key)
-    }
-
+    if not app.receive(key, mods, has_space) { return false }
     if app.has_quit { ui.quit() }
     true
   })
