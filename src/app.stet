@@ -1,4 +1,6 @@
 // The state of the interface: which screen is showing, and which one a key leads to.
+part claims/app, proofs/app
+
 import extra/tui { Key, Mods }
 import ./choosing_screen { Choice }
 import ./dividing_screen { Draft }
@@ -53,10 +55,6 @@ pub type App {
   // The question before the ending is only asked at the last swaps.
   claim if @overlay is some(:ending_question) { @screen is :swapping(_) and @game.room == :attic }
 
-spec fn can_go_back(screen: Screen, game: Game) -> Bool {
-  screen is :dividing(_) | :choosing(_) and game.room != :hall
-}
-
 // The number of the house decides the deal.
 pub fn App.new(house_number: u32) -> App { App { house_number, game: Game.deal(house_number) } }
 
@@ -78,97 +76,27 @@ pub fn App.receive(edit self, key: Key, mods: Mods, has_space: Bool) -> Bool {
   true
 }
 
-// Acts on a key that has no modifier.
+// Acts on a key that has no modifier. The claims are spelled out in claims/app.stet.
 pub fn App.press(edit self, typed: Key) {
-  // No key deals new values until the game is over.
+  // The game
   claim old @game.phase == :over or has_same_tastes(@game, old @game)
+  claim only_moves_change_the_game(old self, typed, self)
+  claim enter_takes_the_chosen_lot(old self, typed, self)
 
-  // Only the keys for a move touch the game, and nothing else changes behind an overlay.
-  spec agrees_to_end = old @overlay is some(:ending_question) and typed is :char('y' | 'Y')
-  claim if old @overlay is not none and not agrees_to_end {
-    identical(@screen, old @screen) and identical(@set_aside, old @set_aside)
-  }
+  // Going back
+  claim u_goes_back_one_room(old self, typed, self)
+  claim u_and_m_undo_nothing(old self, typed, self)
+  claim a_room_waits_through_any_swaps(old self, self)
 
-  claim identical(@game, old @game)
-    or (old @overlay is none and makes_a_move(old @screen, typed))
-    or agrees_to_end
+  // The rules and quitting
+  claim the_rules_are_one_key_away(old self, typed, self)
+  claim q_quits_or_asks(old self, typed, self)
+  claim only_y_gives_up_a_game(old self, typed, self)
 
-  // At the player's turn, Enter gives them the lot that they've chosen. Until they have chosen one,
-  // no key takes any.
-  claim if old @screen is :choosing(choice) {
-    if choice.is_your_turn()
-        and choice.chosen is some(lot)
-        and typed is :enter
-        and old @overlay is none {
-      has_taken(lot, old @game, @game)
-    } else {
-      identical(@game, old @game) or typed is :char('u' | 'U')
-    }
-  }
-
-  // `u` leads to the swaps after the room before, or else it does nothing at all.
-  claim if typed is :char('u' | 'U') and old @overlay is none {
-    if can_go_back(old @screen, old @game) {
-      @screen is :swapping(_) and Int(@game.room) == Int(old @game.room) - 1
-    } else {
-      identical(self, old self)
-    }
-  }
-
-  // Going back or on undoes no pick or swap, and strikes no offer from the record.
-  claim if typed is :char('u' | 'U' | 'm' | 'M') or agrees_to_end {
-    identical(@game.piles, old @game.piles)
-      and identical(@game.rounds, old @game.rounds)
-      and identical(@game.answers, old @game.answers)
-  }
-
-  // A room waits through any swaps, and `m` returns to it.
-  claim if old @screen is :swapping(_) and old @set_aside is some(:choosing(left)) {
-    if @screen is :swapping(_) {
-      identical(@set_aside, old @set_aside)
-    } else {
-      has_reopened(left.round.division, left.round.picks[..left.shown_count], @game)
-    }
-  }
-
-  // The rules and the way out are one key away, wherever the player is. A question says for
-  // itself what each key does.
-  claim if typed is :char('?')
-      and old @overlay is not some(:rules | :quit_question | :ending_question) {
-    @overlay is some(:rules)
-  }
-
-  claim if typed is :char('q' | 'Q')
-      and old @overlay is not some(:quit_question | :ending_question) {
-    if old @screen is :title | :ending(_) { @has_quit } else { @overlay is some(:quit_question) }
-  }
-
-  // A game under way is only given up by answering y to that question.
-  claim if @has_quit and not old @has_quit and old @screen is not :title | :ending(_) {
-    old @overlay is some(:quit_question) and typed is :char('y' | 'Y')
-  }
-
-  // While an offer is left, the ending comes only by answering y to a question.
-  claim if @screen is :ending(_) and old @screen is not :ending(_) {
-    @game.answers.count(answer => answer.room == :attic) == 2 or agrees_to_end
-  }
-
-  // `m` asks it just where an offer would be lost. Any answer closes it, and only y does more.
-  claim if old @overlay is none and old @screen is :swapping(_) and typed is :char('m' | 'M') {
-    if old @game.room == :attic and old @game.offers_left() > 0 {
-      identical(self, App { ..old self, overlay: :ending_question })
-    } else {
-      @overlay is none and @screen is not :swapping(_)
-    }
-  }
-
-  claim if old @overlay is some(:ending_question) {
-    if agrees_to_end {
-      @overlay is none and @screen is :ending(_)
-    } else {
-      identical(self, App { ..old self, overlay: none })
-    }
-  }
+  // The question before the ending
+  claim m_asks_just_where_an_offer_would_be_lost(old self, typed, self)
+  claim y_brings_the_ending(old self, typed, self)
+  claim only_y_gives_up_an_offer(old self, typed, self)
 
   key = without_capital(typed)
   match edit @overlay {
@@ -201,57 +129,6 @@ pub fn App.dismiss(edit self) {
 // A capital does what its small letter does, so the screens are only ever given small letters.
 fn without_capital(key: Key) -> Key {
   if key is :char(letter) { :char(letter.lower_ascii()) } else { key }
-}
-
-spec fn makes_a_move(screen: Screen, key: Key) -> Bool {
-  match screen {
-    :dividing(_) | :choosing(_) => key is :enter | :char('u' | 'U')
-    :swapping(_) => key is :enter | :char('m' | 'M')
-    :ending(_) => key is :char('r' | 'R')
-    :title | :watching(_) => false
-  }
-}
-
-// Proves that Caps Lock makes no difference, wherever the player is. Nothing calls this.
-pub fn a_capital_acts_as_its_small_letter(edit a: App, edit b: App, capital: Char, small: Char) {
-  proved require identical(a, b)
-  proved require capital is 'A'..='Z' and Int(small) - Int('a') == Int(capital) - Int('A')
-
-  claim identical(a, b)
-
-  a.press(:char(capital))
-  b.press(:char(small))
-}
-
-// Proves that `u` and then `m` change nothing at all. Nothing calls this.
-pub fn going_back_and_on_again_changes_nothing(edit app: App) {
-  proved require app.overlay is none and can_go_back(app.screen, app.game)
-
-  claim identical(app, old app)
-
-  spec before = app
-  app.press(:char('u'))
-  prove identical(app.set_aside, some(before.screen))
-    and identical(some(app.screen), before.set_aside)
-  prove app.overlay is none and has_same_tastes(app.game, before.game)
-  app.press(:char('m'))
-  prove identical(app.set_aside, before.set_aside) and app.game.room == before.game.room
-
-  prove identical(app.game.phase, before.game.phase) by {
-    if before.screen is :choosing(left) {
-      game.a_room_reopens_the_same(before.game, app.game, left.round, left.shown_count)
-    }
-  }
-}
-
-// Proves that `u` makes up for a stray `m`, with the very same offers left. Nothing calls this.
-pub fn the_swaps_are_as_they_were_left(edit app: App) {
-  proved require app.overlay is none and app.screen is :swapping(_) and app.game.room != :attic
-
-  claim identical(app.game, old app.game) and identical(app.screen, old app.screen)
-
-  app.press(:char('m'))
-  app.press(:char('u'))
 }
 
 fn App.press_with_no_overlay(edit self, key: Key) {
