@@ -7,7 +7,7 @@ import screen_io { ScreenIo }
 import terminal
 import extra/term_ui as ui
 import ./app { App }
-import ./secrecy
+import ./secrecy  // Nothing calls it. It's imported so that its claims are proved with the program.
 import ./view
 
 // Divide the family house among four siblings, and learn what they treasure.

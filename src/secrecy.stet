@@ -8,7 +8,6 @@ import ./app { App }
 import ./game { Game, differ_only_in_secrets, is_begun_after }
 import ./lots { Division, Lot, Pick }
 import ./rounds { OpenRound }
-import ./seen { Seen }
 import ./swaps { Offer }
 import ./view
 
@@ -19,6 +18,16 @@ spec fn are_alike(a: App, b: App) -> Bool {
     and identical(a.set_aside, b.set_aside)
     and identical(a.overlay, b.overlay)
     and a.has_quit == b.has_quit
+}
+
+// Both houses have shown the same clues so far. The ending shows everything, so it's left out.
+spec fn clues_agree(a: App, b: App) -> Bool {
+  (one, other) = (a.game.seen(), b.game.seen())
+  a.game.phase != :over
+    and identical(one.your_taste, other.your_taste)
+    and identical(one.rounds, other.rounds)
+    and identical(one.open_round, other.open_round)
+    and identical(one.answers, other.answers)
 }
 
 pub proof fn houses_start_alike(one: u32, other: u32) {
@@ -37,9 +46,7 @@ pub proof fn alike_houses_look_the_same(a: App, b: App) {
 pub fn houses_stay_alike(edit a: App, edit b: App, key: Key) {
   proved require are_alike(a, b)
 
-  claim if a.game.phase != :over and has_same_clues(a.game.seen(), b.game.seen()) {
-    are_alike(a, b)
-  }
+  claim if clues_agree(a, b) { are_alike(a, b) }
 
   // Each of these just presses the key in both houses. As one, they're too much for the prover.
   match a.screen {
@@ -62,41 +69,43 @@ pub fn houses_stay_alike_when_dismissing(edit a: App, edit b: App) {
 fn press_while_swapping(edit a: App, edit b: App, key: Key) {
   proved require are_alike(a, b) and a.screen is :swapping(_) and key is not :char('m' | 'M')
 
-  claim if a.game.phase != :over and has_same_clues(a.game.seen(), b.game.seen()) {
-    are_alike(a, b)
-  }
+  claim if clues_agree(a, b) { are_alike(a, b) }
 
   prove identical(a.game.seen(), b.game.seen())
+  spec overlay = a.overlay
   a.press(key)
   b.press(key)
 
-  spec is_hidden = a.game.phase != :over and has_same_clues(a.game.seen(), b.game.seen())
-  prove if is_hidden and key is not :enter { are_alike(a, b) }
-  prove if is_hidden { identical(a.game.answers.last(), b.game.answers.last()) }
-  prove if is_hidden { identical(a.screen, b.screen) }
-  prove if is_hidden { identical(a.game.piles, b.game.piles) }
+  // The proof is quicker and steadier when it takes one kind of key at a time.
+  proof if clues_agree(a, b) {
+    if overlay is not none {
+      prove are_alike(a, b)
+    } else if key is not :enter {
+      prove identical(a.screen, b.screen)
+      prove are_alike(a, b)
+    } else {
+      prove identical(a.game.answers.last(), b.game.answers.last())
+      prove identical(a.screen, b.screen)
+      prove identical(a.game.piles, b.game.piles)
+    }
+  }
 }
 
 fn press_to_move_on(edit a: App, edit b: App, key: Key) {
   proved require are_alike(a, b) and a.screen is :swapping(_) and key is :char('m' | 'M')
 
-  claim if a.game.phase != :over and has_same_clues(a.game.seen(), b.game.seen()) {
-    are_alike(a, b)
-  }
+  claim if clues_agree(a, b) { are_alike(a, b) }
 
   a.press(key)
   b.press(key)
 
-  spec is_hidden = a.game.phase != :over and has_same_clues(a.game.seen(), b.game.seen())
-  prove if is_hidden { a.game.room == b.game.room }
+  prove if clues_agree(a, b) { a.game.room == b.game.room }
 }
 
 fn press_elsewhere(edit a: App, edit b: App, key: Key) {
   proved require are_alike(a, b) and a.screen is not :swapping(_)
 
-  claim if a.game.phase != :over and has_same_clues(a.game.seen(), b.game.seen()) {
-    are_alike(a, b)
-  }
+  claim if clues_agree(a, b) { are_alike(a, b) }
 
   prove identical(a.game.seen(), b.game.seen())
   spec was = a.screen
@@ -104,23 +113,17 @@ fn press_elsewhere(edit a: App, edit b: App, key: Key) {
   b.press(key)
 
   // The proof is quicker and steadier when it takes one kind of screen at a time.
-  spec is_hidden = a.game.phase != :over and has_same_clues(a.game.seen(), b.game.seen())
-  prove if is_hidden and was is :title | :watching(_) { are_alike(a, b) }
-  prove if is_hidden and key is :char('u' | 'U') { are_alike(a, b) }
-  prove if is_hidden and was is :dividing(_) and key is :enter { identical(a.screen, b.screen) }
-  prove if is_hidden and was is :dividing(_) and key is not :enter { identical(a.screen, b.screen) }
-  prove if is_hidden and was is :dividing(_) { are_alike(a, b) }
-  prove if is_hidden and was is :choosing(_) and key is :enter { identical(a.screen, b.screen) }
-  prove if is_hidden and was is :choosing(_) and key is not :enter { identical(a.screen, b.screen) }
-  prove if is_hidden and was is :choosing(_) { are_alike(a, b) }
-  prove if is_hidden and was is :ending(_) { are_alike(a, b) }
-}
-
-spec fn has_same_clues(a: Seen, b: Seen) -> Bool {
-  identical(a.your_taste, b.your_taste)
-    and identical(a.rounds, b.rounds)
-    and identical(a.open_round, b.open_round)
-    and identical(a.answers, b.answers)
+  proof if clues_agree(a, b) {
+    prove if was is :title | :watching(_) { are_alike(a, b) }
+    prove if key is :char('u' | 'U') { are_alike(a, b) }
+    prove if was is :dividing(_) and key is :enter { identical(a.screen, b.screen) }
+    prove if was is :dividing(_) and key is not :enter { identical(a.screen, b.screen) }
+    prove if was is :dividing(_) { are_alike(a, b) }
+    prove if was is :choosing(_) and key is :enter { identical(a.screen, b.screen) }
+    prove if was is :choosing(_) and key is not :enter { identical(a.screen, b.screen) }
+    prove if was is :choosing(_) { are_alike(a, b) }
+    prove if was is :ending(_) { are_alike(a, b) }
+  }
 }
 
 // The proof above takes whole rounds and answers as clues. These four show that a round tells only
