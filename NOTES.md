@@ -98,6 +98,8 @@ These are the rules that neither SPEC.md nor README.md gives.
   letters.
 - On the Secrets page and your own page of the notebook, a line below the keepsakes and pairs
   explains the owners' initials. A thing whose room isn't divided yet has none.
+- While the notebook, the rules or the question before quitting is open, no key changes the game or
+  your unfinished lots, choice or offer.
 - Any key but `q` closes the rules. A key with any modifier, even Alt, never counts as `y` or `q`.
   Ctrl-L and Ctrl-Z close nothing.
 - In a window that's too small the game waits, and takes only `q` and the answer to it. The question
