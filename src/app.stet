@@ -7,7 +7,7 @@ import ./dividing_screen { Draft }
 import ./ending_screen { Finale }
 import ./family { Sibling, divider, picking_order }
 import ./game {
-  Game, has_reopened, has_same_tastes, has_taken, is_begun_after, has_fresh_picks_from,
+  Game, has_fresh_picks_from, has_reopened, has_same_tastes, has_taken, is_begun_after,
 }
 import ./lots { Division, Lot }
 import ./notebook_screen { Notebook }

@@ -1,7 +1,7 @@
 // The player's own tastes, what they've seen each sibling choose, and each finished room in full.
 import extra/tui { Frame, Key, Run }
 import ./family { Sibling, divider }
-import ./house { Kind, Pile }
+import ./house { Kind }
 import ./ink { faint, plain, run }
 import ./lots { Division, Lot, Pick }
 import ./offer_pages

@@ -14,12 +14,8 @@ pub const end_row = first_row + Room.all.size + 1
 
 pub fn put(edit page: Frame, seen: Seen, sibling: Sibling) {
   whose = "{sibling.title}'s sticker on"
-  page.put(
-    1,
-    first_row - 1,
-    "Room     {whose}   In a lot with                   Passed over",
-    faint,
-  )
+  headings = "Room     {whose}   In a lot with                   Passed over"
+  page.put(1, first_row - 1, headings, faint)
   if seen.rounds.is_empty() { page.put(1, first_row, "Nothing yet.", plain) }
 
   var row = first_row

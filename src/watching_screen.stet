@@ -1,8 +1,7 @@
 // Where the player watches the siblings put their stickers on, one at a time.
-import extra/tui { Frame, Key, Run }
-import ./family { Sibling, divider, picking_order }
-import ./ink { faint, run }
-import ./lots { Division, Pick, all_lots }
+import extra/tui { Frame, Key }
+import ./family { divider }
+import ./ink { run }
 import ./room_picture
 import ./round_picture
 import ./rounds { Round }
