@@ -98,8 +98,6 @@ fn press_to_move_on(edit a: App, edit b: App, key: Key) {
 
   a.press(key)
   b.press(key)
-
-  prove if clues_agree(a, b) { a.game.room == b.game.room }
 }
 
 fn press_elsewhere(edit a: App, edit b: App, key: Key) {

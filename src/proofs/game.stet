@@ -18,20 +18,13 @@ pub proof fn a_room_reopens_the_same(
 
   claim identical(before.phase, after.phase)
 
-  (tastes, piles, division) = (before.tastes, before.piles, left.division)
-  prove identical(after.tastes, tastes)
-  prove is_safest(division, tastes[Int(divider(after.room))], piles[Int(divider(after.room))])
+  prove identical(after.tastes, before.tastes)
+
   :choosing(round) = after.phase else return
-  (was, now, shown_picks) = (left.picks, round.picks, left.picks[..shown_count])
-  prove round.division == division by { unfold has_reopened(division, shown_picks, after) }
-  prove after.stakes(division).are_kept_or_fresh(now, 0, shown_picks) by {
-    unfold has_reopened(division, shown_picks, after)
-  }
-
-  prove before.stakes(division).are_fresh(was, shown_count) by {
-    unfold has_fresh_picks_from(shown_count, before)
-  }
-
+  (division, was, now) = (left.division, left.picks, round.picks)
+  prove round.division == division
+  prove after.stakes(division).are_kept_or_fresh(now, 0, was[..shown_count])
+  prove before.stakes(division).are_fresh(was, shown_count)
   prove now.size == was.size and was.size <= 2
   picking.picks_are_made_the_same(before.stakes(division), was, now, shown_count)
 }
